@@ -4,7 +4,7 @@
 // took a certain number, the promises would outnumber the cells left for them, so it can't.
 import ./board { Board }
 import ./numbers { Number }
-import ./options { Options, admits, is_within }
+import ./options { Options, admits }
 
 // A clue's promise that `number` is in its area, and the cells there that could still hold it.
 pub data Promise { clue: Int, number: Number, homes: List<Int> }
@@ -60,6 +60,9 @@ pub fn Strike.is_forced(self, promises: [Promise], room: [Int]) -> Bool {
   rest = room.filter(cell => cell != @cell)
   unkept.size > rest.size and are_rivals(unkept, rest)
 }
+
+// Whether this cell could keep two of the step's promises at once.
+pub fn Step.is_shared(self, cell: Int) -> Bool { not are_rivals(@promises, [cell]) }
 
 pub fn Step.is_justified(self, board: Board, options: Options) -> Bool {
   @promises.all(promise => promise.is_made(board, options))
@@ -135,10 +138,4 @@ proof fn rivals_need_room(promises: [Promise], cells: [Int], filling: [Number]) 
   claim promises.size <= cells.size
 
   pigeonhole(promises, promise => keeper(promise, filling), cells)
-}
-
-// Knowing more never spoils an argument.
-pub proof fn steps_stay_justified(board: Board, narrow: Options, wide: Options, step: Step) {
-  require is_within(narrow, wide), step.is_justified(board, wide)
-  claim step.is_justified(board, narrow)
 }

@@ -68,6 +68,17 @@ pub fn NumberSet.is_only(self, number: Number) -> Bool {
   @bits & 0b111111 == u8(1) << number
 }
 
+// Its number, if it has exactly one.
+pub fn NumberSet.single(self) -> Number? {
+  claim every number: Number { (result == some(number)) == @is_only(number) }
+
+  for number in 0..max_numbers {
+    if @is_only(number) { return number }
+  }
+
+  none
+}
+
 pub fn NumberSet.list(self) -> List<Number> {
   var numbers = List<Number>()
   for number in 0..max_numbers {

@@ -49,8 +49,3 @@ fn opening_numbers(board: Board, cell: Int) -> NumberSet {
       and not board.is_forbidden(cell, number)
   })
 }
-
-pub proof fn opening_admits_solutions(board: Board, filling: [Number]) {
-  require board.is_solved_by(filling)
-  claim admits(opening_options(board), filling)
-}

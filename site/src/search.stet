@@ -1,0 +1,88 @@
+// Looks for the easiest step that a grade allows. It only proposes, and its callers check.
+import ./board { Board }
+import ./deduction { Promise, Step, Strike }
+import ./grades { Grade, Technique, max_crossed, technique_of }
+import ./numbers { Number, max_numbers }
+import ./options { Options }
+
+pub fn find_step(board: Board, options: Options, grade: Grade) -> Step? {
+  promises = open_promises(board, options)
+  for technique in grade.techniques() {
+    (fewest, most) = promise_counts(technique)
+    for size in fewest..=most {
+      if find_crowd(promises, options, Goal { technique, size }) is some(step) { return step }
+    }
+  }
+
+  none
+}
+
+table promise_counts(technique: Technique) -> (Int, Int) {
+  :only_home               => (1, 1)
+  :tight_fit               => (2, max_numbers)
+  :crossed_pair            => (2, 2)
+  :squeeze or :shared_home => (3, max_crossed)
+}
+
+// The promises that no settled cell has kept yet.
+fn open_promises(board: Board, options: Options) -> List<Promise> {
+  var promises = List<Promise>()
+  for index, clue in board.clues {
+    for number in 0..clue.missing {
+      if clue.area.any(cell => options[cell].is_only(number)) { continue }
+      homes = clue.area.filter(cell => options[cell].has(number))
+      promises.push(Promise { clue: index, number, homes })
+    }
+  }
+
+  promises
+}
+
+// What's being looked for: `size` promises that have only as many cells between them.
+data Goal { technique: Technique, size: Int }
+
+// The promises that have been chosen so far, by their positions, and all their homes.
+data Crowd { chosen: List<Int> = [], room: List<Int> = [] }
+
+fn find_crowd(promises: [Promise], options: Options, goal: Goal) -> Step? {
+  var crowd = Crowd {}
+  crowd.grow(promises, options, goal)
+}
+
+// Tries each way to add later promises to the crowd, and leaves it as it was.
+fn Crowd.grow(edit self, promises: [Promise], options: Options, goal: Goal) -> Step? {
+  if @chosen.size == goal.size { return @step(promises, options, goal.technique) }
+  last = @chosen.last() else -1
+  room_before = @room.size
+  for next in last + 1..promises.size {
+    promise = promises[next]
+
+    // The promises are in the order of their clues, so there are no more from the same one.
+    if goal.technique == :tight_fit and last >= 0 and promise.clue != promises[last].clue { break }
+    if promise.homes.size > goal.size { continue }
+    if room_before + promise.homes.count(cell => not @room.has(cell)) > goal.size { continue }
+
+    for cell in promise.homes { @room.push_unique(cell) }
+    @chosen.push(next)
+    found = @grow(promises, options, goal)
+    @chosen.pop()
+    @room.truncate(room_before)
+    if found is not none { return found }
+  }
+
+  none
+}
+
+// The step that this crowd makes, if it's of the right kind and rules something out.
+fn Crowd.step(self, promises: [Promise], options: Options, technique: Technique) -> Step? {
+  var step = Step { promises: @chosen.map(at => promises[at]), room: @room.sorted(), strikes: [] }
+  if technique_of(step) != some(technique) { return none }
+  step.strikes = forced_strikes(step, options)
+  if step.strikes.is_empty() { none } else { step }
+}
+
+fn forced_strikes(step: Step, options: Options) -> List<Strike> {
+  step.room
+    .flat_map(cell => options[cell].list().map(number => Strike { cell, number }))
+    .filter(strike => strike.is_forced(step.promises, step.room))
+}
