@@ -1,0 +1,95 @@
+// All that the player has put on a board: numbers, pencil marks and groups.
+import ./board { Board }
+import ./numbers { Number, NumberSet }
+import ./options { opening_options }
+
+// Pencil marks stay under a number, and show again if it's erased.
+pub data Entry { ink: Number? = none, pencil: NumberSet = NumberSet {} }
+
+// The second kind of mark, which says that `number` lies somewhere in these cells.
+pub data Group { number: Number, cells: List<Int> }
+
+pub data Sheet { entries: List<Entry>, groups: List<Group> = [] }
+
+// The number that shows in each cell, whether it was given or written.
+pub type Written = List<Number?>
+
+pub fn Sheet.blank(board: Board) -> Sheet {
+  Sheet { entries: List.filled(board.cells.size, Entry {}) }
+}
+
+// Whether it could have been made on this board. A saved one might not have been.
+pub fn Sheet.fits(self, board: Board) -> Bool {
+  @entries.size == board.cells.size
+    and @entries.all(entry => (entry.ink else 0) < board.number_count)
+    and @groups.all(group => group.fits(board))
+}
+
+fn Group.fits(self, board: Board) -> Bool {
+  @number < board.number_count
+    and @cells.size >= 2
+    and @cells.all(cell => 0 <= cell < board.cells.size)
+}
+
+pub fn Sheet.written(self, board: Board) -> Written {
+  require @entries.size == board.cells.size
+  claim result.size == board.cells.size
+
+  // Nothing that the player does can change a given.
+  claim every at, cell in board.cells { cell.given is none or result[at] == cell.given }
+
+  List.filled_by(board.cells.size, cell => @number_in(board, cell))
+}
+
+fn Sheet.number_in(self, board: Board, cell: Int) -> Number? {
+  if board.cells[cell].given is some(given) { given } else { @entries[cell].ink }
+}
+
+// Writing a number a second time takes it out.
+pub fn Sheet.toggle_ink(edit self, board: Board, cell: Int, number: Number) {
+  if board.cells[cell].given is not none { return }
+  @entries[cell].ink = if @entries[cell].ink == some(number) { none } else { number }
+}
+
+// Adds the mark to the empty ones of these cells, or takes it out if they all have it.
+pub fn Sheet.toggle_pencil(edit self, board: Board, cells: [Int], number: Number) {
+  empty = cells.filter(cell => @number_in(board, cell) is none)
+  is_everywhere = empty.all(cell => @entries[cell].pencil.has(number))
+  for cell in empty {
+    marks = @entries[cell].pencil
+    @entries[cell].pencil = if is_everywhere {
+      marks.without(number)
+    } else {
+      marks.including(number)
+    }
+  }
+}
+
+// Drawing a group a second time takes it out.
+pub fn Sheet.toggle_group(edit self, cells: [Int], number: Number) {
+  require cells.size >= 2
+
+  group = Group { number, cells: cells.sorted() }
+  if @groups.find(group) is some(at) { @groups.remove(at) } else { @groups.push(group) }
+}
+
+// Takes off the top layer of these cells: their numbers, or else their pencil marks, or else the
+// groups that they're in.
+pub fn Sheet.erase(edit self, cells: [Int]) {
+  if cells.any(cell => @entries[cell].ink is not none) {
+    for cell in cells { @entries[cell].ink = none }
+  } else if cells.any(cell => @entries[cell] != Entry {}) {
+    for cell in cells { @entries[cell] = Entry {} }
+  } else {
+    @groups.retain(group => not group.cells.any(cell => cells.has(cell)))
+  }
+}
+
+// Gives each bare cell a mark for every number that no clue forbids there.
+pub fn Sheet.pencil_all(edit self, board: Board) {
+  for cell, numbers in opening_options(board) {
+    if board.cells[cell].given is none and @entries[cell] == Entry {} {
+      @entries[cell].pencil = numbers
+    }
+  }
+}
