@@ -3,6 +3,7 @@ import ./deduction { Step }
 
 // They're in order, from the easiest.
 pub table Technique | title: Str {
+  last_number       | "Last number"
   only_home         | "Only home"
   tight_fit         | "Tight fit"
   crossed_pair      | "Crossed pair"
@@ -36,7 +37,7 @@ pub const max_crossed = 4
 // A step is named by its shape, so that a hard one can't be passed off as an easy one. It's none
 // for a step that no grade lists.
 pub fn technique_of(step: Step) -> Technique? {
-  first = try step.promises.first()
+  first = step.promises.first() else return :last_number
   count = step.promises.size
   if count == 1 { return :only_home }
   if step.promises.all(promise => promise.clue == first.clue) { return :tight_fit }

@@ -10,11 +10,12 @@ fn named(promises: [(Int, Number, List<Int>)]) -> Technique? {
   })
 }
 
-expect Grade.sprout.techniques() == [:only_home]
-expect Grade.bud.techniques() == [:only_home, :tight_fit, :crossed_pair]
+expect Grade.sprout.techniques() == [:last_number, :only_home]
+expect Grade.bud.techniques() == [:last_number, :only_home, :tight_fit, :crossed_pair]
 expect Grade.honey.techniques() == Technique.all
 
 test "a step is named by its shape" {
+  expect named([]) == some(:last_number)
   expect named([(0, 1, [0])]) == some(:only_home)
   expect named([(0, 0, [0, 1]), (0, 1, [0, 1])]) == some(:tight_fit)
   expect named([(0, 0, [0, 1]), (1, 1, [0, 1])]) == some(:crossed_pair)

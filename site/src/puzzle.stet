@@ -15,14 +15,19 @@ pub type Puzzle {
   // It has exactly one solution.
   claim @board.is_solved_by(@solution)
   claim every filling: List<Number> { not @board.is_solved_by(filling) or filling == @solution }
-  // Whatever has been ruled out so far, and in whatever order, either every cell is down to its
-  // answer or one of the grade's techniques rules out more.
+  // Its grade's techniques finish it.
   claim every step in @steps { @grade.allows(step) }
-  claim every options: Options {
-    if is_within(options, opening_options(@board)) {
-      is_down_to(options, @solution) or @steps.any(step => step.advances(@board, options))
+  claim never_run_out(@board, @steps, @solution)
+
+// Whatever has been ruled out so far, and in whatever order, either every cell is down to its
+// number in the filling or one of these steps rules out more.
+pub spec fn never_run_out(board: Board, steps: [Step], filling: [Number]) -> Bool {
+  every options: Options {
+    if is_within(options, opening_options(board)) {
+      is_down_to(options, filling) or steps.any(step => step.advances(board, options))
     }
   }
+}
 
 // Whether no cell has an option left but its number in the filling.
 pub spec fn is_down_to(options: Options, filling: [Number]) -> Bool {

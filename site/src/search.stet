@@ -8,7 +8,7 @@ import ./options { Options }
 pub fn find_step(board: Board, options: Options, grade: Grade) -> Step? {
   promises = open_promises(board, options)
   for technique in grade.techniques() {
-    (fewest, most) = promise_counts(technique)
+    (fewest, most) = promise_counts(technique) else continue
     for size in fewest..=most {
       if find_crowd(promises, options, Goal { technique, size }) is some(step) { return step }
     }
@@ -17,7 +17,9 @@ pub fn find_step(board: Board, options: Options, grade: Grade) -> Step? {
   none
 }
 
-table promise_counts(technique: Technique) -> (Int, Int) {
+// A last number needs no search, since it only reads what the other techniques have left.
+table promise_counts(technique: Technique) -> (Int, Int)? {
+  :last_number             => none
   :only_home               => (1, 1)
   :tight_fit               => (2, max_numbers)
   :crossed_pair            => (2, 2)

@@ -1,0 +1,61 @@
+// What to tell a player who asks for help.
+import ./puzzle { Puzzle }
+import ./reasoning { Deduction, are_true_of, next_deduction }
+import ./sheet { Entry, Group, Sheet }
+
+// A slip comes before any deduction, since reasoning on from it would lead nowhere.
+pub type Hint =
+  | wrong_number(cell: Int)
+  | wrong_pencil(cell: Int)
+  | wrong_group(group: Group)
+  | deduction(Deduction)
+
+pub fn hint_for(puzzle: Puzzle, sheet: Sheet) -> Hint? {
+  require sheet.fits(puzzle.board)
+
+  // There's always a hint until the puzzle is solved, and it keeps to the grade's techniques.
+  claim (result is none) == is_solved(puzzle, sheet)
+  claim if result is some(:deduction(found)) {
+    puzzle.grade.allows(found.step) and are_true_of(found.findings, puzzle.solution)
+  }
+
+  if is_solved(puzzle, sheet) { return none }
+  if first_slip(puzzle, sheet) is some(slip) { return slip }
+  :deduction(try next_deduction(puzzle.board, puzzle.grade, puzzle.steps, sheet))
+}
+
+pub fn is_solved(puzzle: Puzzle, sheet: Sheet) -> Bool {
+  require sheet.entries.size == puzzle.board.cells.size
+
+  sheet.written(puzzle.board) == puzzle.solution.map(number => some(number))
+}
+
+fn first_slip(puzzle: Puzzle, sheet: Sheet) -> Hint? {
+  written = sheet.written(puzzle.board)
+  for cell, answer in puzzle.solution {
+    if (written[cell] else answer) != answer { return :wrong_number(cell) }
+  }
+
+  for cell, answer in puzzle.solution {
+    marks = sheet.entries[cell].pencil
+    if written[cell] is none and not marks.list().is_empty() and not marks.has(answer) {
+      return :wrong_pencil(cell)
+    }
+  }
+
+  group = try sheet.groups.first_where(group => {
+    not group.cells.any(cell => puzzle.solution[cell] == group.number)
+  })
+
+  :wrong_group(group)
+}
+
+// Does what the hint says, which for a slip is to take it out.
+pub fn Hint.carry_out(self, edit sheet: Sheet) {
+  match self {
+    :wrong_number(cell) => sheet.entries[cell].ink = none
+    :wrong_pencil(cell) => sheet.entries[cell] = Entry {}
+    :wrong_group(group) => sheet.groups.retain(other => other != group)
+    :deduction(found) => for finding in found.findings { finding.show(edit sheet) }
+  }
+}

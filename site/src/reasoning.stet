@@ -1,0 +1,150 @@
+// Works out the next thing that a player could conclude. Nothing here sees the solution, so a hint
+// can only follow from the clues and the numbers on the board.
+import ./board { Board }
+import ./deduction { Step, steps_are_sound }
+import ./grades { Grade }
+import ./numbers { Number, NumberSet }
+import ./options { Options, admits, is_within, opening_options }
+import ./puzzle { never_run_out }
+import ./search { find_step }
+import ./sheet { Sheet, Written }
+import ./trouble { agrees }
+
+// All that a cell can still hold.
+pub data Finding { cell: Int, numbers: NumberSet }
+
+pub data Deduction { step: Step, findings: List<Finding> }
+
+// The first step that the sheet doesn't show yet. Pencil marks aren't taken on trust: they only
+// say which steps the player has no need to see. `spares` are tried if the search finds nothing.
+pub fn next_deduction(board: Board, grade: Grade, spares: [Step], sheet: Sheet) -> Deduction? {
+  require sheet.entries.size == board.cells.size
+  proved require every step in spares { grade.allows(step) }
+  claim if result is some(found) { grade.allows(found.step) }
+
+  // This holds on any board, even one whose larger numbers could go many ways. What's concluded is
+  // true of every one of those ways.
+  claim every filling: List<Number> {
+    if result is some(found) and completes(board, sheet.written(board), filling) {
+      are_true_of(found.findings, filling)
+    }
+  }
+
+  // It never gives up while a board that the spare steps finish has an empty cell.
+  claim every filling: List<Number> {
+    if completes(board, sheet.written(board), filling) and never_run_out(board, spares, filling) {
+      result is not none or not sheet.written(board).has(none)
+    }
+  }
+
+  written = sheet.written(board)
+  var options = options_beside(board, written)
+  loop {
+    invariant is_within(options, opening_options(board))
+      and keeps_completions(board, written, options)
+
+    if last_number(written, options) is some(found) { return found }
+    step = try next_step(board, grade, spares, options)
+    findings = follow(board, written, step, edit options)
+    if not findings.all(finding => finding.is_shown(sheet)) { return Deduction { step, findings } }
+  }
+}
+
+// Whether the filling is a solution that has all the numbers that are written.
+pub spec fn completes(board: Board, written: Written, filling: [Number]) -> Bool {
+  board.is_solved_by(filling) and agrees(written, filling)
+}
+
+spec fn keeps_completions(board: Board, written: Written, options: Options) -> Bool {
+  every filling: List<Number> {
+    not completes(board, written, filling) or admits(options, filling)
+  }
+}
+
+pub spec fn are_true_of(findings: [Finding], filling: [Number]) -> Bool {
+  every finding in findings {
+    filling.get(finding.cell) is some(number) and finding.numbers.has(number)
+  }
+}
+
+fn options_beside(board: Board, written: Written) -> Options {
+  require written.size == board.cells.size
+  claim is_within(result, opening_options(board)) and keeps_completions(board, written, result)
+
+  opening = opening_options(board)
+  List.filled_by(opening.size, cell => {
+    NumberSet.matching(
+      number => opening[cell].has(number) and (written[cell] else number) == number
+    )
+  })
+}
+
+fn last_number(written: Written, options: Options) -> Deduction? {
+  for cell, numbers in options {
+    if written[cell] is none and numbers.single() is not none {
+      step = Step { promises: [], room: [cell], strikes: [] }
+      return Deduction { step, findings: [Finding { cell, numbers }] }
+    }
+  }
+
+  none
+}
+
+fn next_step(board: Board, grade: Grade, spares: [Step], options: Options) -> Step? {
+  proved require every step in spares { grade.allows(step) }
+  claim if result is some(step) { grade.allows(step) and step.advances(board, options) }
+  claim if result is none { not spares.any(step => step.advances(board, options)) }
+
+  if find_step(board, options, grade) is some(step)
+      and grade.allows(step)
+      and step.advances(board, options) {
+    return step
+  }
+
+  spares.first_where(step => step.advances(board, options))
+}
+
+// Takes the step, and says what's left in each cell that it narrowed.
+fn follow(board: Board, written: Written, step: Step, edit options: Options) -> List<Finding> {
+  proved require step.is_justified(board, options), keeps_completions(board, written, options)
+  claim is_within(options, old options) and keeps_completions(board, written, options)
+  claim every filling: List<Number> {
+    if admits(options, filling) { are_true_of(result, filling) }
+  }
+
+  before = options
+  step.apply(edit options)
+  prove every filling: List<Number> {
+    if completes(board, written, filling) { admits(options, filling) }
+  } by {
+    steps_are_sound(board, before, step, filling)
+  }
+
+  var findings = List<Finding>()
+  for cell, numbers in options {
+    if numbers != before[cell] { findings.push(Finding { cell, numbers }) }
+  }
+
+  findings
+}
+
+// A cell that's down to one number needs it written, and any other needs pencil marks.
+pub fn Finding.is_shown(self, sheet: Sheet) -> Bool {
+  entry = sheet.entries[@cell]
+  if @numbers.single() is some(number) { return entry.ink == some(number) }
+  marks = entry.pencil.list()
+  not marks.is_empty() and marks.all(mark => @numbers.has(mark))
+}
+
+pub fn Finding.show(self, edit sheet: Sheet) {
+  if @is_shown(sheet) { return }
+  edit entry = sheet.entries[@cell]
+  if @numbers.single() is some(number) {
+    entry.ink = number
+    return
+  }
+
+  // The player may have ruled out more than the hint has, and keeps that work.
+  common = NumberSet.matching(number => @numbers.has(number) and entry.pencil.has(number))
+  entry.pencil = if common.list().is_empty() { @numbers } else { common }
+}
