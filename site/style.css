@@ -12,6 +12,21 @@
   --tile: light-dark(#fffefa, #292520);
   --tile-given: light-dark(#ece3ce, #3a342b);
   --tile-edge: light-dark(#d6c9ab, #4a4236);
+  --select: light-dark(#2c2721, #fff7e6);
+}
+
+/* Each number has one color, wherever it's drawn. None is red, which is kept for trouble. */
+[data-number="0"] { --hue: light-dark(#2f66b8, #86b4f7); }
+[data-number="1"] { --hue: light-dark(#0b7d6c, #5fd0ba); }
+[data-number="2"] { --hue: light-dark(#a86200, #f2b452); }
+[data-number="3"] { --hue: light-dark(#7447c4, #bd9ff7); }
+[data-number="4"] { --hue: light-dark(#55780c, #b1d263); }
+[data-number="5"] { --hue: light-dark(#b8348a, #f590cf); }
+
+#board text {
+  font-family: var(--font-figures);
+  text-anchor: middle;
+  dominant-baseline: central;
 }
 
 body { background: var(--paper); color: var(--ink); }
@@ -35,6 +50,19 @@ body { background: var(--paper); color: var(--ink); }
 main { display: grid; grid-template: minmax(0, 1fr) / minmax(0, 1fr) 24rem; gap: 2rem; }
 
 .table { display: grid; grid-template: auto minmax(0, 1fr) / minmax(0, 1fr); gap: 0.5rem; }
+
+aside {
+  display: flex;
+  flex-direction: column;
+  gap: 1rem;
+  margin: -0.25rem;
+  padding: 0.25rem;
+  overflow-y: auto;
+}
+
+@media (prefers-reduced-motion: reduce) {
+  * { animation: none !important; transition: none !important; }
+}
 
 @media (max-width: 860px) {
   .page { display: block; height: auto; max-width: 36rem; padding: 0.6rem 0.6rem 2rem; }

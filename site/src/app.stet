@@ -1,13 +1,16 @@
 // The page's frame, which holds the board and the panel beside it.
 import site
+import widgets/tooltips { Tooltips }
 import ./game
 import ./honeycomb { Honeycomb }
+import ./keypad { Keypad }
+import ./keys
 import ./shelf { GradeLinks, SeedLinks }
 
 const config = site.Config { base: "./" }
 
 view Page() {
-  <div class="page">
+  <div class="page" on.keydown={keys.press(event)}>
     <title>"{game.level.title()} · The Smallest Missing Number"</title>
     <header class="masthead">
       <hgroup>
@@ -19,8 +22,12 @@ view Page() {
     <main>
       <section class="table" aria-label="Puzzle">
         <SeedLinks/>
-        <Honeycomb/>
+        <Honeycomb key={game.level.title()}/>
       </section>
+      <aside>
+        <Keypad/>
+      </aside>
     </main>
+    <Tooltips/>
   </div>
 }

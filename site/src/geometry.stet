@@ -63,3 +63,15 @@ pub fn frame_of(board: Board) -> Frame {
 pub fn Frame.view_box(self) -> Text {
   "{@origin.coordinates()} {@width.to_fixed(1)} {@height.to_fixed(1)}"
 }
+
+// The point under a pixel, where the frame is drawn as large as fits in the middle of a box.
+pub fn Frame.point_at(self, pixel: Point, box_width: F64, box_height: F64) -> Point {
+  scale = min(box_width / @width, box_height / @height)
+  from_middle = (pixel - Point { x: box_width, y: box_height } / 2.0) / scale
+  @origin + Point { x: @width, y: @height } / 2.0 + from_middle
+}
+
+// A drag only catches a cell near its middle, so that it can slip between two to reach a third.
+pub fn cell_caught_at(board: Board, point: Point) -> Int? {
+  board.cells.find_where(cell => (center(cell.place) - point).length() < 38.0)
+}

@@ -4,26 +4,17 @@ svg {
   height: 100%;
   min-height: 0;
   overflow: visible;
+  outline: none;
   user-select: none;
+  -webkit-user-select: none;
+  touch-action: pinch-zoom;
   -webkit-tap-highlight-color: transparent;
+  animation: appear 0.3s;
 }
 
-text {
-  font-family: var(--font-figures);
-  text-anchor: middle;
-  dominant-baseline: central;
-}
+/* Once there's a cursor, it shows where the focus is. */
+svg:focus-visible:not([aria-activedescendant]) { outline: 2px solid var(--select); border-radius: 1rem; }
 
-.tile path {
-  fill: var(--tile);
-  stroke: var(--tile-edge);
-  stroke-width: 1.5;
-}
+.drawing { pointer-events: none; }
 
-.tile.given path { fill: var(--tile-given); }
-
-.digit { font-size: 50px; font-weight: 700; fill: var(--ink); }
-
-.clue .body { fill: var(--ink); stroke: var(--ink); stroke-width: 4; stroke-linejoin: round; }
-.clue .orbit { fill: none; stroke: var(--ink); stroke-width: 2.5; }
-.clue text { font-size: 38px; font-weight: 700; fill: var(--paper); }
+@keyframes appear { from { opacity: 0; } }

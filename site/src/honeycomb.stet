@@ -1,56 +1,39 @@
-// The board, in SVG. Its colors are in honeycomb.css.
-import ./board { Clue }
+// The board in SVG, as layers from the bottom up.
+import ./badges { Badges }
 import ./game
-import ./geometry { center, frame_of, hexagon, translation }
-import ./names { cell_name, clue_name }
-
-const cell_outline = hexagon(54.0)
-
-// A drop that points to the right.
-const line_badge = "M50 0 L21.5 25 A33 33 0 1 1 21.5 -25 Z"
-
-live board = game.puzzle.board
+import ./geometry { Point, cell_caught_at, frame_of }
+import ./marks { Marks }
+import ./tiles { Outlines, Tiles }
 
 pub view Honeycomb() {
-  <svg id="board" viewBox={frame_of(@board).view_box()} role="listbox" aria-label="Board">
-    for index in 0..@board.cells.size { <Tile index={index}/> }
-    for index, clue in @board.clues key index { <Badge clue={clue}/> }
+  // The pointer that's drawing a selection, so that a second finger can't join in.
+  var dragger: Int? = none
+  live frame = frame_of(game.board)
+
+  fn drag(event: PointerEvent) {
+    if @dragger != some(event.id) { return }
+    point = @frame.point_at(Point { x: event.x, y: event.y }, event.width, event.height)
+    if cell_caught_at(game.board, point) is some(cell) { game.drag_over(cell) }
+  }
+
+  <svg
+    id="board"
+    viewBox={@frame.view_box()}
+    role="listbox"
+    aria-label="Board"
+    aria-multiselectable="true"
+    aria-activedescendant={game.selection.cursor.map(spot => spot.id())}
+    tabindex="0"
+    on.pointerdown={if event.target_is_self { game.deselect() }}
+    on.pointermove={drag(event)}
+    on.pointerup={@dragger = none}
+    on.pointercancel={@dragger = none}
+  >
+    <Tiles on.grab={@dragger = value}/>
+    <g class="drawing" aria-hidden="true">
+      <Outlines/>
+      <Marks/>
+    </g>
+    <Badges/>
   </svg>
-}
-
-view Tile(index: Int) {
-  live cell = @board.cells[index]
-
-  <g
-    class="tile"
-    class.given={@cell.given is not none}
-    role="option"
-    aria-label={cell_name(@board, index)}
-    transform={translation(center(@cell.place))}
-  >
-    <path d={cell_outline}/>
-    if @cell.given is some(number) { <text class="digit">"{number}"</text> }
-  </g>
-}
-
-view Badge(clue: Clue) {
-  <g
-    class="clue"
-    role="option"
-    aria-label={clue_name(@board, clue)}
-    transform={translation(center(clue.place))}
-  >
-    match clue.watch {
-      :line(direction) => <path
-        class="body"
-        d={line_badge}
-        transform="rotate({direction.degrees})"
-      />
-      :ring => {
-        <circle class="orbit" r="43"/>
-        <circle class="body" r="34"/>
-      }
-    }
-    <text>"{clue.missing}"</text>
-  </g>
 }

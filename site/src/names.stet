@@ -1,6 +1,23 @@
 // What cells and clues are called, for those who can't see the board.
 import ./board { Board, Clue }
 import ./hex { Direction }
+import ./sheet { Sheet }
+
+pub fn describe_cell(board: Board, sheet: Sheet, cell: Int) -> Text {
+  entry = sheet.entries[cell]
+  marks = entry.pencil.list().map(number => "{number}")
+  contents = if board.cells[cell].given is some(number) {
+    "given {number}"
+  } else if entry.ink is some(number) {
+    "{number}"
+  } else if marks.is_empty() {
+    "empty"
+  } else {
+    "penciled {marks.join(" ")}"
+  }
+
+  "{cell_name(board, cell)}: {contents}"
+}
 
 pub fn cell_name(board: Board, cell: Int) -> Text {
   row = board.cells[cell].place.r

@@ -1,0 +1,29 @@
+// What the page tests share. Cells and clues are numbered in reading order, from 0.
+import test_tabs { BrowserTab, css }
+
+pub fn cell(index: Int) -> Text { css("#cell-{index}") }
+
+pub fn write(tab: BrowserTab, index: Int, number: Int) {
+  tab.click(cell(index))
+  tab.press("{number}")
+}
+
+// The number that's drawn in each cell, with a dot for none.
+pub fn digits(tab: BrowserTab) -> Text {
+  List
+    .filled_by(tab.count(css(".tile")), index => {
+      tab.texts(css("[data-cell='{index}'] .digit")).first() else "."
+    })
+    .join("")
+}
+
+pub fn pencil_marks(tab: BrowserTab, index: Int) -> Text {
+  tab.texts(css("[data-cell='{index}'] .pencil")).join("")
+}
+
+// The cells that have an outline of this kind.
+pub fn outlined(tab: BrowserTab, kind: Str) -> List<Int> {
+  List
+    .filled_by(tab.count(css(".tile")), index => index)
+    .filter(index => tab.count(css(".outline.{kind}[data-cell='{index}']")) > 0)
+}

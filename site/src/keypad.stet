@@ -1,0 +1,64 @@
+// The tools, the numbers and the other buttons that change the sheet.
+import icons { Drawing, Icon }
+import ./game { Tool }
+
+pub view Keypad() {
+  <section class="keypad" aria-label="Keypad">
+    <div class="tools" role="group" aria-label="Tool">
+      for tool in Tool.all {
+        <button class="plain" aria-pressed={tool == game.tool} on.click={game.choose_tool(tool)}>
+          <Icon name={icon_of(tool)}/>
+          {tool.label}
+        </button>
+      }
+    </div>
+    <div class="numbers" data-tool={game.tool.name}>
+      for number in 0..game.board.number_count {
+        <button class="plain" data-number={number} on.click={game.enter(number)}>
+          <span>"{number}"</span>
+        </button>
+      }
+    </div>
+    <div class="edits">
+      <Edit
+        label="Erase"
+        icon={icons.eraser}
+        disabled={game.selection.cells.is_empty()}
+        on.click={game.erase()}
+      />
+      <Edit
+        label="Undo"
+        icon={icons.undo_2}
+        disabled={not game.history.can_undo()}
+        on.click={game.undo()}
+      />
+      <Edit
+        label="Redo"
+        icon={icons.redo_2}
+        disabled={not game.history.can_redo()}
+        on.click={game.redo()}
+      />
+      <Edit
+        label="Pencil all"
+        icon={icons.grip}
+        data-tip="Pencil in every number that no clue forbids"
+        on.click={game.pencil_all()}
+      />
+      <Edit
+        label="Start over"
+        icon={icons.rotate_ccw}
+        data-tip="Clear the board. Undo brings it back."
+        on.click={game.start_over()}
+      />
+    </div>
+  </section>
+}
+
+view Edit(label: Str, icon: Drawing, ...button) {
+  <button class="ghost" ...><Icon name={icon}/>{label}</button>
+}
+
+table icon_of(tool: Tool) -> Drawing {
+  :write  => icons.pen_tool
+  :pencil => icons.pencil
+}

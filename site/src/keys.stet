@@ -1,0 +1,51 @@
+// The keyboard. One list feeds both the keys and their help, so the two can't disagree.
+import widgets/shortcuts { Command, Listener }
+import ./game { Tool }
+import ./numbers { Number }
+import ./selection { Arrow }
+
+pub type Action = tool(Tool) | erase | deselect | undo | redo
+
+pub const commands: List<Command<Action>> = [
+  Command { id: :tool(:write), label: "Write numbers", keys: "w" },
+  Command { id: :tool(:pencil), label: "Make pencil marks", keys: "p" },
+  Command { id: :erase, label: "Erase", keys: "backspace" },
+  Command { id: :deselect, label: "Select nothing", keys: "escape" },
+  Command { id: :undo, label: "Undo", keys: "mod+z" },
+  Command { id: :redo, label: "Redo", keys: "mod+shift+z" },
+]
+
+var listener = Listener()
+
+pub fn press(event: KeyEvent) {
+  if @listener.press(event, commands) is some(action) { return run(action) }
+  if event.in_text_field or event.ctrl or event.meta or event.alt { return }
+  if arrow_of(event.key) is some(arrow) {
+    event.prevent_default()
+    Window.focus("board")
+    game.move(arrow, event.shift)
+  } else if event.key == "Delete" {
+    run(:erase)
+  } else if Number.of(event.key.to_int() else -1) is some(number) and not event.repeat {
+    // A second press takes a number out, so a held key would make it flicker.
+    game.enter(number)
+  }
+}
+
+table arrow_of(key: Str) -> Arrow? {
+  "ArrowLeft"  => some(:left)
+  "ArrowRight" => some(:right)
+  "ArrowUp"    => some(:up)
+  "ArrowDown"  => some(:down)
+  else         => none
+}
+
+fn run(action: Action) {
+  match action {
+    :tool(tool) => game.choose_tool(tool)
+    :erase => game.erase()
+    :deselect => game.deselect()
+    :undo => game.undo()
+    :redo => game.redo()
+  }
+}

@@ -1,0 +1,15 @@
+.tile {
+  fill: var(--tile);
+  stroke: var(--tile-edge);
+  stroke-width: 1.5;
+  cursor: pointer;
+  transition: fill 0.15s;
+}
+
+.tile:hover { stroke: var(--select); }
+.tile[data-number] { fill: color-mix(in srgb, var(--hue) 13%, var(--tile)); }
+.tile.given { fill: var(--tile-given); }
+
+.outline { fill: none; }
+.selected { stroke: var(--select); stroke-width: 5; }
+.cursor { stroke: var(--select); stroke-width: 2; stroke-dasharray: 5 5; }

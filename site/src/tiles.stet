@@ -1,0 +1,44 @@
+// The cells themselves, which take the presses, and the outlines that pick some of them out.
+import ./game
+import ./geometry { center, hexagon, translation }
+import ./names { describe_cell }
+import ./selection { Spot }
+
+const tile_shape = hexagon(54.0)
+const outline_shape = hexagon(52.0)
+
+// `on.grab` is sent the id of a pointer that has gone down on a cell.
+pub view Tiles(on.grab: Int) {
+  for index, cell in game.board.cells key index {
+    <path
+      id={Spot.cell(index).id()}
+      class="tile"
+      class.given={cell.given is not none}
+      data-number={game.written[index]}
+      role="option"
+      aria-label={describe_cell(game.board, game.sheet, index)}
+      aria-selected={game.selection.cells.has(index)}
+      d={tile_shape}
+      transform={translation(center(cell.place))}
+      on.pointerdown={
+        if event.button != 0 { return }
+        game.pick(:cell(index), event.shift or event.ctrl or event.meta)
+        on.grab(event.id)
+      }
+    />
+  }
+}
+
+pub view Outlines() {
+  for cell in game.selection.cells { <Outline kind="selected" cell={cell}/> }
+  if game.selection.cursor is some(:cell(cell)) { <Outline kind="cursor" cell={cell}/> }
+}
+
+view Outline(kind: Literal, cell: Int) {
+  <path
+    class="outline {kind}"
+    data-cell={cell}
+    d={outline_shape}
+    transform={translation(center(game.board.cells[cell].place))}
+  />
+}
