@@ -12,6 +12,8 @@
   --tile: light-dark(#fffefa, #292520);
   --tile-given: light-dark(#ece3ce, #3a342b);
   --tile-edge: light-dark(#d6c9ab, #4a4236);
+  --honey: #f2ae24;
+  --alarm: light-dark(#cb2a22, #ff7a6e);
   --select: light-dark(#2c2721, #fff7e6);
 }
 

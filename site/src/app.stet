@@ -1,6 +1,7 @@
 // The page's frame, which holds the board and the panel beside it.
 import site
 import widgets/tooltips { Tooltips }
+import ./coach { Coach }
 import ./game
 import ./honeycomb { Honeycomb }
 import ./keypad { Keypad }
@@ -26,6 +27,7 @@ view Page() {
       </section>
       <aside>
         <Keypad/>
+        <Coach/>
       </aside>
     </main>
     <Tooltips/>

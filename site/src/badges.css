@@ -1,6 +1,22 @@
 .clue { --body: var(--ink); --figure: var(--paper); cursor: pointer; }
+.done { --body: var(--tile-given); --figure: var(--muted-foreground); }
+.lit { --body: var(--honey); --figure: #2c2721; }
+.clue[aria-invalid="true"] { --body: var(--alarm); --figure: var(--paper); }
 
 .reach { fill: transparent; }
-.body { fill: var(--body); stroke: var(--body); stroke-width: 4; stroke-linejoin: round; }
+.cited .reach { stroke: var(--alarm); stroke-width: 3; stroke-dasharray: 7 6; }
+[aria-selected="true"] .reach { stroke: var(--select); stroke-width: 3; }
+
+.body {
+  fill: var(--body);
+  stroke: var(--body);
+  stroke-width: 4;
+  stroke-linejoin: round;
+  transition: fill 0.2s, stroke 0.2s;
+}
+
 .orbit { fill: none; stroke: var(--body); stroke-width: 2.5; }
-.clue > text { font-size: 38px; font-weight: 700; fill: var(--figure); }
+.clue > text { font-size: 36px; font-weight: 700; fill: var(--figure); }
+
+.pip { fill: none; stroke: var(--figure); stroke-width: 1.3; opacity: 0.7; }
+.pip.kept { fill: var(--figure); opacity: 1; }

@@ -1,9 +1,10 @@
 // The clues: a drop that points along its line, or a disc in the middle of its ring.
 import ./board { Clue }
 import ./game
-import ./geometry { center, translation }
+import ./geometry { center, polar, translation }
 import ./names { clue_name }
 import ./selection { Spot }
+import ./trouble { Fate, fate_of }
 
 const drop_shape = "M46 0 L23.7 23 A33 33 0 1 1 23.7 -23 Z"
 
@@ -12,9 +13,16 @@ pub view Badges() {
 }
 
 view Badge(index: Int, clue: Clue) {
+  live fates = clue.promised().map(number => fate_of(game.board, game.written, clue.area, number))
+  live is_broken = game.alarm.clues.has(index)
+
   <g
     id={Spot.clue(index).id()}
     class="clue"
+    class.done={not @is_broken and clue.area.all(cell => game.written[cell] is not none)}
+    class.lit={game.selection.clue() == some(index)}
+    class.cited={game.alarm.leans_on(game.board, index)}
+    aria-invalid={@is_broken}
     role="option"
     aria-label={clue_name(game.board, clue)}
     aria-selected={game.selection.cursor == some(:clue(index))}
@@ -33,6 +41,19 @@ view Badge(index: Int, clue: Clue) {
         <circle class="body" r="34"/>
       }
     }
-    <text>"{clue.missing}"</text>
+    <text y={if clue.missing == 0 { 0 } else { -4 }}>
+      "{clue.missing}"
+    </text>
+    for number, fate in @fates key number { <Pip number={number} count={@fates.size} fate={fate}/> }
   </g>
+}
+
+// There's a dot under a clue for each number that it promises, which fills once that's kept.
+view Pip(number: Int, count: Int, fate: Fate) {
+  <circle
+    class="pip"
+    class.kept={fate is :kept}
+    r="3.6"
+    transform={translation(polar(25.0, 90 + 12 * (count - 1) - 24 * number))}
+  />
 }

@@ -1,6 +1,6 @@
 // A board with its clues, and what it means to solve it.
 import ./hex { Direction, Hex }
-import ./numbers { Number, max_numbers, smallest_missing }
+import ./numbers { Number, NumberSet, max_numbers, smallest_missing }
 
 // A cell is known by its position in its board's list.
 pub data Cell { place: Hex, given: Number? = none }
@@ -33,6 +33,7 @@ pub fn watched_cells(cells: [Cell], place: Hex, watch: Watch) -> List<Int> {
 
 pub fn Clue.promises(self, number: Number) -> Bool { number < @missing }
 pub fn Clue.forbids(self, number: Number) -> Bool { number == @missing }
+pub fn Clue.promised(self) -> List<Number> { NumberSet.below(@missing).list() }
 
 // Whether the clue is right about a filled board.
 pub fn Clue.is_true_of(self, filling: [Number]) -> Bool {
@@ -55,14 +56,13 @@ pub fn Board.is_solved_by(self, filling: [Number]) -> Bool {
     and @clues.all(clue => clue.is_true_of(filling))
 }
 
-// The clues that forbid this number in this cell, by their positions.
-pub fn Board.clues_forbidding(self, cell: Int, number: Number) -> List<Int> {
-  var found = List<Int>()
-  for index, clue in @clues {
-    if clue.forbids(number) and clue.area.has(cell) { found.push(index) }
-  }
+// The clues that watch this cell, by their positions.
+pub fn Board.clues_watching(self, cell: Int) -> List<Int> {
+  List.filled_by(@clues.size, clue => clue).filter(clue => @clues[clue].area.has(cell))
+}
 
-  found
+pub fn Board.clues_forbidding(self, cell: Int, number: Number) -> List<Int> {
+  @clues_watching(cell).filter(clue => @clues[clue].forbids(number))
 }
 
 pub fn Board.is_forbidden(self, cell: Int, number: Number) -> Bool {

@@ -5,6 +5,8 @@ import ./level { Level, first_level }
 import ./numbers { Number }
 import ./selection { Arrow, Selection, Spot }
 import ./sheet { Sheet }
+import ./spotlight { trouble_spotlight }
+import ./trouble
 
 pub table Tool | label: Str {
   write        | "Write"
@@ -22,6 +24,15 @@ pub var tool = Tool.write
 
 pub live board = @puzzle.board
 pub live written = @sheet.written(@board)
+pub live troubles = trouble.troubles(@board, @written)
+pub live alarm = trouble_spotlight(@written, @troubles)
+
+// The clues that watch the selected cell.
+pub live watchers = if @selection.cells is [cell] {
+  @board.clues_watching(cell)
+} else {
+  List<Int>()
+}
 
 task follow_address {
   restart on @requested

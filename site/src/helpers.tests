@@ -27,3 +27,15 @@ pub fn outlined(tab: BrowserTab, kind: Str) -> List<Int> {
     .filled_by(tab.count(css(".tile")), index => index)
     .filter(index => tab.count(css(".outline.{kind}[data-cell='{index}']")) > 0)
 }
+
+pub fn clue(index: Int) -> Text { css("#clue-{index}") }
+
+// The clues whose areas are painted with a band of this kind.
+pub fn painted(tab: BrowserTab, kind: Str) -> List<Int> {
+  List
+    .filled_by(tab.count(css(".clue")), index => index)
+    .filter(index => tab.count(css(".band.{kind}[data-clue='{index}']")) > 0)
+}
+
+// The coach's heading, and then each of its paragraphs.
+pub fn coach_says(tab: BrowserTab) -> List<Text> { tab.texts(css(".coach h2, .coach p")) }

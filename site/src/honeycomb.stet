@@ -1,5 +1,6 @@
 // The board in SVG, as layers from the bottom up.
 import ./badges { Badges }
+import ./bands { Bands }
 import ./game
 import ./geometry { Point, cell_caught_at, frame_of }
 import ./marks { Marks }
@@ -31,6 +32,7 @@ pub view Honeycomb() {
   >
     <Tiles on.grab={@dragger = value}/>
     <g class="drawing" aria-hidden="true">
+      <Bands/>
       <Outlines/>
       <Marks/>
     </g>

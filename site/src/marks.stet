@@ -1,4 +1,5 @@
 // The numbers and the pencil marks in the cells.
+import ./deduction { Strike }
 import ./game
 import ./geometry { center, corner, translation }
 
@@ -18,4 +19,16 @@ pub view Marks() {
       }
     </g>
   }
+  for cross in game.alarm.crosses key (cross.cell, cross.number) { <Cross cross={cross}/> }
+}
+
+// A number that can't go in a cell, struck through in its own corner.
+view Cross(cross: Strike) {
+  live point = center(game.board.cells[cross.cell].place) + corner(cross.number)
+
+  <g class="cross" data-cell={cross.cell} transform={translation(@point)}>
+    <circle r="14"/>
+    <text>"{cross.number}"</text>
+    <path d="M-10 10 L10 -10"/>
+  </g>
 }

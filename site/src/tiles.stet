@@ -18,6 +18,7 @@ pub view Tiles(on.grab: Int) {
       role="option"
       aria-label={describe_cell(game.board, game.sheet, index)}
       aria-selected={game.selection.cells.has(index)}
+      aria-invalid={game.alarm.cells.has(index)}
       d={tile_shape}
       transform={translation(center(cell.place))}
       on.pointerdown={
@@ -30,6 +31,7 @@ pub view Tiles(on.grab: Int) {
 }
 
 pub view Outlines() {
+  for cell in game.alarm.cells { <Outline kind="blocking" cell={cell}/> }
   for cell in game.selection.cells { <Outline kind="selected" cell={cell}/> }
   if game.selection.cursor is some(:cell(cell)) { <Outline kind="cursor" cell={cell}/> }
 }

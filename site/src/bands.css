@@ -1,0 +1,7 @@
+.band { fill: none; stroke-width: 66; stroke-linecap: round; animation: paint 0.2s; }
+
+.watching { stroke: var(--honey); stroke-opacity: 0.11; }
+.chosen { stroke: var(--honey); stroke-opacity: 0.32; }
+.alarm { stroke: var(--alarm); stroke-opacity: 0.13; }
+
+@keyframes paint { from { stroke-opacity: 0; } }

@@ -1,0 +1,16 @@
+.note {
+  --accent: var(--tile-edge);
+  display: grid;
+  gap: 0.5rem;
+  padding: 0.9rem 1rem;
+  border: 1px solid var(--accent);
+  border-radius: 0.9rem;
+  background: color-mix(in srgb, var(--accent) 9%, var(--tile));
+  font-size: 0.97rem;
+  line-height: 1.45;
+}
+
+h2 { font-size: 1.25rem; }
+
+.trouble { --accent: var(--alarm); }
+.trouble h2 { color: var(--alarm); }
