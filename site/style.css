@@ -62,6 +62,14 @@ aside {
   overflow-y: auto;
 }
 
+h2.label {
+  margin-bottom: 0.4rem;
+  color: var(--muted-foreground);
+  font: 600 0.72rem var(--font-sans);
+  letter-spacing: 0.08em;
+  text-transform: uppercase;
+}
+
 @media (prefers-reduced-motion: reduce) {
   * { animation: none !important; transition: none !important; }
 }

@@ -3,6 +3,7 @@ import site
 import widgets/tooltips { Tooltips }
 import ./coach { Coach }
 import ./game
+import ./groups { GroupList }
 import ./honeycomb { Honeycomb }
 import ./keypad { Keypad }
 import ./keys
@@ -28,6 +29,7 @@ view Page() {
       <aside>
         <Keypad/>
         <Coach/>
+        <GroupList/>
       </aside>
     </main>
     <Tooltips/>

@@ -5,7 +5,7 @@
 
 .reach { fill: transparent; }
 .cited .reach { stroke: var(--alarm); stroke-width: 3; stroke-dasharray: 7 6; }
-[aria-selected="true"] .reach { stroke: var(--select); stroke-width: 3; }
+[aria-selected="true"] .body { stroke: var(--select); }
 
 .body {
   fill: var(--body);

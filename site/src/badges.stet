@@ -53,7 +53,7 @@ view Pip(number: Int, count: Int, fate: Fate) {
   <circle
     class="pip"
     class.kept={fate is :kept}
-    r="3.6"
-    transform={translation(polar(25.0, 90 + 12 * (count - 1) - 24 * number))}
+    r="3.4"
+    transform={translation(polar(24.0, 90 + 12 * (count - 1) - 24 * number))}
   />
 }

@@ -1,6 +1,6 @@
 .band { fill: none; stroke-width: 66; stroke-linecap: round; animation: paint 0.2s; }
 
-.watching { stroke: var(--honey); stroke-opacity: 0.11; }
+.watching { stroke: var(--honey); stroke-opacity: 0.09; }
 .chosen { stroke: var(--honey); stroke-opacity: 0.32; }
 .alarm { stroke: var(--alarm); stroke-opacity: 0.13; }
 

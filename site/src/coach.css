@@ -10,7 +10,8 @@
   line-height: 1.45;
 }
 
-h2 { font-size: 1.25rem; }
+h2 { margin: 0; font-size: 1.25rem; }
+p { margin: 0; }
 
 .trouble { --accent: var(--alarm); }
 .trouble h2 { color: var(--alarm); }

@@ -1,5 +1,6 @@
 // The card that says what's going on, with the most pressing thing first.
 import ./game
+import ./groups { PromiseButtons }
 import ./wording { explain_clue, explain_trouble, trouble_title }
 
 pub view Coach() {
@@ -12,6 +13,11 @@ pub view Coach() {
       clue = game.board.clues[index]
       <Note kind="reading" title="A clue of {clue.missing}">
         <p>{explain_clue(game.board, clue)}</p>
+        <PromiseButtons clue={clue}/>
+      </Note>
+    } else if game.tool == :group {
+      <Note kind="resting" title="Drawing a group">
+        <p>"Pick two or more cells, then choose the number that must lie somewhere among them."</p>
       </Note>
     } else {
       <Note kind="resting" title={game.level.title()}>

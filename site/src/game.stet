@@ -4,13 +4,14 @@ import extra/undo { History }
 import ./level { Level, first_level }
 import ./numbers { Number }
 import ./selection { Arrow, Selection, Spot }
-import ./sheet { Sheet }
+import ./sheet { Group, Sheet }
 import ./spotlight { trouble_spotlight }
-import ./trouble
+import ./trouble { fate_of }
 
 pub table Tool | label: Str {
   write        | "Write"
   pencil       | "Pencil"
+  group        | "Group"
 }
 
 live requested = Level.from_address(router.query("grade"), router.query("seed")) else first_level
@@ -20,7 +21,14 @@ pub var puzzle = @level.puzzle()
 pub var sheet = Sheet.blank(@puzzle.board)
 pub var history = History<Sheet>.new()
 pub var selection = Selection {}
-pub var tool = Tool.write
+var chosen_tool = Tool.write
+
+// A number that's written in several cells at once can only mean that it's in one of them.
+pub live tool = if @chosen_tool == :write and @selection.cells.size > 1 {
+  Tool.group
+} else {
+  @chosen_tool
+}
 
 pub live board = @puzzle.board
 pub live written = @sheet.written(@board)
@@ -47,14 +55,20 @@ fn open(chosen: Level) {
   @sheet = Sheet.blank(@puzzle.board)
   @history.clear()
   @selection = Selection {}
-  @tool = :write
+  @chosen_tool = :write
 }
 
-pub fn choose_tool(chosen: Tool) { @tool = chosen }
+pub fn choose_tool(tool: Tool) {
+  @chosen_tool = tool
+  if tool == :write and @selection.cells.last() is some(cell) {
+    @selection = Selection { ..@selection, cursor: :cell(cell), cells: [cell] }
+  }
+}
 
-// A press on a cell or a clue.
+// A press on a cell or a clue. With the Group tool, presses gather cells until a number is entered.
 pub fn pick(spot: Spot, is_adding: Bool) {
-  if spot is :cell(cell) and is_adding {
+  is_gathering = @chosen_tool == :group and not @selection.is_used
+  if spot is :cell(cell) and (is_adding or is_gathering) {
     @selection.toggle(cell)
   } else {
     @selection = Selection.of(spot)
@@ -65,23 +79,54 @@ pub fn drag_over(cell: Int) {
   if @selection.cursor != some(:cell(cell)) { @selection.extend(:cell(cell)) }
 }
 
+// With the Group tool, the cursor moves by itself, and Space picks the cell that it's on.
 pub fn move(arrow: Arrow, is_adding: Bool) {
   spot = if @selection.cursor is some(from) { from.toward(@board, arrow) } else { Spot.cell(0) }
-  if is_adding { @selection.extend(spot) } else { @selection = Selection.of(spot) }
+  if is_adding {
+    @selection.extend(spot)
+  } else if @chosen_tool == :group {
+    @selection.cursor = spot
+  } else {
+    @selection = Selection.of(spot)
+  }
 }
 
+pub fn pick_at_cursor() {
+  if @selection.cursor is some(spot) { pick(spot, false) }
+}
+
+pub fn select_group(group: Group) { @selection = Selection { cells: group.cells, is_used: true } }
 pub fn deselect() { @selection = Selection {} }
 
 pub fn enter(number: Number) {
+  if not can_enter(number) { return }
+  if @selection.clue() is some(clue) { return mark_promise(clue, number) }
   cells = @selection.cells
-  if number >= @board.number_count or cells.is_empty() { return }
   @selection.is_used = true
   match @tool {
     :write => change(it => it.toggle_ink(@board, cells[0], number))
     :pencil => change(it => it.toggle_pencil(@board, cells, number))
+    :group => toggle_group(Group { number, cells })
   }
 }
 
+pub fn can_enter(number: Number) -> Bool {
+  if @selection.clue() is some(clue) { return @board.clues[clue].promises(number) }
+  number < @board.number_count and @selection.cells.size >= if @tool == :group { 2 } else { 1 }
+}
+
+// Draws the homes of a clue's promise as a group, or if there's only one, selects it.
+fn mark_promise(clue: Int, number: Number) {
+  :open(homes) = fate_of(@board, @written, @board.clues[clue].area, number) else return
+  if homes is [home] {
+    @selection = Selection.of(:cell(home))
+    @chosen_tool = :write
+  } else {
+    toggle_group(Group { number, cells: homes })
+  }
+}
+
+pub fn toggle_group(group: Group) { change(it => it.toggle_group(group.cells, group.number)) }
 pub fn erase() { change(it => it.erase(@selection.cells)) }
 pub fn pencil_all() { change(it => it.pencil_all(@board)) }
 pub fn start_over() { change(it => it = Sheet.blank(@board)) }

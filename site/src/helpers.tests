@@ -22,10 +22,12 @@ pub fn pencil_marks(tab: BrowserTab, index: Int) -> Text {
 }
 
 // The cells that have an outline of this kind.
-pub fn outlined(tab: BrowserTab, kind: Str) -> List<Int> {
+pub fn outlined(tab: BrowserTab, kind: Str) -> List<Int> { cells_with(tab, ".outline.{kind}") }
+
+fn cells_with(tab: BrowserTab, selector: Str) -> List<Int> {
   List
     .filled_by(tab.count(css(".tile")), index => index)
-    .filter(index => tab.count(css(".outline.{kind}[data-cell='{index}']")) > 0)
+    .filter(index => tab.count(css("{selector}[data-cell='{index}']")) > 0)
 }
 
 pub fn clue(index: Int) -> Text { css("#clue-{index}") }
@@ -39,3 +41,8 @@ pub fn painted(tab: BrowserTab, kind: Str) -> List<Int> {
 
 // The coach's heading, and then each of its paragraphs.
 pub fn coach_says(tab: BrowserTab) -> List<Text> { tab.texts(css(".coach h2, .coach p")) }
+
+// The cells that have a bead of this number.
+pub fn beads(tab: BrowserTab, number: Int) -> List<Int> {
+  cells_with(tab, ".bead[data-number='{number}']")
+}

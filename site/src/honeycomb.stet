@@ -4,6 +4,7 @@ import ./bands { Bands }
 import ./game
 import ./geometry { Point, cell_caught_at, frame_of }
 import ./marks { Marks }
+import ./threads { Beads, Threads }
 import ./tiles { Outlines, Tiles }
 
 pub view Honeycomb() {
@@ -25,6 +26,7 @@ pub view Honeycomb() {
     aria-multiselectable="true"
     aria-activedescendant={game.selection.cursor.map(spot => spot.id())}
     tabindex="0"
+    on.keydown.space.prevent={game.pick_at_cursor()}
     on.pointerdown={if event.target_is_self { game.deselect() }}
     on.pointermove={drag(event)}
     on.pointerup={@dragger = none}
@@ -34,7 +36,9 @@ pub view Honeycomb() {
     <g class="drawing" aria-hidden="true">
       <Bands/>
       <Outlines/>
+      <Threads/>
       <Marks/>
+      <Beads/>
     </g>
     <Badges/>
   </svg>

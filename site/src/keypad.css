@@ -19,10 +19,20 @@ button { display: flex; align-items: center; justify-content: center; cursor: po
 }
 
 .numbers button:hover { background: color-mix(in srgb, var(--hue) 14%, var(--tile)); }
-.numbers [data-number]:disabled { opacity: 0.4; cursor: default; }
+.numbers [data-number]:disabled { opacity: 0.55; cursor: default; }
 
 /* The keys look like the marks that they make. */
 [data-tool="pencil"] span { font-size: 1.05rem; font-weight: 500; }
+
+[data-tool="group"] span {
+  width: 2rem;
+  border-radius: 50%;
+  background: var(--hue);
+  color: var(--tile);
+  font-size: 1.15rem;
+  line-height: 2rem;
+  text-align: center;
+}
 
 .edits button {
   flex-direction: column;

@@ -14,7 +14,12 @@ pub view Keypad() {
     </div>
     <div class="numbers" data-tool={game.tool.name}>
       for number in 0..game.board.number_count {
-        <button class="plain" data-number={number} on.click={game.enter(number)}>
+        <button
+          class="plain"
+          data-number={number}
+          disabled={not game.can_enter(number)}
+          on.click={game.enter(number)}
+        >
           <span>"{number}"</span>
         </button>
       }
@@ -61,4 +66,5 @@ view Edit(label: Str, icon: Drawing, ...button) {
 table icon_of(tool: Tool) -> Drawing {
   :write  => icons.pen_tool
   :pencil => icons.pencil
+  :group  => icons.waypoints
 }

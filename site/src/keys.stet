@@ -9,6 +9,7 @@ pub type Action = tool(Tool) | erase | deselect | undo | redo
 pub const commands: List<Command<Action>> = [
   Command { id: :tool(:write), label: "Write numbers", keys: "w" },
   Command { id: :tool(:pencil), label: "Make pencil marks", keys: "p" },
+  Command { id: :tool(:group), label: "Draw groups", keys: "g" },
   Command { id: :erase, label: "Erase", keys: "backspace" },
   Command { id: :deselect, label: "Select nothing", keys: "escape" },
   Command { id: :undo, label: "Undo", keys: "mod+z" },

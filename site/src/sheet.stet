@@ -9,6 +9,11 @@ pub data Entry { ink: Number? = none, pencil: NumberSet = NumberSet {} }
 // The second kind of mark, which says that `number` lies somewhere in these cells.
 pub data Group { number: Number, cells: List<Int> }
 
+// Whether one cell could keep both groups.
+pub fn Group.meets(self, other: Group) -> Bool {
+  @number == other.number and @cells.any(cell => other.cells.has(cell))
+}
+
 pub data Sheet { entries: List<Entry>, groups: List<Group> = [] }
 
 // The number that shows in each cell, whether it was given or written.

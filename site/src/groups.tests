@@ -1,0 +1,96 @@
+import test_tabs { BrowserTab, css, open_tab, role }
+import ./helpers { beads, cell, clue, digits, outlined, write }
+
+with test_tabs
+
+const sprout_lesson = "/?grade=sprout"
+
+fn draw(tab: BrowserTab, cells: [Int], number: Int) {
+  tab.click("Group")
+  for index in cells { tab.click(cell(index)) }
+
+  tab.press("{number}")
+  tab.click("Write")
+}
+
+fn listed(tab: BrowserTab) -> List<Text> { tab.texts(css("[aria-label='Your groups'] li")) }
+
+test "a group takes cells that needn't touch, and the next press starts a new one" {
+  tab = open_tab(sprout_lesson)
+  write(tab, 0, 0)
+  tab.click("Group")
+  for index in [4, 7, 9, 9] { tab.click(cell(index)) }
+
+  tab.press("2")
+  tab.press("0")
+  tab.click(cell(5))
+  expect beads(tab, 2) == [4, 7] and beads(tab, 0) == [4, 7]
+  expect outlined(tab, "selected") == [5]
+  expect listed(tab) == ["2 in 2 cells", "0 in 2 cells"]
+}
+
+test "one cell isn't a group" {
+  tab = open_tab(sprout_lesson)
+  tab.press("g")
+  write(tab, 4, 1)
+  expect tab.is_disabled(role(:button, "1")) and listed(tab).is_empty()
+  expect digits(tab) == "..........."
+}
+
+test "dragging through cells and then choosing a number draws a group" {
+  tab = open_tab(sprout_lesson)
+  tab.drag(cell(5), cell(6))
+  expect tab.attribute("Group", "aria-pressed") == some("true")
+  tab.press("1")
+  expect beads(tab, 1) == [5, 6] and digits(tab) == "..........."
+  write(tab, 0, 0)
+  expect digits(tab) == "0.........."
+}
+
+test "a group can be drawn with the keyboard alone" {
+  tab = open_tab(sprout_lesson)
+  for key in ["g", "right", "space", "right", "down", "right", "space", "0"] { tab.press(key) }
+
+  expect beads(tab, 0) == [0, 3]
+}
+
+test "a group shrinks as its cells fill, and leaves the board once it's kept" {
+  tab = open_tab(sprout_lesson)
+  draw(tab, [4, 5, 6], 0)
+  write(tab, 5, 1)
+  expect beads(tab, 0) == [4, 6] and listed(tab) == ["0 in 2 cells"]
+  write(tab, 4, 0)
+  expect beads(tab, 0).is_empty() and listed(tab) == ["0 is placed"]
+  tab.click("Erase")
+  expect beads(tab, 0) == [4, 6]
+}
+
+test "a group with no home left turns red, and can be removed" {
+  tab = open_tab(sprout_lesson)
+  draw(tab, [4, 5], 2)
+  expect tab.count(css(".thread.broken")) == 0
+  write(tab, 4, 0)
+  expect tab.count(css(".thread.broken")) == 1 and listed(tab) == ["2 has no home"]
+  tab.click("Remove 2 has no home")
+  expect tab.count(css(".thread")) == 0 and listed(tab).is_empty()
+}
+
+test "two groups of one number that meet are told apart" {
+  tab = open_tab(sprout_lesson)
+  draw(tab, [4, 5], 0)
+  draw(tab, [5, 6], 0)
+  draw(tab, [5, 6], 1)
+  expect tab.count(css(".thread")) == 3 and tab.count(css(".thread.dashed")) == 1
+}
+
+test "a clue draws its promise over just the cells that could keep it" {
+  tab = open_tab(sprout_lesson)
+  tab.click(clue(5))
+  tab.click("Mark the 2")
+  expect beads(tab, 2) == [4, 7]
+
+  // The top 3 has only one home for its 2.
+  tab.click(clue(0))
+  tab.click("Mark the 2")
+  expect outlined(tab, "selected") == [8] and listed(tab).size == 1
+}

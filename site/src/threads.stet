@@ -1,0 +1,77 @@
+// Groups, drawn as a bead in each cell with a thread through the beads. A bead sits in its number's
+// corner, so that groups of different numbers never hide each other.
+import ./board { Board }
+import ./game
+import ./geometry { Point, center, corner, translation }
+import ./numbers { Number }
+import ./sheet { Group }
+import ./trouble { Fate, fate_of }
+
+// A group that has been kept has nothing more to say.
+live groups = game.sheet.groups.filter(group => fate(group) is not :kept)
+
+// Where two threads of one number meet, one is dashed, or they'd look like a single group.
+pub view Threads() {
+  for index, group in @groups key index {
+    path = thread_path(beaded_cells(group).map(cell => bead_point(game.board, cell, group.number)))
+    <g
+      class="thread"
+      class.dashed={@groups[..index].count(other => group.meets(other)) % 2 == 1}
+      class.broken={fate(group) is :homeless}
+      data-number={group.number}
+    >
+      <path class="glow" d={path}/>
+      <path class="line" d={path}/>
+    </g>
+  }
+}
+
+// These are a layer of their own, so that no thread runs over one.
+pub view Beads() {
+  for index, group in @groups key index {
+    for cell in beaded_cells(group) {
+      <g
+        class="bead"
+        class.broken={fate(group) is :homeless}
+        data-number={group.number}
+        data-cell={cell}
+        transform={translation(bead_point(game.board, cell, group.number))}
+      >
+        <circle r="14.5"/>
+        <text>"{group.number}"</text>
+      </g>
+    }
+  }
+}
+
+fn fate(group: Group) -> Fate { fate_of(game.board, game.written, group.cells, group.number) }
+
+// A cell that has been filled drops out, unless that would leave nothing to see.
+fn beaded_cells(group: Group) -> List<Int> {
+  empty = group.cells.filter(cell => game.written[cell] is none)
+  if empty.is_empty() { group.cells } else { empty }
+}
+
+fn bead_point(board: Board, cell: Int, number: Number) -> Point {
+  center(board.cells[cell].place) + corner(number)
+}
+
+// Joins the beads by the shortest links. Each is bowed, so that it misses the same corner of any
+// cell that it passes over.
+fn thread_path(beads: [Point]) -> Text {
+  var joined = beads.first_items(1).list(), loose = beads[joined.size..].list(), path = ""
+  while nearest_pair(joined, loose) is some((from, to)) {
+    along = to - from
+    bend = (from + to) / 2.0 + Point { x: along.y, y: -along.x } * 0.2
+    path.add("M{from.coordinates()} Q{bend.coordinates()} {to.coordinates()} ")
+    loose.retain(bead => bead != to)
+    joined.push(to)
+  }
+
+  path
+}
+
+fn nearest_pair(joined: [Point], loose: [Point]) -> (Point, Point)? {
+  pairs = joined.flat_map(from => loose.map(to => (from, to)))
+  pairs.min_by(((from, to)) => (to - from).length().to_int_clamped(0, 10_000))
+}
