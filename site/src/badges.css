@@ -4,7 +4,7 @@
 .clue[aria-invalid="true"] { --body: var(--alarm); --figure: var(--paper); }
 
 .reach { fill: transparent; }
-.cited .reach { stroke: var(--alarm); stroke-width: 3; stroke-dasharray: 7 6; }
+.cited .reach { stroke: var(--alarm); stroke-width: 2; stroke-dasharray: 5 6; }
 [aria-selected="true"] .body { stroke: var(--select); }
 
 .body {
@@ -20,3 +20,6 @@
 
 .pip { fill: none; stroke: var(--figure); stroke-width: 1.3; opacity: 0.7; }
 .pip.kept { fill: var(--figure); opacity: 1; }
+
+.letter circle { fill: var(--ink); }
+.letter text { font-size: 20px; font-weight: 700; fill: var(--paper); }

@@ -15,13 +15,15 @@ pub view Badges() {
 view Badge(index: Int, clue: Clue) {
   live fates = clue.promised().map(number => fate_of(game.board, game.written, clue.area, number))
   live is_broken = game.alarm.clues.has(index)
+  live is_cited =
+    game.alarm.leans_on(game.board, index) or game.hint_light.leans_on(game.board, index)
 
   <g
     id={Spot.clue(index).id()}
     class="clue"
     class.done={not @is_broken and clue.area.all(cell => game.written[cell] is not none)}
-    class.lit={game.selection.clue() == some(index)}
-    class.cited={game.alarm.leans_on(game.board, index)}
+    class.lit={game.selection.clue() == some(index) or game.hint_light.clues.has(index)}
+    class.cited={@is_cited}
     aria-invalid={@is_broken}
     role="option"
     aria-label={clue_name(game.board, clue)}
@@ -45,6 +47,12 @@ view Badge(index: Int, clue: Clue) {
       "{clue.missing}"
     </text>
     for number, fate in @fates key number { <Pip number={number} count={@fates.size} fate={fate}/> }
+    if game.hint_light.letter_of(index) is some(letter) {
+      <g class="letter" transform="translate(-30 -30)">
+        <circle r="16"/>
+        <text>"{letter}"</text>
+      </g>
+    }
   </g>
 }
 

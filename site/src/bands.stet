@@ -4,7 +4,10 @@ import ./game
 import ./geometry { center, spacing }
 
 pub view Bands() {
-  for clue in game.watchers { <Band kind="watching" clue={clue}/> }
+  if game.hint_light.clues.is_empty() and game.troubles.is_empty() {
+    for clue in game.watchers { <Band kind="watching" clue={clue}/> }
+  }
+  for clue in game.hint_light.clues { <Band kind="hinted" clue={clue}/> }
   if game.selection.clue() is some(clue) { <Band kind="chosen" clue={clue}/> }
   for clue in game.alarm.clues { <Band kind="alarm" clue={clue}/> }
 }

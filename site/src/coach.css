@@ -1,4 +1,7 @@
+.coach { display: grid; gap: 0.6rem; outline: none; }
+
 .note {
+  position: relative;
   --accent: var(--tile-edge);
   display: grid;
   gap: 0.5rem;
@@ -15,3 +18,8 @@ p { margin: 0; }
 
 .trouble { --accent: var(--alarm); }
 .trouble h2 { color: var(--alarm); }
+
+.hint { --accent: var(--honey); }
+.verdict { font-weight: 600; }
+.primary { justify-self: start; }
+.close { position: absolute; top: 0.5rem; right: 0.5rem; }

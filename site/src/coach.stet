@@ -1,32 +1,54 @@
-// The card that says what's going on, with the most pressing thing first.
+// The notes that say what's going on, with the most pressing first.
+import icons { Icon }
+import ./explanation { Explanation }
 import ./game
 import ./groups { PromiseButtons }
 import ./wording { explain_clue, explain_trouble, trouble_title }
 
 pub view Coach() {
-  <section class="coach" aria-label="Coach" aria-live="polite">
+  <section class="coach" aria-label="Coach" aria-live="polite" tabindex="-1">
     if game.troubles.first() is some(trouble) {
       <Note kind="trouble" title={trouble_title(game.board, trouble)}>
         <p>{explain_trouble(game.board, game.written, trouble)}</p>
       </Note>
-    } else if game.selection.clue() is some(index) {
+    }
+    if game.selection.clue() is some(index) {
       clue = game.board.clues[index]
       <Note kind="reading" title="A clue of {clue.missing}">
         <p>{explain_clue(game.board, clue)}</p>
         <PromiseButtons clue={clue}/>
       </Note>
     } else if game.tool == :group {
-      <Note kind="resting" title="Drawing a group">
+      <Note kind="reading" title="Drawing a group">
         <p>"Pick two or more cells, then choose the number that must lie somewhere among them."</p>
       </Note>
-    } else {
-      <Note kind="resting" title={game.level.title()}>
-        <p>
-          "Fill every cell with a number from 0 to {game.board.number_count - 1}. Numbers may repeat. Press a clue to read it."
-        </p>
-      </Note>
     }
+    if game.explanation is some(explanation) { <HintNote explanation={explanation}/> }
   </section>
+}
+
+view HintNote(explanation: Explanation) {
+  <Note kind="hint" title={explanation.title}>
+    if game.help == :nudge {
+      <p>{explanation.nudge}</p>
+    } else {
+      for index, paragraph in explanation.answer key index {
+        <p class.verdict={index > 0}>{paragraph}</p>
+      }
+    }
+    <button class="primary small" on.click={game.follow_hint()}>
+      if game.help == :nudge {
+        "Show me"
+      } else if game.hint is some(:deduction(_)) {
+        "Fill it in"
+      } else {
+        "Take it out"
+      }
+    </button>
+    <button class="ghost icon small close" aria-label="Close the hint" on.click={game.close_hint()}>
+      <Icon name={icons.x}/>
+    </button>
+  </Note>
 }
 
 view Note(kind: Literal, title: Str, children: view()) {

@@ -1,11 +1,13 @@
 // The page's state. Other files read it, and change it only through the functions here.
 import router
 import extra/undo { History }
+import ./explanation { explain }
+import ./hints { Hint, hint_for }
 import ./level { Level, first_level }
 import ./numbers { Number }
 import ./selection { Arrow, Selection, Spot }
 import ./sheet { Group, Sheet }
-import ./spotlight { trouble_spotlight }
+import ./spotlight { Spotlight, trouble_spotlight }
 import ./trouble { fate_of }
 
 pub table Tool | label: Str {
@@ -13,6 +15,9 @@ pub table Tool | label: Str {
   pencil       | "Pencil"
   group        | "Group"
 }
+
+// How much of a hint shows. A guide shows all of it, and goes on to the next by itself.
+pub type Help = nudge | answer | guide
 
 live requested = Level.from_address(router.query("grade"), router.query("seed")) else first_level
 
@@ -22,6 +27,8 @@ pub var sheet = Sheet.blank(@puzzle.board)
 pub var history = History<Sheet>.new()
 pub var selection = Selection {}
 var chosen_tool = Tool.write
+pub var help = Help.guide
+pub var hint = opening_hint()
 
 // A number that's written in several cells at once can only mean that it's in one of them.
 pub live tool = if @chosen_tool == :write and @selection.cells.size > 1 {
@@ -34,6 +41,13 @@ pub live board = @puzzle.board
 pub live written = @sheet.written(@board)
 pub live troubles = trouble.troubles(@board, @written)
 pub live alarm = trouble_spotlight(@written, @troubles)
+pub live explanation = @hint.map(shown => explain(@board, @written, shown))
+
+pub live hint_light = match @explanation {
+  some(shown) if @help == :nudge => shown.light.clues_alone()
+  some(shown) => shown.light
+  none => Spotlight {}
+}
 
 // The clues that watch the selected cell.
 pub live watchers = if @selection.cells is [cell] {
@@ -56,6 +70,13 @@ fn open(chosen: Level) {
   @history.clear()
   @selection = Selection {}
   @chosen_tool = :write
+  @help = :guide
+  @hint = opening_hint()
+}
+
+// A lesson starts with its guide on.
+fn opening_hint() -> Hint? {
+  if @level.seed is none { hint_for(@puzzle, @sheet) } else { none }
 }
 
 pub fn choose_tool(tool: Tool) {
@@ -131,11 +152,49 @@ pub fn erase() { change(it => it.erase(@selection.cells)) }
 pub fn pencil_all() { change(it => it.pencil_all(@board)) }
 pub fn start_over() { change(it => it = Sheet.blank(@board)) }
 
-pub fn undo() { @history.undo(edit @sheet) }
-pub fn redo() { @history.redo(edit @sheet) }
+// The Hint button gives a nudge, and then the answer, but never changes the sheet.
+pub fn ask_for_hint() {
+  if @hint is none {
+    @hint = hint_for(@puzzle, @sheet)
+    @help = :nudge
+  } else if @help == :nudge {
+    @help = :answer
+  }
+}
+
+pub fn follow_hint() {
+  shown = @hint else return
+  if @help == :nudge { return ask_for_hint() }
+  change(it => shown.carry_out(edit it))
+  finish_hint()
+}
+
+pub fn close_hint() { @hint = none }
+
+fn finish_hint() {
+  @hint = if @help == :guide { hint_for(@puzzle, @sheet) } else { none }
+}
+
+pub fn undo() {
+  var earlier = @sheet
+  if @history.undo(edit earlier) { show(earlier) }
+}
+
+pub fn redo() {
+  var later = @sheet
+  if @history.redo(edit later) { show(later) }
+}
 
 fn change(make_change: fn(edit Sheet)) {
   var changed = @sheet
   make_change(edit changed)
-  if changed != @sheet { @history.record(replace(edit @sheet, changed)) }
+  if changed == @sheet { return }
+  @history.record(@sheet)
+  show(changed)
+}
+
+// Every change to the sheet comes through here, so a hint can't outlive what it was about.
+fn show(take changed: Sheet) {
+  before = replace(edit @sheet, changed)
+  if @hint is some(shown) and shown.is_spent(@puzzle, before, @sheet) { finish_hint() }
 }

@@ -59,3 +59,12 @@ pub fn Hint.carry_out(self, edit sheet: Sheet) {
     :deduction(found) => for finding in found.findings { finding.show(edit sheet) }
   }
 }
+
+// Whether a hint that was given for one sheet has nothing more to say about a later one. A
+// deduction stays while its pencil marks are being made, one key at a time.
+pub fn Hint.is_spent(self, puzzle: Puzzle, before: Sheet, after: Sheet) -> Bool {
+  :deduction(found) = self else return hint_for(puzzle, after) != some(self)
+  before.written(puzzle.board) != after.written(puzzle.board) or found.findings.all(finding => {
+    finding.is_shown(after) and after.entries[finding.cell].pencil == finding.numbers
+  })
+}

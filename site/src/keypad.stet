@@ -55,6 +55,7 @@ pub view Keypad() {
         data-tip="Clear the board. Undo brings it back."
         on.click={game.start_over()}
       />
+      <Edit label="Hint" icon={icons.lightbulb} on.click={game.ask_for_hint()}/>
     </div>
   </section>
 }

@@ -4,12 +4,13 @@ import ./game { Tool }
 import ./numbers { Number }
 import ./selection { Arrow }
 
-pub type Action = tool(Tool) | erase | deselect | undo | redo
+pub type Action = tool(Tool) | hint | erase | deselect | undo | redo
 
 pub const commands: List<Command<Action>> = [
   Command { id: :tool(:write), label: "Write numbers", keys: "w" },
   Command { id: :tool(:pencil), label: "Make pencil marks", keys: "p" },
   Command { id: :tool(:group), label: "Draw groups", keys: "g" },
+  Command { id: :hint, label: "Ask for a hint", keys: "h" },
   Command { id: :erase, label: "Erase", keys: "backspace" },
   Command { id: :deselect, label: "Select nothing", keys: "escape" },
   Command { id: :undo, label: "Undo", keys: "mod+z" },
@@ -44,6 +45,7 @@ table arrow_of(key: Str) -> Arrow? {
 fn run(action: Action) {
   match action {
     :tool(tool) => game.choose_tool(tool)
+    :hint => game.ask_for_hint()
     :erase => game.erase()
     :deselect => game.deselect()
     :undo => game.undo()

@@ -1,4 +1,4 @@
-// A small board for each grade, on which the only way to begin is the grade's new technique.
+// A small board for each grade, which begins with a technique that's new in that grade.
 import ./board { Board }
 import ./grades { Grade }
 import ./puzzle { Puzzle }

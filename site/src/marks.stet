@@ -19,7 +19,9 @@ pub view Marks() {
       }
     </g>
   }
-  for cross in game.alarm.crosses key (cross.cell, cross.number) { <Cross cross={cross}/> }
+  for index, cross in game.alarm.crosses + game.hint_light.crosses key index {
+    <Cross cross={cross}/>
+  }
 }
 
 // A number that can't go in a cell, struck through in its own corner.
@@ -28,7 +30,7 @@ view Cross(cross: Strike) {
 
   <g class="cross" data-cell={cross.cell} transform={translation(@point)}>
     <circle r="14"/>
-    <text>"{cross.number}"</text>
     <path d="M-10 10 L10 -10"/>
+    <text>"{cross.number}"</text>
   </g>
 }

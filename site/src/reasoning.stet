@@ -104,7 +104,7 @@ fn next_step(board: Board, grade: Grade, spares: [Step], options: Options) -> St
   spares.first_where(step => step.advances(board, options))
 }
 
-// Takes the step, and says what's left in each cell that it narrowed.
+// Takes the step, and says what's left in each cell that it bears on.
 fn follow(board: Board, written: Written, step: Step, edit options: Options) -> List<Finding> {
   proved require step.is_justified(board, options), keeps_completions(board, written, options)
   claim is_within(options, old options) and keeps_completions(board, written, options)
@@ -120,9 +120,12 @@ fn follow(board: Board, written: Written, step: Step, edit options: Options) -> 
     steps_are_sound(board, before, step, filling)
   }
 
+  // Where each cell keeps one promise, all of them are worth marking, even any that lost nothing.
+  is_full = not step.room.any(cell => step.is_shared(cell))
   var findings = List<Finding>()
   for cell, numbers in options {
-    if numbers != before[cell] { findings.push(Finding { cell, numbers }) }
+    is_crowded = is_full and step.room.has(cell) and written[cell] is none
+    if is_crowded or numbers != before[cell] { findings.push(Finding { cell, numbers }) }
   }
 
   findings

@@ -1,7 +1,7 @@
 // What the board highlights, apart from the selection.
 import ./board { Board }
 import ./deduction { Strike }
-import ./sheet { Written }
+import ./sheet { Group, Written }
 import ./trouble { Trouble }
 
 pub data Spotlight {
@@ -11,6 +11,20 @@ pub data Spotlight {
   cells: List<Int> = [],
   // The numbers that are drawn crossed out, where they can't go.
   crosses: List<Strike> = [],
+  // The promises that are drawn, in place of the player's groups.
+  groups: List<Group> = [],
+  // Whether the clues have letters, for the words to call them by.
+  is_lettered: Bool = false,
+}
+
+pub fn Spotlight.letter_of(self, clue: Int) -> Char? {
+  if not @is_lettered { return none }
+  Char('A' + u8(try @clues.find(clue)))
+}
+
+// Just the clues, which is all that a nudge gives away.
+pub fn Spotlight.clues_alone(self) -> Spotlight {
+  Spotlight { clues: @clues, is_lettered: @is_lettered }
 }
 
 // The broken clues and their blocking cells. An empty cell blocks a number by being barred to it,

@@ -7,8 +7,12 @@ import ./numbers { Number }
 import ./sheet { Group }
 import ./trouble { Fate, fate_of }
 
-// A group that has been kept has nothing more to say.
-live groups = game.sheet.groups.filter(group => fate(group) is not :kept)
+// A hint's promises take the place of the player's groups, and one that's kept has no more to say.
+live groups = if game.hint_light.groups.is_empty() {
+  game.sheet.groups.filter(group => fate(group) is not :kept)
+} else {
+  game.hint_light.groups
+}
 
 // Where two threads of one number meet, one is dashed, or they'd look like a single group.
 pub view Threads() {

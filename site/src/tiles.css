@@ -11,6 +11,7 @@
 .tile.given { fill: var(--tile-given); }
 
 .outline { fill: none; }
+.target { stroke: var(--honey); stroke-width: 9; }
 .blocking { stroke: var(--alarm); stroke-width: 5; fill: var(--alarm); fill-opacity: 0.08; }
 .selected { stroke: var(--select); stroke-width: 5; }
 .cursor { stroke: var(--select); stroke-width: 2; stroke-dasharray: 5 5; }

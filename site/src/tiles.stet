@@ -31,6 +31,7 @@ pub view Tiles(on.grab: Int) {
 }
 
 pub view Outlines() {
+  for cell in game.hint_light.cells { <Outline kind="target" cell={cell}/> }
   for cell in game.alarm.cells { <Outline kind="blocking" cell={cell}/> }
   for cell in game.selection.cells { <Outline kind="selected" cell={cell}/> }
   if game.selection.cursor is some(:cell(cell)) { <Outline kind="cursor" cell={cell}/> }

@@ -1,0 +1,132 @@
+// Puts a hint into words, and says what the board should light up for it.
+import ./board { Board }
+import ./deduction { Promise, Strike }
+import ./grades { Technique, technique_of }
+import ./hints { Hint }
+import ./numbers { NumberSet }
+import ./reasoning { Deduction }
+import ./sheet { Group, Written }
+import ./spotlight { Spotlight }
+import ./wording { listed, some_of }
+
+// A hint comes in two parts. The nudge says where to look, and the answer says what's there.
+pub data Explanation { title: Text, nudge: Text, answer: List<Text>, light: Spotlight }
+
+pub fn explain(board: Board, written: Written, hint: Hint) -> Explanation {
+  match hint {
+    :wrong_number(cell) => slip(
+      "One of your numbers isn’t in the solution.",
+      "The outlined number is wrong.",
+      Spotlight { cells: [cell] },
+    )
+    :wrong_pencil(cell) => slip(
+      "Some pencil marks leave out the number that belongs there.",
+      "The outlined cell’s pencil marks leave out the number that belongs there.",
+      Spotlight { cells: [cell] },
+    )
+    :wrong_group(group) => slip(
+      "One of your groups isn’t true.",
+      "None of the outlined cells holds a {group.number}.",
+      Spotlight { cells: group.cells, groups: [group] },
+    )
+    :deduction(found) if found.step.promises.is_empty() => explain_last_number(board, found)
+    :deduction(found) => explain_promises(board, written, found)
+  }
+}
+
+fn slip(nudge: Str, answer: Str, light: Spotlight) -> Explanation {
+  Explanation { title: "A slip", nudge, answer: [answer], light }
+}
+
+fn explain_last_number(board: Board, found: Deduction) -> Explanation {
+  cell = found.findings[0].cell
+  barred =
+    NumberSet.below(board.number_count).list().filter(number => board.is_forbidden(cell, number))
+  Explanation {
+    title: Technique.last_number.title,
+    nudge: "Look for a cell where the lit clues forbid all but one number.",
+    answer: [
+      "The lit clues forbid {some_of(barred)} where they meet, and this board’s numbers stop at {board.number_count - 1}.",
+      conclusion(found),
+    ],
+    light: Spotlight {
+      clues: barred.flat_map(number => board.clues_forbidding(cell, number)),
+      cells: [cell],
+      crosses: barred.map(number => Strike { cell, number }),
+    },
+  }
+}
+
+fn explain_promises(board: Board, written: Written, found: Deduction) -> Explanation {
+  technique = technique_of(found.step) else panic("no grade lists this step")
+  light = promise_spotlight(board, written, found)
+  needs = light.clues.map(clue => {
+    numbers =
+      found.step.promises.filter(promise => promise.clue == clue).map(promise => promise.number)
+    "{name_of(light, clue)} needs {some_of(numbers)}"
+  })
+
+  names = listed(light.clues.map(clue => name_of(light, clue)), "and")
+  reasons = "{listed(needs, "and")}. {crosses_note(board, light)}{argument(technique, found)}"
+  Explanation {
+    title: technique.title,
+    nudge: "Look at {names}. Where can each promised number still go?",
+    answer: [reasons[..1].upper_ascii() + reasons[1..], conclusion(found)],
+    light,
+  }
+}
+
+fn name_of(light: Spotlight, clue: Int) -> Text {
+  if light.letter_of(clue) is some(letter) { "clue {letter}" } else { "the lit clue" }
+}
+
+fn promise_spotlight(board: Board, written: Written, found: Deduction) -> Spotlight {
+  var light = Spotlight { cells: found.findings.map(finding => finding.cell) }
+  for promise in found.step.promises {
+    light.clues.push_unique(promise.clue)
+    light.groups.push(Group { number: promise.number, cells: promise.homes })
+    for cell in board.clues[promise.clue].area {
+      if written[cell] is none and not promise.homes.has(cell) {
+        light.crosses.push_unique(Strike { cell, number: promise.number })
+      }
+    }
+  }
+
+  light.is_lettered = light.clues.size > 1
+  light
+}
+
+fn crosses_note(board: Board, light: Spotlight) -> Str {
+  forbidden = light.crosses.count(cross => board.is_forbidden(cross.cell, cross.number))
+  if light.crosses.is_empty() { return "" }
+  if forbidden == light.crosses.size {
+    return "What’s crossed out is forbidden by a circled clue. "
+  }
+
+  if forbidden == 0 {
+    return "What’s crossed out was ruled out by an earlier step. "
+  }
+
+  "What’s crossed out is forbidden by a circled clue, or was ruled out by an earlier step. "
+}
+
+fn argument(technique: Technique, found: Deduction) -> Text {
+  crowd = "That’s {found.step.promises.size} promises in {found.step.room.size} cells"
+  match technique {
+    :last_number | :only_home => "It has just one home left."
+    :tight_fit | :crossed_pair => "{crowd}, which leaves no room for anything else."
+    :squeeze => "{crowd}, and no cell can keep two. Each cell has to keep one that runs through it."
+    :shared_home => "{crowd}, and a cell can only keep two where threads of one number meet. Any other number in an outlined cell would leave too few cells for them."
+  }
+}
+
+fn conclusion(found: Deduction) -> Text {
+  choices =
+    found.findings.map(finding => listed(finding.numbers.list().map(number => "{number}"), "or"))
+  if choices is [only] { return "So the outlined cell must be {only}." }
+  if choices.all(choice => choice == choices[0]) {
+    return "So each outlined cell must be {choices[0]}."
+  }
+
+  "So in reading order, the outlined cells must be {choices.join("; ")}."
+}

@@ -1,0 +1,100 @@
+import test_tabs { css, open_tab }
+import ./helpers { beads, cell, coach_says, digits, outlined, painted, pencil_marks, write }
+
+with test_tabs
+
+test "the first lesson explains a last number, and moves on to an only home" {
+  tab = open_tab("/?grade=sprout")
+  expect coach_says(tab) == [
+    "Last number",
+    "The lit clues forbid a 1, a 2 and a 3 where they meet, and this board’s numbers stop at 3.",
+    "So the outlined cell must be 0.",
+  ]
+  expect painted(tab, "hinted") == [1, 3, 7] and outlined(tab, "target") == [0]
+  write(tab, 0, 0)
+  write(tab, 1, 0)
+  expect coach_says(tab) == [
+    "Only home",
+    "The lit clue needs a 2. What’s crossed out is forbidden by a circled clue. It has just one home left.",
+    "So the outlined cell must be 2.",
+  ]
+  expect painted(tab, "hinted") == [0] and outlined(tab, "target") == [8]
+  expect tab.texts(css(".cross[data-cell='5']")) == ["2"] and tab.count(css(".cross")) == 1
+  expect tab.count(css("#clue-3.cited")) == 1
+}
+
+test "a crossed pair names both clues, and stays up while it's being penciled" {
+  tab = open_tab("/?grade=bud")
+  expect coach_says(tab) == [
+    "Crossed pair",
+    "Clue A needs a 2 and clue B needs a 1. What’s crossed out is forbidden by a circled clue. That’s 2 promises in 2 cells, which leaves no room for anything else.",
+    "So each outlined cell must be 1 or 2.",
+  ]
+  expect tab.texts(css("#clue-3 .letter, #clue-5 .letter")) == ["A", "B"]
+  expect beads(tab, 1) == [5, 6] and beads(tab, 2) == [5, 6]
+  tab.press("p")
+  for (index, number) in [(5, 1), (5, 2), (6, 1)] { write(tab, index, number) }
+
+  expect coach_says(tab)[0] == "Crossed pair"
+  tab.press("2")
+  expect coach_says(tab)[1].contains("ruled out by an earlier step")
+    and outlined(tab, "target") == [4]
+}
+
+test "the other lessons open with their own conclusions" {
+  (grade, title, verdict, cells) = each(
+    ("leaf", "Tight fit", "So each outlined cell must be 0 or 1.", [0, 3].list()),
+    ("bloom", "Squeeze", "So each outlined cell must be 0 or 2.", [2, 5, 6, 8].list()),
+    ("honey", "Shared home", "So the outlined cell must be 0.", [6].list()),
+  )
+  tab = open_tab("/?grade={grade}")
+  expect coach_says(tab)[0] == title and coach_says(tab)[2] == verdict
+  expect outlined(tab, "target") == cells
+}
+
+test "a hint nudges, then answers, and only changes the board when it's told to" {
+  tab = open_tab("/?grade=sprout&seed=1")
+  blank = digits(tab)
+  expect coach_says(tab).is_empty()
+  tab.click("Hint")
+  expect painted(tab, "hinted").size > 0 and outlined(tab, "target").is_empty()
+  for _ in 0..3 { tab.press("h") }
+
+  [target] = outlined(tab, "target") else panic("no cell is outlined")
+  expect digits(tab) == blank
+  tab.click("Fill it in")
+  expect digits(tab)[target] == "11020100200232111"[target] and coach_says(tab).is_empty()
+  tab.click("Undo")
+  expect digits(tab) == blank
+}
+
+test "a hint points out a wrong number that hasn't broken a clue yet" {
+  tab = open_tab("/?grade=sprout")
+  tab.click("Close the hint")
+  write(tab, 3, 3)
+  expect coach_says(tab).is_empty()
+  tab.click("Hint")
+  tab.click("Show me")
+  expect coach_says(tab) == ["A slip", "The outlined number is wrong."]
+  expect outlined(tab, "target") == [3]
+  tab.click("Take it out")
+  expect digits(tab) == "..........."
+}
+
+test "a hint goes when the number that it relied on is undone" {
+  tab = open_tab("/?grade=sprout")
+  tab.click("Fill it in")
+  tab.click("Close the hint")
+  tab.click("Hint")
+  expect coach_says(tab).size == 2
+  tab.click("Undo")
+  expect coach_says(tab).is_empty() and painted(tab, "hinted").is_empty()
+}
+
+test "filling in a pair trims the pencil marks that are there" {
+  tab = open_tab("/?grade=leaf")
+  tab.click("Pencil all")
+  expect pencil_marks(tab, 3) == "012"
+  tab.click("Fill it in")
+  expect pencil_marks(tab, 3) == "01"
+}
