@@ -1,5 +1,7 @@
 // The clues: a drop that points along its line, or a disc in the middle of its ring.
 import ./board { Clue }
+import ./advice
+import ./controls
 import ./game
 import ./geometry { center, polar, translation }
 import ./names { clue_name }
@@ -15,21 +17,20 @@ pub view Badges() {
 view Badge(index: Int, clue: Clue) {
   live fates = clue.promised().map(number => fate_of(game.board, game.written, clue.area, number))
   live is_broken = game.alarm.clues.has(index)
-  live is_cited =
-    game.alarm.leans_on(game.board, index) or game.hint_light.leans_on(game.board, index)
+  live is_cited = game.alarm.leans_on(game.board, index) or advice.light.leans_on(game.board, index)
 
   <g
     id={Spot.clue(index).id()}
     class="clue"
     class.done={not @is_broken and clue.area.all(cell => game.written[cell] is not none)}
-    class.lit={game.selection.clue() == some(index) or game.hint_light.clues.has(index)}
+    class.lit={controls.selection.clue() == some(index) or advice.light.clues.has(index)}
     class.cited={@is_cited}
     aria-invalid={@is_broken}
     role="option"
     aria-label={clue_name(game.board, clue)}
-    aria-selected={game.selection.cursor == some(:clue(index))}
+    aria-selected={controls.selection.cursor == some(:clue(index))}
     transform={translation(center(clue.place))}
-    on.pointerdown={game.pick(:clue(index), false)}
+    on.pointerdown={controls.pick(:clue(index), false)}
   >
     <circle class="reach" r="48"/>
     match clue.watch {
@@ -47,7 +48,7 @@ view Badge(index: Int, clue: Clue) {
       "{clue.missing}"
     </text>
     for number, fate in @fates key number { <Pip number={number} count={@fates.size} fate={fate}/> }
-    if game.hint_light.letter_of(index) is some(letter) {
+    if advice.light.letter_of(index) is some(letter) {
       <g class="letter" transform="translate(-30 -30)">
         <circle r="16"/>
         <text>"{letter}"</text>

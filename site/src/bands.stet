@@ -1,14 +1,16 @@
 // Strokes of a highlighter over the cells that a clue watches.
 import ./board { Board, Clue }
+import ./advice
+import ./controls
 import ./game
 import ./geometry { center, spacing }
 
 pub view Bands() {
-  if game.hint_light.clues.is_empty() and game.troubles.is_empty() {
-    for clue in game.watchers { <Band kind="watching" clue={clue}/> }
+  if advice.light.clues.is_empty() and game.troubles.is_empty() {
+    for clue in controls.watchers { <Band kind="watching" clue={clue}/> }
   }
-  for clue in game.hint_light.clues { <Band kind="hinted" clue={clue}/> }
-  if game.selection.clue() is some(clue) { <Band kind="chosen" clue={clue}/> }
+  for clue in advice.light.clues { <Band kind="hinted" clue={clue}/> }
+  if controls.selection.clue() is some(clue) { <Band kind="chosen" clue={clue}/> }
   for clue in game.alarm.clues { <Band kind="alarm" clue={clue}/> }
 }
 

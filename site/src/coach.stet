@@ -1,6 +1,8 @@
 // The notes that say what's going on, with the most pressing first.
 import icons { Icon }
 import ./explanation { Explanation }
+import ./advice
+import ./controls
 import ./game
 import ./groups { PromiseButtons }
 import ./wording { explain_clue, explain_trouble, trouble_title }
@@ -12,40 +14,40 @@ pub view Coach() {
         <p>{explain_trouble(game.board, game.written, trouble)}</p>
       </Note>
     }
-    if game.selection.clue() is some(index) {
+    if controls.selection.clue() is some(index) {
       clue = game.board.clues[index]
       <Note kind="reading" title="A clue of {clue.missing}">
         <p>{explain_clue(game.board, clue)}</p>
         <PromiseButtons clue={clue}/>
       </Note>
-    } else if game.tool == :group {
+    } else if controls.tool == :group {
       <Note kind="reading" title="Drawing a group">
         <p>"Pick two or more cells, then choose the number that must lie somewhere among them."</p>
       </Note>
     }
-    if game.explanation is some(explanation) { <HintNote explanation={explanation}/> }
+    if advice.explanation is some(explanation) { <HintNote explanation={explanation}/> }
   </section>
 }
 
 view HintNote(explanation: Explanation) {
   <Note kind="hint" title={explanation.title}>
-    if game.help == :nudge {
+    if advice.help == :nudge {
       <p>{explanation.nudge}</p>
     } else {
       for index, paragraph in explanation.answer key index {
         <p class.verdict={index > 0}>{paragraph}</p>
       }
     }
-    <button class="primary small" on.click={game.follow_hint()}>
-      if game.help == :nudge {
+    <button class="primary small" on.click={advice.follow()}>
+      if advice.help == :nudge {
         "Show me"
-      } else if game.hint is some(:deduction(_)) {
+      } else if advice.hint is some(:deduction(_)) {
         "Fill it in"
       } else {
         "Take it out"
       }
     </button>
-    <button class="ghost icon small close" aria-label="Close the hint" on.click={game.close_hint()}>
+    <button class="ghost icon small close" aria-label="Close the hint" on.click={advice.close()}>
       <Icon name={icons.x}/>
     </button>
   </Note>

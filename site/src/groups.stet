@@ -1,6 +1,7 @@
 // The list of the player's groups, and the buttons that draw a clue's promises as groups.
 import icons { Icon }
 import ./board { Clue }
+import ./controls
 import ./game
 import ./sheet { Group }
 import ./trouble { Fate, fate_of }
@@ -25,7 +26,7 @@ view GroupChip(group: Group) {
     class.broken={@fate is :homeless}
     data-number={group.number}
   >
-    <button class="plain" data-tip="Select its cells" on.click={game.select_group(group)}>
+    <button class="plain" data-tip="Select its cells" on.click={controls.select_group(group)}>
       <b>"{group.number}"</b>
       " {standing(group, @fate)}"
     </button>
@@ -53,7 +54,9 @@ pub view PromiseButtons(clue: Clue) {
         class.drawn={game.sheet.groups.has(Group { number, cells: homes })}
         data-number={number}
       >
-        <button class="plain" on.click={game.enter(number)}>"Mark the " <b>"{number}"</b></button>
+        <button class="plain" on.click={controls.enter(number)}>
+          "Mark the " <b>"{number}"</b>
+        </button>
       </li>
     }
   </ul>

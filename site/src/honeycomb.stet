@@ -1,6 +1,7 @@
 // The board in SVG, as layers from the bottom up.
 import ./badges { Badges }
 import ./bands { Bands }
+import ./controls
 import ./game
 import ./geometry { Point, cell_caught_at, frame_of }
 import ./marks { Marks }
@@ -15,7 +16,7 @@ pub view Honeycomb() {
   fn drag(event: PointerEvent) {
     if @dragger != some(event.id) { return }
     point = @frame.point_at(Point { x: event.x, y: event.y }, event.width, event.height)
-    if cell_caught_at(game.board, point) is some(cell) { game.drag_over(cell) }
+    if cell_caught_at(game.board, point) is some(cell) { controls.drag_over(cell) }
   }
 
   <svg
@@ -24,10 +25,10 @@ pub view Honeycomb() {
     role="listbox"
     aria-label="Board"
     aria-multiselectable="true"
-    aria-activedescendant={game.selection.cursor.map(spot => spot.id())}
+    aria-activedescendant={controls.selection.cursor.map(spot => spot.id())}
     tabindex="0"
-    on.keydown.space.prevent={game.pick_at_cursor()}
-    on.pointerdown={if event.target_is_self { game.deselect() }}
+    on.keydown.space.prevent={controls.pick_at_cursor()}
+    on.pointerdown={if event.target_is_self { controls.deselect() }}
     on.pointermove={drag(event)}
     on.pointerup={@dragger = none}
     on.pointercancel={@dragger = none}

@@ -1,24 +1,30 @@
 // The tools, the numbers and the other buttons that change the sheet.
 import icons { Drawing, Icon }
-import ./game { Tool }
+import ./advice
+import ./controls { Tool }
+import ./game
 
 pub view Keypad() {
   <section class="keypad" aria-label="Keypad">
     <div class="tools" role="group" aria-label="Tool">
       for tool in Tool.all {
-        <button class="plain" aria-pressed={tool == game.tool} on.click={game.choose_tool(tool)}>
+        <button
+          class="plain"
+          aria-pressed={tool == controls.tool}
+          on.click={controls.choose_tool(tool)}
+        >
           <Icon name={icon_of(tool)}/>
           {tool.label}
         </button>
       }
     </div>
-    <div class="numbers" data-tool={game.tool.name}>
+    <div class="numbers" data-tool={controls.tool.name}>
       for number in 0..game.board.number_count {
         <button
           class="plain"
           data-number={number}
-          disabled={not game.can_enter(number)}
-          on.click={game.enter(number)}
+          disabled={not controls.can_enter(number)}
+          on.click={controls.enter(number)}
         >
           <span>"{number}"</span>
         </button>
@@ -28,8 +34,8 @@ pub view Keypad() {
       <Edit
         label="Erase"
         icon={icons.eraser}
-        disabled={game.selection.cells.is_empty()}
-        on.click={game.erase()}
+        disabled={controls.selection.cells.is_empty()}
+        on.click={controls.erase()}
       />
       <Edit
         label="Undo"
@@ -55,7 +61,7 @@ pub view Keypad() {
         data-tip="Clear the board. Undo brings it back."
         on.click={game.start_over()}
       />
-      <Edit label="Hint" icon={icons.lightbulb} on.click={game.ask_for_hint()}/>
+      <Edit label="Hint" icon={icons.lightbulb} on.click={advice.ask()}/>
     </div>
   </section>
 }

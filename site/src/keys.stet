@@ -1,6 +1,8 @@
 // The keyboard. One list feeds both the keys and their help, so the two can't disagree.
 import widgets/shortcuts { Command, Listener }
-import ./game { Tool }
+import ./advice
+import ./controls { Tool }
+import ./game
 import ./numbers { Number }
 import ./selection { Arrow }
 
@@ -25,12 +27,12 @@ pub fn press(event: KeyEvent) {
   if arrow_of(event.key) is some(arrow) {
     event.prevent_default()
     Window.focus("board")
-    game.move(arrow, event.shift)
+    controls.move(arrow, event.shift)
   } else if event.key == "Delete" {
     run(:erase)
   } else if Number.of(event.key.to_int() else -1) is some(number) and not event.repeat {
     // A second press takes a number out, so a held key would make it flicker.
-    game.enter(number)
+    controls.enter(number)
   }
 }
 
@@ -44,10 +46,10 @@ table arrow_of(key: Str) -> Arrow? {
 
 fn run(action: Action) {
   match action {
-    :tool(tool) => game.choose_tool(tool)
-    :hint => game.ask_for_hint()
-    :erase => game.erase()
-    :deselect => game.deselect()
+    :tool(tool) => controls.choose_tool(tool)
+    :hint => advice.ask()
+    :erase => controls.erase()
+    :deselect => controls.deselect()
     :undo => game.undo()
     :redo => game.redo()
   }

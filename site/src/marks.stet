@@ -1,5 +1,6 @@
 // The numbers and the pencil marks in the cells.
 import ./deduction { Strike }
+import ./advice
 import ./game
 import ./geometry { center, corner, translation }
 
@@ -19,7 +20,7 @@ pub view Marks() {
       }
     </g>
   }
-  for index, cross in game.alarm.crosses + game.hint_light.crosses key index {
+  for index, cross in game.alarm.crosses + advice.light.crosses key index {
     <Cross cross={cross}/>
   }
 }

@@ -1,6 +1,7 @@
 // Groups, drawn as a bead in each cell with a thread through the beads. A bead sits in its number's
 // corner, so that groups of different numbers never hide each other.
 import ./board { Board }
+import ./advice
 import ./game
 import ./geometry { Point, center, corner, translation }
 import ./numbers { Number }
@@ -8,10 +9,10 @@ import ./sheet { Group }
 import ./trouble { Fate, fate_of }
 
 // A hint's promises take the place of the player's groups, and one that's kept has no more to say.
-live groups = if game.hint_light.groups.is_empty() {
+live groups = if advice.light.groups.is_empty() {
   game.sheet.groups.filter(group => fate(group) is not :kept)
 } else {
-  game.hint_light.groups
+  advice.light.groups
 }
 
 // Where two threads of one number meet, one is dashed, or they'd look like a single group.

@@ -1,4 +1,6 @@
 // The cells themselves, which take the presses, and the outlines that pick some of them out.
+import ./advice
+import ./controls
 import ./game
 import ./geometry { center, hexagon, translation }
 import ./names { describe_cell }
@@ -17,13 +19,13 @@ pub view Tiles(on.grab: Int) {
       data-number={game.written[index]}
       role="option"
       aria-label={describe_cell(game.board, game.sheet, index)}
-      aria-selected={game.selection.cells.has(index)}
+      aria-selected={controls.selection.cells.has(index)}
       aria-invalid={game.alarm.cells.has(index)}
       d={tile_shape}
       transform={translation(center(cell.place))}
       on.pointerdown={
         if event.button != 0 { return }
-        game.pick(:cell(index), event.shift or event.ctrl or event.meta)
+        controls.pick(:cell(index), event.shift or event.ctrl or event.meta)
         on.grab(event.id)
       }
     />
@@ -31,10 +33,10 @@ pub view Tiles(on.grab: Int) {
 }
 
 pub view Outlines() {
-  for cell in game.hint_light.cells { <Outline kind="target" cell={cell}/> }
+  for cell in advice.light.cells { <Outline kind="target" cell={cell}/> }
   for cell in game.alarm.cells { <Outline kind="blocking" cell={cell}/> }
-  for cell in game.selection.cells { <Outline kind="selected" cell={cell}/> }
-  if game.selection.cursor is some(:cell(cell)) { <Outline kind="cursor" cell={cell}/> }
+  for cell in controls.selection.cells { <Outline kind="selected" cell={cell}/> }
+  if controls.selection.cursor is some(:cell(cell)) { <Outline kind="cursor" cell={cell}/> }
 }
 
 view Outline(kind: Literal, cell: Int) {
