@@ -1,5 +1,6 @@
 // The page's frame, which holds the board and the panel beside it.
 import site
+import widgets/toasts { ToastList }
 import widgets/tooltips { Tooltips }
 import ./coach { Coach }
 import ./game
@@ -33,5 +34,6 @@ view Page() {
       </aside>
     </main>
     <Tooltips/>
+    <ToastList/>
   </div>
 }

@@ -19,7 +19,7 @@ p { margin: 0; }
 .trouble { --accent: var(--alarm); }
 .trouble h2 { color: var(--alarm); }
 
-.hint { --accent: var(--honey); }
+.hint, .solved { --accent: var(--honey); }
 .verdict { font-weight: 600; }
 .primary { justify-self: start; }
 .close { position: absolute; top: 0.5rem; right: 0.5rem; }

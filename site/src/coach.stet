@@ -9,6 +9,7 @@ import ./wording { explain_clue, explain_trouble, trouble_title }
 
 pub view Coach() {
   <section class="coach" aria-label="Coach" aria-live="polite" tabindex="-1">
+    if game.is_solved { <SolvedNote/> }
     if game.troubles.first() is some(trouble) {
       <Note kind="trouble" title={trouble_title(game.board, trouble)}>
         <p>{explain_trouble(game.board, game.written, trouble)}</p>
@@ -27,6 +28,23 @@ pub view Coach() {
     }
     if advice.explanation is some(explanation) { <HintNote explanation={explanation}/> }
   </section>
+}
+
+view SolvedNote() {
+  live next = game.level.next()
+
+  <Note kind="solved" title="Every promise kept">
+    <p>
+      if game.level.seed is none {
+        "You’ve finished this lesson."
+      } else {
+        "You’ve solved {game.level.title()}."
+      }
+    </p>
+    <a class="button primary" href={@next.address()}>
+      "Play {@next.title()}" <Icon name={icons.arrow_right}/>
+    </a>
+  </Note>
 }
 
 view HintNote(explanation: Explanation) {

@@ -1,36 +1,49 @@
 // The puzzle that's open, and the player's work on it.
 import router
 import extra/undo { History }
+import widgets/toasts
 import ./advice
 import ./controls
 import ./level { Level, first_level }
+import ./hints
+import ./progress
 import ./sheet { Group, Sheet }
 import ./spotlight { trouble_spotlight }
 import ./trouble
 
-live requested = Level.from_address(router.query("grade"), router.query("seed")) else first_level
+live requested = Level.from_address(router.query("grade"), router.query("seed"))
 
-pub var level = @requested
+pub var level = @requested else progress.last_level else first_level
 pub var puzzle = @level.puzzle()
-pub var sheet = Sheet.blank(@puzzle.board)
+pub var sheet = progress.sheet_for(@level, @puzzle)
 pub var history = History<Sheet>.new()
 
 pub live board = @puzzle.board
 pub live written = @sheet.written(@board)
+pub live is_solved = hints.is_solved(@puzzle, @sheet)
 pub live troubles = trouble.troubles(@board, @written)
 pub live alarm = trouble_spotlight(@written, @troubles)
 
 task follow_address {
   restart on @requested
 
-  if @requested != @level { open(@requested) }
+  chosen = @requested else {
+    if router.query("grade") is not none {
+      toasts.show("That address doesn’t name a puzzle.", kind: :warning)
+    }
+
+    return router.replace(@level.address())
+  }
+
+  if chosen != @level { open(chosen) }
+  progress.remember(chosen)
 }
 
 // Everything changes together, so that no view sees one puzzle's marks on another's board.
 fn open(chosen: Level) {
   @level = chosen
   @puzzle = chosen.puzzle()
-  @sheet = Sheet.blank(@puzzle.board)
+  @sheet = progress.sheet_for(chosen, @puzzle)
   @history.clear()
   controls.reset()
   advice.reset()
@@ -60,5 +73,15 @@ pub fn change(make_change: fn(edit Sheet)) {
 
 fn show(take changed: Sheet) {
   before = replace(edit @sheet, changed)
+  progress.save(@level, @sheet, @is_solved)
   advice.notice_change(before)
+  if @is_solved { controls.reset() }
+}
+
+// Takes in another tab's work on this puzzle. The history goes, or Undo would erase that work.
+pub fn catch_up() {
+  saved = progress.sheet_for(@level, @puzzle)
+  if saved == @sheet { return }
+  @history.clear()
+  advice.notice_change(replace(edit @sheet, saved))
 }

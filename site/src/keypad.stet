@@ -61,7 +61,7 @@ pub view Keypad() {
         data-tip="Clear the board. Undo brings it back."
         on.click={game.start_over()}
       />
-      <Edit label="Hint" icon={icons.lightbulb} on.click={advice.ask()}/>
+      <Edit label="Hint" icon={icons.lightbulb} disabled={game.is_solved} on.click={advice.ask()}/>
     </div>
   </section>
 }

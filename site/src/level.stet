@@ -20,6 +20,9 @@ pub fn Level.address(self) -> Href {
   if @seed is some(seed) { "?grade={@grade.name}&seed={seed}" } else { "?grade={@grade.name}" }
 }
 
+// What its work is saved under.
+pub fn Level.key(self) -> Text { "{@grade.name}-{@seed else 0}" }
+
 pub fn Level.title(self) -> Text {
   if @seed is some(seed) { "{@grade.title} {seed}" } else { "{@grade.title} lesson" }
 }

@@ -20,6 +20,7 @@ a:hover { color: var(--ink); }
 .seeds { justify-content: center; }
 .seeds a { min-width: 2.25rem; height: 2.25rem; padding: 0 0.6rem; }
 .seeds a[aria-current] { color: var(--ink); box-shadow: inset 0 0 0 2px var(--ink); }
+.seeds .solved { background: var(--honey); color: #2c2721; }
 .seeds input { width: 5.5rem; border-radius: 2rem; text-align: center; background: none; }
 
 @media (max-width: 480px) {

@@ -5,11 +5,15 @@ import ./game
 import ./generator { Seed, max_seed }
 import ./grades { Grade }
 import ./level { Level, course }
+import ./progress
 
 pub view GradeLinks() {
   <nav class="grades" aria-label="Grades">
     for grade in Grade.all {
-      <a href={Level { grade }.address()} aria-current={if grade == game.level.grade { "true" }}>
+      <a
+        href={progress.next_in(grade).address()}
+        aria-current={if grade == game.level.grade { "true" }}
+      >
         {grade.title}
       </a>
     }
@@ -21,7 +25,10 @@ pub view SeedLinks() {
     for index, level in course(game.level.grade) key index {
       <a
         href={level.address()}
-        aria-label={level.title()}
+        class.solved={progress.is_solved(level)}
+        aria-label={
+          if progress.is_solved(level) { "{level.title()}, solved" } else { level.title() }
+        }
         aria-current={if level == game.level { "page" }}
       >
         if level.seed is some(seed) { "{seed}" } else { "Lesson" }

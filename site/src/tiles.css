@@ -10,6 +10,14 @@
 .tile[data-number] { fill: color-mix(in srgb, var(--hue) 13%, var(--tile)); }
 .tile.given { fill: var(--tile-given); }
 
+/* A wave of color runs across a finished board. */
+.tile.solved { fill: color-mix(in srgb, var(--hue) 30%, var(--tile)); animation: flood 0.9s backwards; }
+
+@keyframes flood {
+  from { fill: color-mix(in srgb, var(--hue) 13%, var(--tile)); }
+  35% { fill: var(--honey); }
+}
+
 .outline { fill: none; }
 .target { stroke: var(--honey); stroke-width: 9; }
 .blocking { stroke: var(--alarm); stroke-width: 5; fill: var(--alarm); fill-opacity: 0.08; }

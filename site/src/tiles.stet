@@ -16,6 +16,8 @@ pub view Tiles(on.grab: Int) {
       id={Spot.cell(index).id()}
       class="tile"
       class.given={cell.given is not none}
+      class.solved={game.is_solved}
+      style.animation-delay="{90 * cell.place.distance(game.board.cells[0].place)}ms"
       data-number={game.written[index]}
       role="option"
       aria-label={describe_cell(game.board, game.sheet, index)}

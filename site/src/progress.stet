@@ -1,0 +1,41 @@
+// What's kept in the browser between visits.
+import json { Json }
+import storage
+import ./game
+import ./level { Level, course }
+import ./grades { Grade }
+import ./puzzle { Puzzle }
+import ./sheet { Sheet }
+
+// Both collections go by a level's key.
+data Saved { sheets: Map<Text, Sheet> = Map(), solved: Set<Text> = Set(), last: Level? = none }
+Saved is Json
+
+live store = storage.slot("smallest-missing-number", Saved {}, on.outside_change: game.catch_up())
+
+pub live last_level = @store.value.last
+
+pub fn is_solved(level: Level) -> Bool { @store.value.solved.has(level.key()) }
+
+// Where a grade's link leads: the first of its course that's still to be solved.
+pub fn next_in(grade: Grade) -> Level {
+  course(grade).first_where(level => not is_solved(level)) else Level { grade }
+}
+
+pub fn sheet_for(level: Level, puzzle: Puzzle) -> Sheet {
+  if @store.value.sheets.get(level.key()) is some(sheet) and sheet.fits(puzzle.board) {
+    return sheet
+  }
+
+  Sheet.blank(puzzle.board)
+}
+
+pub fn remember(level: Level) { @store.change(saved => saved.last = level) }
+
+// A puzzle keeps its tick if it's started over.
+pub fn save(level: Level, sheet: Sheet, is_finished: Bool) {
+  @store.change(saved => {
+    saved.sheets[level.key()] = sheet
+    if is_finished { saved.solved.add(level.key()) }
+  })
+}

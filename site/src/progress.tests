@@ -1,0 +1,90 @@
+import test_tabs { BrowserTab, css, open_blank_tab, open_tab }
+import ./helpers { beads, clue, coach_says, digits, outlined, pencil_marks, write }
+
+with test_tabs
+
+const sprout_lesson = "/?grade=sprout"
+
+fn solve_lesson(tab: BrowserTab) {
+  for index, number in [0, 0, 0, 1, 2, 1, 1, 0, 2, 2, 2] { write(tab, index, number) }
+}
+
+test "solving a puzzle ticks it off and offers the next" {
+  tab = open_tab(sprout_lesson)
+  solve_lesson(tab)
+  expect coach_says(tab) == ["Every promise kept", "You’ve finished this lesson."]
+  expect tab.texts(css(".seeds .solved")) == ["Lesson"] and tab.is_disabled("Hint")
+  tab.click("Play Sprout 1")
+  expect tab.address() == "/?grade=sprout&seed=1" and coach_says(tab).is_empty()
+  tab.click("Leaf")
+  tab.click("Sprout")
+  expect tab.address() == "/?grade=sprout&seed=1"
+}
+
+test "a full board with one wrong number isn't solved" {
+  tab = open_tab(sprout_lesson)
+  for index, number in [0, 0, 0, 1, 2, 1, 1, 0, 2, 2, 0] { write(tab, index, number) }
+
+  expect coach_says(tab)[0] == "No home for a 2" and tab.count(css(".solved")) == 0
+  expect outlined(tab, "blocking") == [0, 6, 10]
+}
+
+test "a puzzle that's started over keeps its tick" {
+  tab = open_tab(sprout_lesson)
+  solve_lesson(tab)
+  tab.click("Start over")
+  tab.reload()
+  expect digits(tab) == "..........." and tab.texts(css(".seeds .solved")) == ["Lesson"]
+}
+
+test "each puzzle keeps its numbers, pencil marks and groups, and the last one reopens" {
+  tab = open_tab(sprout_lesson)
+  tab.click("Close the hint")
+  write(tab, 0, 0)
+  tab.press("p")
+  write(tab, 3, 1)
+  tab.click(clue(5))
+  tab.press("2")
+  tab.click("Bud")
+  write(tab, 0, 0)
+  tab.visit("/")
+  expect tab.address() == "/?grade=bud" and digits(tab) == "0......2..."
+  tab.click("Sprout")
+  tab.click("Close the hint")
+  expect digits(tab) == "0.........." and pencil_marks(tab, 3) == "1" and beads(tab, 2) == [4, 7]
+}
+
+test "two tabs share a puzzle, and Undo in one can't erase the other's work" {
+  (first, second, elsewhere) =
+    (open_tab(sprout_lesson), open_tab(sprout_lesson), open_tab("/?grade=bud"))
+  write(first, 0, 0)
+  write(elsewhere, 0, 0)
+  expect first.is_enabled("Undo")
+  write(second, 1, 0)
+  expect digits(first) == "00........." and first.is_disabled("Undo")
+  expect coach_says(first)[0] == "Only home" and elsewhere.address() == "/?grade=bud"
+}
+
+test "saved work that's damaged, or doesn't fit, gives a clean board" {
+  tab = open_blank_tab()
+  tab.store(
+    :local,
+    "smallest-missing-number",
+    each("[1,", `{"sheets":{"sprout-0":{"entries":[{"ink":1}]}}}`),
+  )
+  tab.visit(sprout_lesson)
+  write(tab, 1, 0)
+  expect digits(tab) == ".0........."
+}
+
+test "the puzzle can still be played when nothing can be saved" {
+  tab = open_tab(sprout_lesson)
+  tab.set_storage_full(true)
+  solve_lesson(tab)
+  expect coach_says(tab)[0] == "Every promise kept"
+}
+
+test "an address that names no puzzle says so, and opens another" {
+  tab = open_tab("/?grade=bud&seed=0")
+  expect tab.is_visible("That address doesn’t name a puzzle.") and tab.address() == sprout_lesson
+}
