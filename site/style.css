@@ -47,11 +47,11 @@ body { background: var(--paper); color: var(--ink); }
 .masthead { display: flex; align-items: center; gap: 1rem; }
 .masthead hgroup { flex: 1; }
 .masthead h1 { font-size: 1.75rem; line-height: 1.15; }
-.masthead p { color: var(--muted-foreground); }
+hgroup p { color: var(--muted-foreground); }
 
 main { display: grid; grid-template: minmax(0, 1fr) / minmax(0, 1fr) 24rem; gap: 2rem; }
 
-.table { display: grid; grid-template: auto minmax(0, 1fr) / minmax(0, 1fr); gap: 0.5rem; }
+.table { display: grid; grid-template: auto auto minmax(0, 1fr) / minmax(0, 1fr); gap: 0.6rem; }
 
 aside {
   display: flex;
@@ -75,10 +75,12 @@ h2.label {
 }
 
 @media (max-width: 860px) {
-  .page { display: block; height: auto; max-width: 36rem; padding: 0.6rem 0.6rem 2rem; }
-  .masthead { flex-wrap: wrap; gap: 0.5rem; margin-bottom: 0.5rem; }
+  .page { display: block; height: auto; min-height: 0; max-width: 36rem; padding: 0.4rem 0.6rem 0; }
+  .masthead { flex-wrap: wrap; gap: 0.2rem; margin-bottom: 0.4rem; }
   .masthead h1 { font-size: 1.25rem; }
-  .masthead p { display: none; }
+  hgroup p { display: none; }
   .masthead nav { order: 1; width: 100%; }
-  main { grid-template: auto / minmax(0, 1fr); gap: 0.5rem; }
+  main { display: flex; flex-direction: column; gap: 0.6rem; }
+  .table { display: flex; flex-direction: column; gap: 0.4rem; }
+  aside { display: contents; }
 }

@@ -8,6 +8,8 @@ import ./groups { GroupList }
 import ./honeycomb { Honeycomb }
 import ./keypad { Keypad }
 import ./keys
+import ./rules_dialog { RulesButton }
+import ./teaching { Caption, TechniqueList }
 import ./shelf { GradeLinks, SeedLinks }
 
 const config = site.Config { base: "./" }
@@ -20,17 +22,20 @@ view Page() {
         <h1>"The Smallest Missing Number"</h1>
         <p>"Each clue is the lowest number that its line or ring doesn’t have."</p>
       </hgroup>
+      <RulesButton/>
       <GradeLinks/>
     </header>
     <main>
       <section class="table" aria-label="Puzzle">
         <SeedLinks/>
+        <Caption/>
         <Honeycomb key={game.level.title()}/>
       </section>
       <aside>
         <Keypad/>
         <Coach/>
         <GroupList/>
+        <TechniqueList/>
       </aside>
     </main>
     <Tooltips/>

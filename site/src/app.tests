@@ -30,3 +30,39 @@ test "any seed can be typed in, but not one that's out of range" {
   tab.press("enter")
   expect tab.address() == "/?grade=sprout&seed=4821"
 }
+
+test "each grade lists its own techniques and those before it" {
+  tab = open_tab("/?grade=sprout&seed=1")
+  expect tab.texts(css("summary span")) == ["Last number", "Only home"]
+  tab.click("Bud")
+  expect tab.texts(css("summary span")) == ["Last number", "Only home", "Tight fit", "Crossed pair"]
+}
+
+test "the caption gives the board's range of numbers, and the keypad has just those" {
+  tab = open_tab("/?grade=leaf&seed=1")
+  expect tab.has_text(css(".caption"), "from 0 to 4.")
+  expect tab.texts(css(".numbers button")) == ["0", "1", "2", "3", "4"]
+}
+
+test "the sample line in the rules follows its cells, and keys there don't reach the board" {
+  tab = open_tab("/")
+  tab.click(css("#cell-0"))
+  tab.click("How to play")
+  expect tab.texts(css("output, .rules .reading")) == ["3", "There’s a 0, a 1 and a 2, but no 3."]
+  tab.click("Sample cell 4: 2")
+  expect tab.texts(css("output")) == ["2"]
+  tab.click("Sample cell 3: 0")
+  expect tab.texts(css("output, .rules .reading"))
+    == ["0", "There’s no 0, so nothing else matters."]
+  tab.press("0")
+  tab.click("Close")
+  expect tab.count(css(".digit")) == 0
+}
+
+test "the largest board and the keypad fit on a phone together" {
+  tab = open_tab("/?grade=honey&seed=1")
+  tab.resize(each(360, 390), 740)
+  expect not tab.overflows_horizontally(css("html"))
+  expect not tab.bounding_box(css("#board")).overlaps(tab.bounding_box(css(".keypad")))
+  expect tab.bounding_box(css("#cell-0")).width >= 32.0
+}

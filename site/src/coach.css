@@ -1,4 +1,5 @@
 .coach { display: grid; gap: 0.6rem; outline: none; }
+.coach:empty { margin-top: -0.6rem; }
 
 .note {
   position: relative;
@@ -23,3 +24,9 @@ p { margin: 0; }
 .verdict { font-weight: 600; }
 .primary { justify-self: start; }
 .close { position: absolute; top: 0.5rem; right: 0.5rem; }
+
+@media (max-width: 860px) {
+  .note { gap: 0.3rem; padding: 0.6rem 0.75rem; font-size: 0.9rem; line-height: 1.35; }
+  h2 { font-size: 1.1rem; }
+  .close { top: 0.2rem; right: 0.2rem; }
+}

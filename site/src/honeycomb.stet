@@ -21,6 +21,7 @@ pub view Honeycomb() {
 
   <svg
     id="board"
+    class.small={game.level.seed is none}
     viewBox={@frame.view_box()}
     role="listbox"
     aria-label="Board"

@@ -42,3 +42,27 @@ button { display: flex; align-items: center; justify-content: center; cursor: po
   font-size: 0.78rem;
   white-space: nowrap;
 }
+
+/* On a narrow screen the keypad stays under the thumb, while the notes scroll behind it. */
+@media (max-width: 860px) {
+  .keypad {
+    position: sticky;
+    bottom: 0;
+    z-index: 1;
+    order: 1;
+    gap: 0.3rem;
+    margin-inline: -0.6rem;
+    padding: 0.4rem 0.6rem 0.1rem;
+    border-top: 1px solid var(--tile-edge);
+    background: var(--paper);
+  }
+
+  .tools button { height: 1.9rem; }
+  .numbers button { height: 2.8rem; font-size: 1.5rem; }
+  .edits button { padding: 0.2rem 0; font-size: 0.72rem; }
+}
+
+/* A phone on its side has no height to spare for that. */
+@media (max-height: 500px) {
+  .keypad { position: static; order: 0; }
+}

@@ -1,0 +1,91 @@
+// "How to play", with a line of cells to try the rule on.
+import icons { Icon }
+import widgets/dialog { Dialog }
+import widgets/shortcuts
+import ./keys
+import ./numbers { Number, NumberSet, smallest_missing }
+import ./wording { some_of }
+
+pub view RulesButton() {
+  var is_open = false
+
+  <button class="ghost" aria-label="How to play" on.click={@is_open = true}>
+    <Icon name={icons.circle_help}/>
+    <span class="wide-only">"How to play"</span>
+  </button>
+  if @is_open {
+    <Dialog class="rules" aria-label="Rules" on.close={@is_open = false}>
+      <header>
+        <h2>"How to play"</h2>
+        <button class="ghost icon" aria-label="Close" on.click={@is_open = false}>
+          <Icon name={icons.x}/>
+        </button>
+      </header>
+      <Rules/>
+    </Dialog>
+  }
+}
+
+view Rules() {
+  <p>
+    "A clue shows the "
+    <b>"smallest number that’s missing"</b>
+    " from the cells it watches. Press these cells to change them, and watch the clue."
+  </p>
+  <SampleLine/>
+  <ul>
+    <li>
+      "A "
+      <b>"drop"</b>
+      " watches the whole line that it points along, past any disc on the way. A "
+      <b>"disc"</b>
+      " watches the ring of six cells round it."
+    </li>
+    <li>
+      "Numbers may repeat, and a clue says nothing about larger numbers. There’s one solution, and you never need to guess."
+    </li>
+    <li>"A clue has a dot for each number that it promises, which fills when that’s there."</li>
+    <li>
+      <b>"Pencil marks"</b>
+      " note what a cell might be. A "
+      <b>"group"</b>
+      " notes that a number must lie somewhere in several cells: drag through them, and choose the number."
+    </li>
+  </ul>
+  <div class="wide-only">
+    <h3>"Keys"</h3>
+    <p>
+      "The arrows move, and the digits enter numbers. Shift selects several cells, and so does Space when you’re drawing a group."
+    </p>
+    <shortcuts.Sheet commands={keys.commands}/>
+  </div>
+}
+
+const sample_limit = 5
+
+view SampleLine() {
+  var numbers: List<Number> = [1, 4, 0, 2]
+  live missing = smallest_missing(@numbers)
+
+  <div class="sample">
+    <output aria-label="The clue"><span>"{@missing}"</span></output>
+    for index, number in @numbers key index {
+      <button
+        class="plain"
+        data-number={number}
+        aria-label="Sample cell {index + 1}: {number}"
+        on.click={@numbers[index] = (@numbers[index] + 1) % sample_limit}
+      >
+        "{number}"
+      </button>
+    }
+  </div>
+  <p class="reading" role="status">{reading(@numbers)}</p>
+}
+
+fn reading(numbers: [Number]) -> Text {
+  missing = smallest_missing(numbers)
+  present = NumberSet.below(missing).list()
+  if missing == 0 { return "There’s no 0, so nothing else matters." }
+  "There’s {some_of(present)}, but no {missing}."
+}
