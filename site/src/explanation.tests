@@ -98,3 +98,36 @@ test "filling in a pair trims the pencil marks that are there" {
   tab.click("Fill it in")
   expect pencil_marks(tab, 3) == "01"
 }
+
+test "filling in a pair completes marks that were half made" {
+  tab = open_tab("/?grade=leaf")
+  tab.press("p")
+  write(tab, 0, 0)
+  tab.click("Fill it in")
+  expect pencil_marks(tab, 0) == "01" and pencil_marks(tab, 3) == "01"
+}
+
+test "starting a lesson over brings its guide back to the first step" {
+  tab = open_tab("/?grade=leaf")
+  tab.click("Fill it in")
+  expect coach_says(tab)[0] == "Only home"
+  tab.click("Start over")
+  expect coach_says(tab)[0] == "Tight fit"
+}
+
+test "hints alone finish the hardest grade, and name only its techniques" {
+  set_time_limit(120s)
+  tab = open_tab("/?grade=honey&seed=1")
+  listed = tab.texts(css("summary span"))
+  var named = Set<Text>()
+  while tab.is_enabled("Hint") {
+    tab.click("Hint")
+    tab.click("Show me")
+    named.add(coach_says(tab)[0])
+    tab.click("Fill it in")
+  }
+
+  expect digits(tab) == "30210241321043132121342300221002"
+  expect named.has("Shared home")
+  for title in named { expect listed.has(title) }
+}

@@ -51,7 +51,11 @@ fn open(chosen: Level) {
 
 pub fn toggle_group(group: Group) { change(it => it.toggle_group(group.cells, group.number)) }
 pub fn pencil_all() { change(it => it.pencil_all(@board)) }
-pub fn start_over() { change(it => it = Sheet.blank(@board)) }
+
+pub fn start_over() {
+  change(it => it = Sheet.blank(@board))
+  advice.reset()
+}
 
 pub fn undo() {
   var earlier = @sheet

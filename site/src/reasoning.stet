@@ -140,14 +140,6 @@ pub fn Finding.is_shown(self, sheet: Sheet) -> Bool {
 }
 
 pub fn Finding.show(self, edit sheet: Sheet) {
-  if @is_shown(sheet) { return }
   edit entry = sheet.entries[@cell]
-  if @numbers.single() is some(number) {
-    entry.ink = number
-    return
-  }
-
-  // The player may have ruled out more than the hint has, and keeps that work.
-  common = NumberSet.matching(number => @numbers.has(number) and entry.pencil.has(number))
-  entry.pencil = if common.list().is_empty() { @numbers } else { common }
+  if @numbers.single() is some(number) { entry.ink = number } else { entry.pencil = @numbers }
 }
