@@ -9,9 +9,9 @@
 
   --paper: light-dark(#f8f2e4, #191714);
   --ink: light-dark(#2c2721, #efe6d4);
-  --tile: light-dark(#fffefa, #292520);
-  --tile-given: light-dark(#ece3ce, #3a342b);
-  --tile-edge: light-dark(#d6c9ab, #4a4236);
+  --tile: light-dark(#fffefa, #2e2923);
+  --tile-given: light-dark(#ece3ce, #40392f);
+  --tile-edge: light-dark(#d6c9ab, #665b49);
   --honey: #f2ae24;
   --alarm: light-dark(#cb2a22, #ff7a6e);
   --select: light-dark(#2c2721, #fff7e6);

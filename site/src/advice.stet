@@ -34,6 +34,8 @@ pub fn ask() {
   } else if @help == :nudge {
     @help = :answer
   }
+
+  Window.scroll_into_view("coach")
 }
 
 pub fn follow() {

@@ -1,4 +1,4 @@
-import test_tabs { css, open_tab, role }
+import test_tabs { css, open_tab, role, wait }
 
 with test_tabs
 
@@ -65,4 +65,21 @@ test "the largest board and the keypad fit on a phone together" {
   expect not tab.overflows_horizontally(css("html"))
   expect not tab.bounding_box(css("#board")).overlaps(tab.bounding_box(css(".keypad")))
   expect tab.bounding_box(css("#cell-0")).width >= 32.0
+}
+
+test "on a phone, a hint is brought out from behind the keypad" {
+  tab = open_tab("/?grade=honey&seed=1")
+  tab.resize(390, 700)
+  tab.click("Hint")
+  tab.click("Hint")
+  wait(1s)
+  note = tab.bounding_box(css(".hint"))
+  expect note.y + note.height <= tab.bounding_box(css(".keypad")).y
+}
+
+test "pressing things at random never breaks the page" {
+  set_time_limit(120s)
+  tab = open_tab(each("/", "/?grade=bloom", "/?grade=leaf&seed=2"))
+  tab.click(css("#cell-0"))
+  tab.run_random_steps(60)
 }

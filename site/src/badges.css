@@ -1,11 +1,13 @@
 .clue { --body: var(--ink); --figure: var(--paper); cursor: pointer; }
 .done { --body: var(--tile-given); --figure: var(--muted-foreground); }
+[aria-selected="true"] { --body: var(--tile); --figure: var(--ink); }
 .lit { --body: var(--honey); --figure: #2c2721; }
 .clue[aria-invalid="true"] { --body: var(--alarm); --figure: var(--paper); }
 
 .reach { fill: transparent; }
-.cited .reach { stroke: var(--alarm); stroke-width: 2; stroke-dasharray: 5 6; }
-[aria-selected="true"] .body { stroke: var(--select); }
+.cited .reach, .blamed .reach { stroke: var(--muted-foreground); stroke-width: 2; stroke-dasharray: 5 6; }
+.blamed .reach { stroke: var(--alarm); }
+[aria-selected="true"] :is(.body, .orbit) { stroke: var(--select); }
 
 .body {
   fill: var(--body);

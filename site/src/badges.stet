@@ -17,14 +17,14 @@ pub view Badges() {
 view Badge(index: Int, clue: Clue) {
   live fates = clue.promised().map(number => fate_of(game.board, game.written, clue.area, number))
   live is_broken = game.alarm.clues.has(index)
-  live is_cited = game.alarm.leans_on(game.board, index) or advice.light.leans_on(game.board, index)
 
   <g
     id={Spot.clue(index).id()}
     class="clue"
     class.done={not @is_broken and clue.area.all(cell => game.written[cell] is not none)}
-    class.lit={controls.selection.clue() == some(index) or advice.light.clues.has(index)}
-    class.cited={@is_cited}
+    class.lit={advice.light.clues.has(index)}
+    class.cited={advice.light.leans_on(game.board, index)}
+    class.blamed={game.alarm.leans_on(game.board, index)}
     aria-invalid={@is_broken}
     role="option"
     aria-label={clue_name(game.board, clue)}

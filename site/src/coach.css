@@ -23,9 +23,13 @@ p { margin: 0; }
 .hint, .solved { --accent: var(--honey); }
 .verdict { font-weight: 600; }
 .primary { justify-self: start; }
+footer { display: flex; align-items: center; gap: 0.6rem; }
+small { color: var(--muted-foreground); }
 .close { position: absolute; top: 0.5rem; right: 0.5rem; }
 
 @media (max-width: 860px) {
+  /* This much of the window is behind the keypad. */
+  .coach { scroll-margin-bottom: 9.5rem; }
   .note { gap: 0.3rem; padding: 0.6rem 0.75rem; font-size: 0.9rem; line-height: 1.35; }
   h2 { font-size: 1.1rem; }
   .close { top: 0.2rem; right: 0.2rem; }

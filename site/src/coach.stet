@@ -8,11 +8,12 @@ import ./groups { PromiseButtons }
 import ./wording { explain_clue, explain_trouble, trouble_title }
 
 pub view Coach() {
-  <section class="coach" aria-label="Coach" aria-live="polite" tabindex="-1">
+  <section id="coach" class="coach" aria-label="Coach" aria-live="polite" tabindex="-1">
     if game.is_solved { <SolvedNote/> }
     if game.troubles.first() is some(trouble) {
       <Note kind="trouble" title={trouble_title(game.board, trouble)}>
         <p>{explain_trouble(game.board, game.written, trouble)}</p>
+        if game.alarm.clues.size > 1 { <p>"{game.alarm.clues.size} clues are broken in all."</p> }
       </Note>
     }
     if controls.selection.clue() is some(index) {
@@ -32,6 +33,8 @@ pub view Coach() {
 
 view SolvedNote() {
   live next = game.level.next()
+
+  task show_itself { Window.scroll_into_view("coach") }
 
   <Note kind="solved" title="Every promise kept">
     <p>
@@ -56,15 +59,18 @@ view HintNote(explanation: Explanation) {
         <p class.verdict={index > 0}>{paragraph}</p>
       }
     }
-    <button class="primary small" on.click={advice.follow()}>
-      if advice.help == :nudge {
-        "Show me"
-      } else if advice.hint is some(:deduction(_)) {
-        "Fill it in"
-      } else {
-        "Take it out"
-      }
-    </button>
+    <footer>
+      <button class="primary small" on.click={advice.follow()}>
+        if advice.help == :nudge {
+          "Show me"
+        } else if advice.hint is some(:deduction(_)) {
+          "Fill it in"
+        } else {
+          "Take it out"
+        }
+      </button>
+      if advice.help == :guide { <small>"or select a cell and do it yourself"</small> }
+    </footer>
     <button class="ghost icon small close" aria-label="Close the hint" on.click={advice.close()}>
       <Icon name={icons.x}/>
     </button>

@@ -51,7 +51,7 @@ test "when a promised number has no home, the clue and the blocking cells are hi
   expect tab.attribute(clue(0), "aria-invalid") == some("true") and painted(tab, "alarm") == [0]
   expect outlined(tab, "blocking") == [1, 5, 8]
   expect tab.texts(css(".cross[data-cell='1'], .cross[data-cell='5']")) == ["2", "2"]
-  expect tab.count(css(".cited")) == 1 and tab.count(css("#clue-3.cited")) == 1
+  expect tab.count(css(".blamed")) == 1 and tab.count(css("#clue-3.blamed")) == 1
   expect coach_says(tab) == [
     "No home for a 2",
     "The red 3 promises a 2 in its line, but each of its cells is either filled, or barred to a 2 by another clue.",
@@ -67,4 +67,11 @@ test "a forbidden number is highlighted with its clue, and a larger one isn't" {
   write(tab, 0, 1)
   expect painted(tab, "alarm") == [1] and outlined(tab, "blocking") == [0]
   expect coach_says(tab) == ["A forbidden 1", "The red 1 says that its line has no 1."]
+}
+
+test "when one number breaks several clues, each of them is highlighted" {
+  tab = open_unguided()
+  write(tab, 2, 2)
+  expect painted(tab, "alarm") == [2, 3] and outlined(tab, "blocking") == [2]
+  expect coach_says(tab)[2] == "2 clues are broken in all."
 }

@@ -43,7 +43,7 @@ pub fn hexagon(radius: F64) -> Text {
 }
 
 // Each number has its own corner of a cell for its marks, in reading order.
-pub fn corner(number: Number) -> Point { polar(30.0, [210, 270, 330, 150, 90, 30][number]) }
+pub fn corner(number: Number) -> Point { polar(28.5, [210, 270, 330, 150, 90, 30][number]) }
 
 // The part of the plane that the picture shows.
 pub data Frame { origin: Point, width: F64, height: F64 }

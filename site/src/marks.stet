@@ -20,16 +20,20 @@ pub view Marks() {
       }
     </g>
   }
-  for index, cross in game.alarm.crosses + advice.light.crosses key index {
-    <Cross cross={cross}/>
-  }
+  for index, cross in advice.light.crosses key index { <Cross cross={cross} is_trouble={false}/> }
+  for index, cross in game.alarm.crosses key index { <Cross cross={cross} is_trouble={true}/> }
 }
 
 // A number that can't go in a cell, struck through in its own corner.
-view Cross(cross: Strike) {
+view Cross(cross: Strike, is_trouble: Bool) {
   live point = center(game.board.cells[cross.cell].place) + corner(cross.number)
 
-  <g class="cross" data-cell={cross.cell} transform={translation(@point)}>
+  <g
+    class="cross"
+    class.trouble={is_trouble}
+    data-cell={cross.cell}
+    transform={translation(@point)}
+  >
     <circle r="14"/>
     <path d="M-10 10 L10 -10"/>
     <text>"{cross.number}"</text>

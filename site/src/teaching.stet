@@ -43,5 +43,5 @@ table description(technique: Technique) -> Str {
   :tight_fit    => "Some of one clue’s promised numbers have only as many homes as there are numbers. Those cells can hold nothing else."
   :crossed_pair => "Two clues need different numbers in the same two cells. Those cells can hold nothing else."
   :squeeze      => "Three or four promises from several clues have only that many homes, and no cell can keep two. Each cell has to keep one that runs through it."
-  :shared_home  => "Three or four promises are crowded together, and two of them want the same number in one cell. If that cell kept none of them, the others would be too few."
+  :shared_home  => "Three or four promises are crowded together, and two of them want the same number in one cell. If that cell kept none of them, the other cells would be too few."
 }

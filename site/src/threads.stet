@@ -42,7 +42,7 @@ pub view Beads() {
         data-cell={cell}
         transform={translation(bead_point(game.board, cell, group.number))}
       >
-        <circle r="14.5"/>
+        <circle r="14"/>
         <text>"{group.number}"</text>
       </g>
     }

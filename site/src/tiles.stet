@@ -8,6 +8,7 @@ import ./selection { Spot }
 
 const tile_shape = hexagon(54.0)
 const outline_shape = hexagon(52.0)
+const inner_shape = hexagon(45.0)
 
 // `on.grab` is sent the id of a pointer that has gone down on a cell.
 pub view Tiles(on.grab: Int) {
@@ -42,10 +43,14 @@ pub view Outlines() {
 }
 
 view Outline(kind: Literal, cell: Int) {
+  // The selection moves inside a highlight, since the cell just played is often the one to blame.
+  live is_lit = game.alarm.cells.has(cell) or advice.light.cells.has(cell)
+  live is_inside = @is_lit and kind is "selected" | "cursor"
+
   <path
     class="outline {kind}"
     data-cell={cell}
-    d={outline_shape}
+    d={if @is_inside { inner_shape } else { outline_shape }}
     transform={translation(center(game.board.cells[cell].place))}
   />
 }
