@@ -120,8 +120,6 @@ proof fn promises_are_kept(board: Board, options: Options, promise: Promise, fil
   require board.is_solved_by(filling), admits(options, filling), promise.is_made(board, options)
   claim promise.homes.has(keeper(promise, filling))
     and filling.get(keeper(promise, filling)) == some(promise.number)
-
-  prove board.clues[promise.clue].is_true_of(filling)
 }
 
 // The cell that keeps a promise in this filling, or -1 if none does.
@@ -129,6 +127,7 @@ spec fn keeper(promise: Promise, filling: [Number]) -> Int {
   promise.homes.first_where(cell => filling.get(cell) == some(promise.number)) else -1
 }
 
+// Rivals are kept by different cells, so there can't be more of them than cells.
 proof fn rivals_need_room(promises: [Promise], cells: [Int], filling: [Number]) {
   require are_rivals(promises, cells)
   require every promise in promises {

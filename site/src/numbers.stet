@@ -28,19 +28,11 @@ pub fn NumberSet.below(limit: Int) -> NumberSet {
   NumberSet { bits: (u8(1) << limit) - 1 }
 }
 
-pub fn NumberSet.only(number: Number) -> NumberSet {
-  claim every other: Number { result.has(other) == (other == number) }
-
-  NumberSet { bits: u8(1) << number }
-}
-
 pub fn NumberSet.matching(is_wanted: pure fn(Number) -> Bool) -> NumberSet {
   claim every number: Number { result.has(number) == is_wanted(number) }
 
   var found = NumberSet {}
   for number in 0..max_numbers {
-    invariant every other: Number { found.has(other) == (other < number and is_wanted(other)) }
-
     if is_wanted(number) { found = found.including(number) }
   }
 

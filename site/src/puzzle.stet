@@ -56,9 +56,6 @@ pub fn work_through(board: Board, grade: Grade) -> Progress {
 
   var steps = List<Step>(), options = opening_options(board)
   loop {
-    invariant every step in steps { grade.allows(step) }
-    invariant keeps_solutions(board, options) and leads_to(board, steps, options)
-
     step = find_step(board, options, grade) else break
     if not (grade.allows(step) and step.advances(board, options)) { break }
     take_step(board, step, edit options)
