@@ -75,3 +75,26 @@ test "when one number breaks several clues, each of them is highlighted" {
   expect painted(tab, "alarm") == [2, 3] and outlined(tab, "blocking") == [2]
   expect coach_says(tab)[2] == "2 clues are broken in all."
 }
+
+test "a ring's band circles its clue" {
+  tab = open_unguided()
+  tab.click(clue(3))
+  expect tab.attribute(clue(3), "transform") == some("translate(200.0 173.2)")
+  expect tab.attribute(css(".band"), "d")
+    == some("M200.0 173.2 m-100 0 a100 100 0 0 0 200 0 a100 100 0 0 0 -200 0")
+}
+
+test "each drop points along its line" {
+  tab = open_unguided()
+  turns = [1, 0, 7].map(index => tab.attribute(css("#clue-{index} .body"), "transform") else "")
+  expect turns == ["rotate(0)", "rotate(120)", "rotate(240)"]
+}
+
+test "a clue of 0 promises nothing, and the highest clue promises every number" {
+  tab = open_tab("/?grade=sprout&seed=1")
+  tab.click(clue(0))
+  expect coach_says(tab) == ["A clue of 4", "Its ring has every number from 0 to 3."]
+  tab.click(clue(5))
+  expect coach_says(tab)
+    == ["A clue of 0", "Its line has no 0. It says nothing about larger numbers."]
+}

@@ -1,5 +1,7 @@
 import test_tabs { css, open_tab }
+import ./deduction { Step }
 import ./helpers { beads, cell, coach_says, digits, outlined, painted, pencil_marks, write }
+import ./reasoning { Finding }
 
 with test_tabs
 
@@ -130,4 +132,13 @@ test "hints alone finish the hardest grade, and name only its techniques" {
   expect digits(tab) == "30210241321043132121342300221002"
   expect named.has("Shared home")
   for title in named { expect listed.has(title) }
+}
+
+test "cells that are left with different numbers are read out in order" {
+  findings: List<Finding> = [
+    Finding { cell: 2, numbers: NumberSet.below(2) },
+    Finding { cell: 5, numbers: NumberSet.below(3) },
+  ]
+  found = Deduction { step: Step { promises: [], room: [], strikes: [] }, findings }
+  expect conclusion(found) == "So in reading order, the outlined cells must be 0 or 1; 0, 1 or 2."
 }

@@ -94,3 +94,12 @@ test "a clue draws its promise over just the cells that could keep it" {
   tab.click("Mark the 2")
   expect outlined(tab, "selected") == [8] and listed(tab).size == 1
 }
+
+test "a group's beads and thread are drawn at its number's corner of its cells" {
+  tab = open_tab(sprout_lesson)
+  draw(tab, [4, 7], 1)
+
+  // Those cells are centered at (50, 259.8) and (350, 259.8), and a 1 goes in the top corner.
+  expect tab.attribute(css(".bead[data-cell='4']"), "transform") == some("translate(50.0 231.3)")
+  expect tab.attribute(css(".thread .line"), "d") == some("M50.0 231.3 Q200.0 171.3 350.0 231.3 ")
+}
