@@ -16,7 +16,7 @@ pub fn explain(board: Board, written: Written, hint: Hint) -> Explanation {
   match hint {
     :wrong_number(cell) => slip(
       "One of your numbers isn’t in the solution.",
-      "The outlined number is wrong.",
+      "The {written[cell] else panic("an empty cell can't be wrong")} that’s outlined in gold is wrong.",
       Spotlight { cells: [cell] },
     )
     :wrong_pencil(cell) => slip(

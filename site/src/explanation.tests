@@ -77,7 +77,7 @@ test "a hint points out a wrong number that hasn't broken a clue yet" {
   expect coach_says(tab).is_empty()
   tab.click("Hint")
   tab.click("Show me")
-  expect coach_says(tab) == ["A slip", "The outlined number is wrong."]
+  expect coach_says(tab) == ["A slip", "The 3 that’s outlined in gold is wrong."]
   expect outlined(tab, "target") == [3]
   tab.click("Take it out")
   expect digits(tab) == "..........."
