@@ -1,5 +1,5 @@
 // Grows a puzzle from a grade and a seed. People share seeds and save their work on them, so a
-// change here that alters any puzzle breaks both. generator.tests pins some to catch that.
+// change here that alters any puzzle breaks both. pins.tests pins some to catch that.
 import random { Rng }
 import ./board { Board, Cell, Clue, Watch, watched_cells }
 import ./filling { tight_filling }
@@ -68,8 +68,12 @@ fn ring_places(places: [Hex], count: Int, edit rng: Rng) -> List<Hex> {
   }
 }
 
+// Stet promises that `rng.below` gives the same numbers in later releases, but not `rng.choice`.
 fn add_givens(edit board: Board, solution: [Number], grade: Grade, edit rng: Rng) {
-  while rng.choice(unsettled_cells(board, grade)) is some(cell) {
+  loop {
+    unsettled = unsettled_cells(board, grade)
+    if unsettled.is_empty() { return }
+    cell = unsettled[rng.below(unsettled.size)]
     board.cells[cell].given = solution[cell]
   }
 }
