@@ -1,11 +1,11 @@
 // Grows a puzzle from a grade and a seed. People share seeds and save their work on them, so a
 // change here that alters any puzzle breaks both. pins.tests pins some to catch that.
 import random { Rng }
-import ./board { Board, Cell, Clue, Watch, watched_cells }
+import ./board { Board, Cell, Clue }
 import ./filling { tight_filling }
 import ./grades { Grade }
 import ./hex { Hex, line_starts, patch }
-import ./numbers { Number, smallest_missing }
+import ./numbers { Number }
 import ./puzzle { Puzzle, work_through }
 
 pub const max_seed = 999_999
@@ -28,10 +28,7 @@ pub fn grow(grade: Grade, seed: Seed) -> Puzzle {
 fn sparse_board(grade: Grade, edit rng: Rng) -> Board {
   var board = blank_board(grade, edit rng)
   solution = tight_filling(board, edit rng)
-  for edit clue in board.clues {
-    clue.missing = smallest_missing(clue.area.map(cell => solution[cell]))
-  }
-
+  board.number_clues(solution)
   add_givens(edit board, solution, grade, edit rng)
   remove_spare_givens(edit board, grade)
   remove_spare_lines(edit board, grade, edit rng)
@@ -43,16 +40,12 @@ fn blank_board(grade: Grade, edit rng: Rng) -> Board {
   places = patch(grade.rows)
   rings = ring_places(places, grade.rings, edit rng)
   cells = places.filter(place => not rings.has(place)).map(place => Cell { place })
-  var clues = rings.map(place => blank_clue(cells, place, :ring))
+  var clues = rings.map(place => Clue { place, watch: :ring, missing: 0 })
   for (place, direction) in line_starts(places) {
-    clues.push(blank_clue(cells, place, :line(direction)))
+    clues.push(Clue { place, watch: :line(direction), missing: 0 })
   }
 
-  Board { number_count: grade.number_count, cells, clues }
-}
-
-fn blank_clue(cells: [Cell], place: Hex, watch: Watch) -> Clue {
-  Clue { place, watch, missing: 0, area: watched_cells(cells, place, watch) }
+  Board(grade.number_count, cells, clues)
 }
 
 // Places that are off the rim and don't touch, so that each has a whole ring of six cells.
@@ -74,14 +67,15 @@ fn add_givens(edit board: Board, solution: [Number], grade: Grade, edit rng: Rng
     unsettled = unsettled_cells(board, grade)
     if unsettled.is_empty() { return }
     cell = unsettled[rng.below(unsettled.size)]
-    board.cells[cell].given = solution[cell]
+    board.set_given(cell, solution[cell])
   }
 }
 
 fn remove_spare_givens(edit board: Board, grade: Grade) {
   for cell in 0..board.cells.size {
-    given = board.cells[cell].given.take() else continue
-    if not is_finished_by(board, grade) { board.cells[cell].given = given }
+    given = board.cells[cell].given else continue
+    board.set_given(cell, none)
+    if not is_finished_by(board, grade) { board.set_given(cell, given) }
   }
 }
 
@@ -89,7 +83,7 @@ fn remove_spare_lines(edit board: Board, grade: Grade, edit rng: Rng) {
   var places = board.clues.filter(clue => clue.watch != :ring).map(clue => clue.place)
   rng.shuffle(edit places)
   for place in places {
-    fewer = Board { ..board, clues: board.clues.filter(clue => clue.place != place) }
+    fewer = board.without_clue_at(place)
     if is_finished_by(fewer, grade) { board = fewer }
   }
 }

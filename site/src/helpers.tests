@@ -1,5 +1,6 @@
 // What the page tests share. Cells and clues are numbered in reading order, from 0.
 import test_tabs { BrowserTab, css }
+import ./geometry { Point }
 
 pub fn cell(index: Int) -> Text { css("#cell-{index}") }
 
@@ -45,4 +46,16 @@ pub fn coach_says(tab: BrowserTab) -> List<Text> { tab.texts(css(".coach h2, .co
 // The cells that have a bead of this number.
 pub fn beads(tab: BrowserTab, number: Int) -> List<Int> {
   cells_with(tab, ".bead[data-number='{number}']")
+}
+
+// The numbers in a path or a transform.
+pub fn figures(tab: BrowserTab, target: Str, attribute: Str) -> List<F64> {
+  text = tab.attribute(target, attribute) else panic("it has no such attribute")
+  spaced = text.bytes.map(byte => if byte is '0'..='9' | '.' | '-' { byte } else { ' ' })
+  spaced.utf8_lossy().split(' ').list().filter_map(word => word.to_float())
+}
+
+pub fn position(tab: BrowserTab, target: Str) -> Point {
+  [x, y] = figures(tab, target, "transform") else panic("it isn't a translation")
+  Point { x, y }
 }

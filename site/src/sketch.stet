@@ -1,5 +1,5 @@
 // Boards that are drawn as text, for the lessons and the tests.
-import ./board { Board, Cell, Clue, Watch, watched_cells }
+import ./board { Board, Cell, Clue, Watch }
 import ./hex { Hex }
 import ./numbers { Number }
 
@@ -15,21 +15,14 @@ pub fn board_from(number_count: Int, sketch: Str) -> Board {
       place = Hex { q: (at / 2 - row).floor_div(2), r: row }
       digit = mark[..1].to_int()
       if watch_from(mark[1..]) is some(watch) {
-        clues.push(Clue {
-          place,
-          watch,
-          missing: digit else panic("a clue has no number"),
-          area: [],
-        })
+        clues.push(Clue { place, watch, missing: digit else panic("a clue has no number") })
       } else {
         cells.push(Cell { place, given: Number.of(digit else -1) })
       }
     }
   }
 
-  for edit clue in clues { clue.area = watched_cells(cells, clue.place, clue.watch) }
-
-  Board { number_count, cells, clues }
+  Board(number_count, cells, clues)
 }
 
 table watch_from(sign: Str) -> Watch? {
