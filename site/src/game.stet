@@ -8,7 +8,7 @@ import ./level { Level, first_level }
 import ./hints
 import ./progress
 import ./sheet { Group, Sheet }
-import ./spotlight { trouble_spotlight }
+import ./spotlight { alarm_for }
 import ./trouble
 
 live requested = Level.from_address(router.query("grade"), router.query("seed"))
@@ -22,7 +22,7 @@ pub live board = @puzzle.board
 pub live written = @sheet.written(@board)
 pub live is_solved = hints.is_solved(@puzzle, @sheet)
 pub live troubles = trouble.troubles(@board, @written)
-pub live alarm = trouble_spotlight(@written, @troubles)
+pub live alarm = alarm_for(@board, @written)
 
 task follow_address {
   restart on @requested
