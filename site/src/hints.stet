@@ -1,7 +1,8 @@
 // What to tell a player who asks for help.
+import ./numbers { Number }
 import ./puzzle { Puzzle }
 import ./reasoning { Deduction, are_true_of, next_deduction }
-import ./sheet { Entry, Group, Sheet }
+import ./sheet { Entry, Group, Sheet, is_kept_by }
 
 // A slip comes before any deduction, since reasoning on from it would lead nowhere.
 pub type Hint =
@@ -19,9 +20,45 @@ pub fn hint_for(puzzle: Puzzle, sheet: Sheet) -> Hint? {
     puzzle.grade.allows(found.step) and are_true_of(found.findings, puzzle.solution)
   }
 
+  // Nothing that's right is called a slip, and nothing is deduced while there is one.
+  claim match result {
+    some(:wrong_number(cell)) => is_wrong_number(puzzle, sheet, cell)
+    some(:wrong_pencil(cell)) => is_wrong_pencil(puzzle, sheet, cell)
+    some(:wrong_group(group)) => sheet.groups.has(group) and not is_kept_by(group, puzzle.solution)
+    some(:deduction(_)) => has_no_slip(puzzle, sheet)
+    none => true
+  }
+
   if is_solved(puzzle, sheet) { return none }
   if first_slip(puzzle, sheet) is some(slip) { return slip }
   :deduction(try next_deduction(puzzle.board, puzzle.grade, puzzle.steps, sheet))
+}
+
+// The player wrote a number there, and the solution has another.
+spec fn is_wrong_number(puzzle: Puzzle, sheet: Sheet, cell: Int) -> Bool {
+  puzzle.board.cells.get(cell) is some(place)
+    and place.given is none
+    and sheet.entries.get(cell) is some(entry)
+    and entry.ink is some(number)
+    and puzzle.solution.get(cell) != some(number)
+}
+
+// Pencil marks are showing there, and the solution's number isn't one of them.
+spec fn is_wrong_pencil(puzzle: Puzzle, sheet: Sheet, cell: Int) -> Bool {
+  puzzle.board.cells.get(cell) is some(place)
+    and place.given is none
+    and sheet.entries.get(cell) is some(entry)
+    and entry.ink is none
+    and puzzle.solution.get(cell) is some(answer)
+    and not entry.pencil.has(answer)
+    and any mark: Number { entry.pencil.has(mark) }
+}
+
+spec fn has_no_slip(puzzle: Puzzle, sheet: Sheet) -> Bool {
+  (every group in sheet.groups { is_kept_by(group, puzzle.solution) })
+    and every cell in 0..sheet.entries.size {
+      not is_wrong_number(puzzle, sheet, cell) and not is_wrong_pencil(puzzle, sheet, cell)
+    }
 }
 
 pub fn is_solved(puzzle: Puzzle, sheet: Sheet) -> Bool {

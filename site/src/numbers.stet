@@ -72,6 +72,8 @@ pub fn NumberSet.single(self) -> Number? {
 }
 
 pub fn NumberSet.list(self) -> List<Number> {
+  claim every number: Number { result.has(number) == @has(number) }
+
   var numbers = List<Number>()
   for number in 0..max_numbers {
     if @has(number) { numbers.push(number) }

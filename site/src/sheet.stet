@@ -9,6 +9,10 @@ pub data Entry { ink: Number? = none, pencil: NumberSet = NumberSet {} }
 // The second kind of mark, which says that `number` lies somewhere in these cells.
 pub data Group { number: Number, cells: List<Int> }
 
+pub spec fn is_kept_by(group: Group, filling: [Number]) -> Bool {
+  any cell in group.cells { filling.get(cell) == some(group.number) }
+}
+
 // Whether one cell could keep both groups.
 pub fn Group.meets(self, other: Group) -> Bool {
   @number == other.number and @cells.any(cell => other.cells.has(cell))
