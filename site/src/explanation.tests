@@ -139,6 +139,6 @@ test "cells that are left with different numbers are read out in order" {
     Finding { cell: 2, numbers: NumberSet.below(2) },
     Finding { cell: 5, numbers: NumberSet.below(3) },
   ]
-  found = Deduction { step: Step { promises: [], room: [], strikes: [] }, findings }
+  found = Deduction { options: [], step: Step { promises: [], room: [], strikes: [] }, findings }
   expect conclusion(found) == "So in reading order, the outlined cells must be 0 or 1; 0, 1 or 2."
 }

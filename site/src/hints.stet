@@ -1,7 +1,7 @@
 // What to tell a player who asks for help.
 import ./numbers { Number }
 import ./puzzle { Puzzle }
-import ./reasoning { Deduction, are_true_of, next_deduction }
+import ./reasoning { Deduction, are_news, are_true_of, is_reasoned, next_deduction }
 import ./sheet { Entry, Group, Sheet, is_kept_by }
 
 // A slip comes before any deduction, since reasoning on from it would lead nowhere.
@@ -18,6 +18,12 @@ pub fn hint_for(puzzle: Puzzle, sheet: Sheet) -> Hint? {
   claim (result is none) == is_solved(puzzle, sheet)
   claim if result is some(:deduction(found)) {
     puzzle.grade.allows(found.step) and are_true_of(found.findings, puzzle.solution)
+  }
+
+  // A deduction's reasons hold, and it tells the player something new.
+  claim if result is some(:deduction(found)) {
+    is_reasoned(found, puzzle.board, sheet.written(puzzle.board))
+      and are_news(found.findings, sheet.written(puzzle.board), sheet)
   }
 
   // Nothing that's right is called a slip, and nothing is deduced while there is one.
@@ -100,6 +106,11 @@ pub fn Hint.carry_out(self, edit sheet: Sheet) {
 // Whether a hint that was given for one sheet has nothing more to say about a later one. A
 // deduction stays while its pencil marks are being made, one key at a time.
 pub fn Hint.is_spent(self, puzzle: Puzzle, before: Sheet, after: Sheet) -> Bool {
+  // A deduction never outlives the numbers that it was reasoned from.
+  claim if self is :deduction(_) and not result {
+    before.written(puzzle.board) == after.written(puzzle.board)
+  }
+
   :deduction(found) = self else return hint_for(puzzle, after) != some(self)
   before.written(puzzle.board) != after.written(puzzle.board) or found.findings.all(finding => {
     finding.is_shown(after) and after.entries[finding.cell].pencil == finding.numbers

@@ -1,7 +1,7 @@
 // Works out the next thing that a player could conclude. Nothing here sees the solution, so a hint
 // can only follow from the clues and the numbers on the board.
 import ./board { Board }
-import ./deduction { Step, steps_are_sound }
+import ./deduction { Step, Strike, steps_are_sound }
 import ./grades { Grade }
 import ./numbers { Number, NumberSet }
 import ./options { Options, admits, is_within, opening_options }
@@ -13,7 +13,47 @@ import ./trouble { agrees }
 // All that a cell can still hold.
 pub data Finding { cell: Int, numbers: NumberSet }
 
-pub data Deduction { step: Step, findings: List<Finding> }
+// `options` has what each cell could hold just before the step.
+pub data Deduction { options: Options, step: Step, findings: List<Finding> }
+
+// Whether it starts from options that leave out no solution, and its argument gives its findings.
+pub spec fn is_reasoned(found: Deduction, board: Board, written: Written) -> Bool {
+  keeps_completions(board, written, found.options)
+    and if found.step.promises.is_empty() {
+      found.findings.size == 1 and is_last_number(board, found.findings[0])
+    } else {
+      found.step.advances(board, found.options)
+        and are_left_by(found.findings, found.step, found.options)
+    }
+}
+
+// Whether it has one number, and the clues forbid all of the board's others there.
+spec fn is_last_number(board: Board, finding: Finding) -> Bool {
+  finding.numbers.single() is not none and every number: Number {
+    finding.numbers.has(number)
+      == (number < board.number_count and not board.is_forbidden(finding.cell, number))
+  }
+}
+
+// Whether each finding has just those of its cell's options that the step doesn't strike.
+spec fn are_left_by(findings: [Finding], step: Step, options: Options) -> Bool {
+  every finding in findings {
+    0 <= finding.cell < options.size and every number: Number {
+      finding.numbers.has(number)
+        == (options[finding.cell].has(number)
+          and not step.strikes.has(Strike { cell: finding.cell, number }))
+    }
+  }
+}
+
+// Whether they're all about empty cells, and the sheet doesn't show one of them yet.
+pub spec fn are_news(findings: [Finding], written: Written, sheet: Sheet) -> Bool {
+  written.size == sheet.entries.size
+    and (every finding in findings {
+      0 <= finding.cell < written.size and written[finding.cell] is none
+    })
+    and any finding in findings { not finding.is_shown(sheet) }
+}
 
 // The first step that the sheet doesn't show yet. Pencil marks aren't taken on trust: they only
 // say which steps the player has no need to see. `spares` are tried if the search finds nothing.
@@ -21,6 +61,8 @@ pub fn next_deduction(board: Board, grade: Grade, spares: [Step], sheet: Sheet) 
   require sheet.entries.size == board.cells.size
   proved require every step in spares { grade.allows(step) }
   claim if result is some(found) { grade.allows(found.step) }
+  claim if result is some(found) { is_reasoned(found, board, sheet.written(board)) }
+  claim if result is some(found) { are_news(found.findings, sheet.written(board), sheet) }
 
   // This holds on any board, even one whose larger numbers could go many ways. What's concluded is
   // true of every one of those ways.
@@ -39,14 +81,22 @@ pub fn next_deduction(board: Board, grade: Grade, spares: [Step], sheet: Sheet) 
 
   written = sheet.written(board)
   var options = options_beside(board, written)
+
+  // Once is enough, since a step that leaves an empty cell one number is never passed over.
+  if last_number(board, written, options) is some(found) { return found }
   loop {
     invariant is_within(options, opening_options(board))
       and keeps_completions(board, written, options)
+    invariant every cell, numbers in options {
+      written[cell] is not none or numbers.single() is none
+    }
 
-    if last_number(written, options) is some(found) { return found }
     step = try next_step(board, grade, spares, options)
+    before = options
     findings = follow(board, written, step, edit options)
-    if not findings.all(finding => finding.is_shown(sheet)) { return Deduction { step, findings } }
+    if not findings.all(finding => finding.is_shown(sheet)) {
+      return Deduction { options: before, step, findings }
+    }
   }
 }
 
@@ -69,7 +119,9 @@ pub spec fn are_true_of(findings: [Finding], filling: [Number]) -> Bool {
 
 fn options_beside(board: Board, written: Written) -> Options {
   require written.size == board.cells.size
+  proved require every at, cell in board.cells { cell.given is none or written[at] is not none }
   claim is_within(result, opening_options(board)) and keeps_completions(board, written, result)
+  claim are_open_where_empty(board, written, result)
 
   opening = opening_options(board)
   List.filled_by(opening.size, cell => {
@@ -79,11 +131,25 @@ fn options_beside(board: Board, written: Written) -> Options {
   })
 }
 
-fn last_number(written: Written, options: Options) -> Deduction? {
+// Whether each empty cell has lost only what its clues forbid.
+spec fn are_open_where_empty(board: Board, written: Written, options: Options) -> Bool {
+  options.size == written.size and every cell, numbers in options {
+    written[cell] is not none or every number: Number {
+      numbers.has(number) == (number < board.number_count and not board.is_forbidden(cell, number))
+    }
+  }
+}
+
+fn last_number(board: Board, written: Written, options: Options) -> Deduction? {
+  proved require are_open_where_empty(board, written, options)
+  claim if result is some(found) {
+    found.findings.size == 1 and is_last_number(board, found.findings[0])
+  }
+
   for cell, numbers in options {
     if written[cell] is none and numbers.single() is not none {
       step = Step { promises: [], room: [cell], strikes: [] }
-      return Deduction { step, findings: [Finding { cell, numbers }] }
+      return Deduction { options, step, findings: [Finding { cell, numbers }] }
     }
   }
 
@@ -108,6 +174,17 @@ fn next_step(board: Board, grade: Grade, spares: [Step], options: Options) -> St
 fn follow(board: Board, written: Written, step: Step, edit options: Options) -> List<Finding> {
   proved require step.is_justified(board, options), keeps_completions(board, written, options)
   claim is_within(options, old options) and keeps_completions(board, written, options)
+  claim every cell, numbers in options {
+    written[cell] is not none
+      or numbers == (old options)[cell]
+      or result.has(Finding { cell, numbers })
+  }
+
+  claim are_left_by(result, step, old options)
+  claim every finding in result {
+    0 <= finding.cell < written.size and written[finding.cell] is none
+  }
+
   claim every filling: List<Number> {
     if admits(options, filling) { are_true_of(result, filling) }
   }
@@ -124,7 +201,8 @@ fn follow(board: Board, written: Written, step: Step, edit options: Options) -> 
   is_full = not step.room.any(cell => step.is_shared(cell))
   var findings = List<Finding>()
   for cell, numbers in options {
-    is_crowded = is_full and step.room.has(cell) and written[cell] is none
+    if written[cell] is not none { continue }
+    is_crowded = is_full and step.room.has(cell)
     if is_crowded or numbers != before[cell] { findings.push(Finding { cell, numbers }) }
   }
 
