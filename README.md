@@ -33,18 +33,19 @@ The brief left these open:
 
 These are proved, for calls that return. The files are in site/src.
 
-- **A clue means what the brief says:** every smaller number is in its area, its own isn't, and larger ones don't matter (board.stet).
+- **A clue means what the brief says:** every smaller number is in its area, its own isn't, and larger ones don't matter. Its area is just the line or ring that its place and direction give (board.stet).
 - **Hints never assume anything about larger numbers.** On any board, even one with many solutions, what a hint concludes is true of every solution that has the numbers written so far (reasoning.stet, deduction.stet).
 - **Every puzzle has exactly one solution, and its grade's techniques finish it,** in whatever order you work (puzzle.stet). The generator isn't proved. Each board that it proposes is worked through as the page loads it, by code that is, and is thrown away if that fails.
-- **There's a hint until the puzzle is solved,** and a deduction keeps to the grade's techniques (hints.stet).
-- **A promised number with no home is always reported,** and its clue and blocking cells are in the set to highlight. Nothing is reported while the board can still be solved (trouble.stet, spotlight.stet).
+- **There's a hint until the puzzle is solved,** and a deduction keeps to the grade's techniques. Its step is justified and gives its findings, and one of them is new. A Last number has all its cell's other numbers forbidden by clues (hints.stet, reasoning.stet).
+- **Only a real mistake is called a slip,** and nothing is deduced while there is one (hints.stet).
+- **A promised number with no home is always reported,** and its clue and blocking cells are in the set to highlight. The number is crossed out in the empty ones, and each cross has a circled clue that forbids it. A forbidden number is reported too, and a promise's homes are just its empty cells where no clue forbids it. Nothing is reported while the board can still be solved (trouble.stet, spotlight.stet).
 - **Nothing you do changes a given** (sheet.stet).
 
 These are only tested:
 
-- Which cells make up a line or a ring, and which technique a step is counted as.
-- That the generator ends, that a seed always gives the same puzzle, and that the puzzle needs its grade's new technique. The page pauses while it generates. In Chromium, a Honey seed usually took about a third of a second, and the slowest of the first 400 took a second and a half.
-- That following the hints gets to the end, and that a forbidden number is reported.
+- That a line or a ring is drawn over its area, and which technique a step is counted as.
+- That the generator ends, that a seed always gives the same puzzle (pins.tests has the lessons and 200 seeds of each grade), and that the puzzle needs its grade's new technique. The page pauses while it generates. In Chromium, a Honey seed usually took about a third of a second, and the slowest of the first 400 took a second and a half.
+- That following the hints gets to the end.
 - All that the page draws and says, including the highlights and the wording of hints, and its selection, undo and saving.
 
 ## The code
