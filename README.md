@@ -37,6 +37,7 @@ These are proved, for calls that return. The files are in site/src.
 - **Hints never assume anything about larger numbers.** On any board, even one with many solutions, what a hint concludes is true of every solution that has the numbers written so far (reasoning.stet, deduction.stet).
 - **Every puzzle has exactly one solution, and its grade's techniques finish it,** in whatever order you work (puzzle.stet). The generator isn't proved. Each board that it proposes is worked through as the page loads it, by code that is, and is thrown away if that fails.
 - **There's a hint until the puzzle is solved,** and a deduction keeps to the grade's techniques. Its step is justified and gives its findings, and one of them is new. A Last number has all its cell's other numbers forbidden by clues (hints.stet, reasoning.stet).
+- **A deduction's crosses and threads are true** of every solution that has the numbers written so far (explanation.stet).
 - **Only a real mistake is called a slip,** and nothing is deduced while there is one (hints.stet).
 - **A promised number with no home is always reported,** and its clue and blocking cells are in the set to highlight. The number is crossed out in the empty ones, and each cross has a circled clue that forbids it. A forbidden number is reported too, and a promise's homes are just its empty cells where no clue forbids it. Nothing is reported while the board can still be solved (trouble.stet, spotlight.stet).
 - **Nothing you do changes a given** (sheet.stet).

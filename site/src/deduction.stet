@@ -116,14 +116,19 @@ pub proof fn steps_are_sound(board: Board, options: Options, step: Step, filling
   }
 }
 
-proof fn promises_are_kept(board: Board, options: Options, promise: Promise, filling: [Number]) {
+pub proof fn promises_are_kept(
+  board: Board,
+  options: Options,
+  promise: Promise,
+  filling: [Number],
+) {
   require board.is_solved_by(filling), admits(options, filling), promise.is_made(board, options)
   claim promise.homes.has(keeper(promise, filling))
     and filling.get(keeper(promise, filling)) == some(promise.number)
 }
 
 // The cell that keeps a promise in this filling, or -1 if none does.
-spec fn keeper(promise: Promise, filling: [Number]) -> Int {
+pub spec fn keeper(promise: Promise, filling: [Number]) -> Int {
   promise.homes.first_where(cell => filling.get(cell) == some(promise.number)) else -1
 }
 

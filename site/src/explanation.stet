@@ -1,11 +1,12 @@
 // Puts a hint into words, and says what the board should light up for it.
 import ./board { Board }
-import ./deduction { Promise, Strike }
+import ./deduction { Promise, Strike, promises_are_kept }
 import ./grades { Technique, technique_of }
 import ./hints { Hint }
-import ./numbers { NumberSet }
-import ./reasoning { Deduction }
-import ./sheet { Group, Written }
+import ./numbers { Number, NumberSet }
+import ./options { admits }
+import ./reasoning { Deduction, completes, is_reasoned }
+import ./sheet { Group, Written, is_kept_by }
 import ./spotlight { Spotlight }
 import ./wording { listed, some_of }
 
@@ -13,6 +14,11 @@ import ./wording { listed, some_of }
 pub data Explanation { title: Text, nudge: Text, answer: List<Text>, light: Spotlight }
 
 pub fn explain(board: Board, written: Written, hint: Hint) -> Explanation {
+  claim if hint is :deduction(found) and is_reasoned(found, board, written) {
+    is_truthful(result.light, board, written)
+      and result.light.cells == found.findings.map(finding => finding.cell)
+  }
+
   match hint {
     :wrong_number(cell) => slip(
       "One of your numbers isn’t in the solution.",
@@ -32,6 +38,18 @@ pub fn explain(board: Board, written: Written, hint: Hint) -> Explanation {
     :deduction(found) if found.step.promises.is_empty() => explain_last_number(board, found)
     :deduction(found) => explain_promises(board, written, found)
   }
+}
+
+// Whether no cross rules out a number that some solution has, and every solution keeps each thread.
+spec fn is_truthful(light: Spotlight, board: Board, written: Written) -> Bool {
+  every filling: List<Number> {
+    if completes(board, written, filling) { is_true_of(light, filling) }
+  }
+}
+
+spec fn is_true_of(light: Spotlight, filling: [Number]) -> Bool {
+  (every cross in light.crosses { filling.get(cross.cell) != some(cross.number) })
+    and every group in light.groups { is_kept_by(group, filling) }
 }
 
 fn slip(nudge: Str, answer: Str, light: Spotlight) -> Explanation {
@@ -58,8 +76,18 @@ fn explain_last_number(board: Board, found: Deduction) -> Explanation {
 }
 
 fn explain_promises(board: Board, written: Written, found: Deduction) -> Explanation {
+  claim if is_reasoned(found, board, written) { is_truthful(result.light, board, written) }
+
   technique = technique_of(found.step) else panic("no grade lists this step")
   light = promise_spotlight(board, written, found)
+  prove if is_reasoned(found, board, written) { is_truthful(light, board, written) } by {
+    prove every filling: List<Number> {
+      if completes(board, written, filling) { is_true_of(light, filling) }
+    } by {
+      promises_are_drawn_truly(board, found, light, filling)
+    }
+  }
+
   needs = light.clues.map(clue => {
     numbers =
       found.step.promises.filter(promise => promise.clue == clue).map(promise => promise.number)
@@ -81,6 +109,18 @@ fn name_of(light: Spotlight, clue: Int) -> Text {
 }
 
 fn promise_spotlight(board: Board, written: Written, found: Deduction) -> Spotlight {
+  claim result.cells == found.findings.map(finding => finding.cell)
+  claim result.groups
+    == found.step.promises.map(promise => Group { number: promise.number, cells: promise.homes })
+  claim every cross in result.crosses {
+    any promise in found.step.promises {
+      promise.number == cross.number
+        and not promise.homes.has(cross.cell)
+        and board.clues.get(promise.clue) is some(clue)
+        and clue.area.has(cross.cell)
+    }
+  }
+
   var light = Spotlight { cells: found.findings.map(finding => finding.cell) }
   for promise in found.step.promises {
     light.clues.push_unique(promise.clue)
@@ -94,6 +134,32 @@ fn promise_spotlight(board: Board, written: Written, found: Deduction) -> Spotli
 
   light.is_lettered = light.clues.size > 1
   light
+}
+
+proof fn promises_are_drawn_truly(
+  board: Board,
+  found: Deduction,
+  light: Spotlight,
+  filling: [Number],
+) {
+  require board.is_solved_by(filling), admits(found.options, filling)
+  require every promise in found.step.promises { promise.is_made(board, found.options) }
+  require light.groups
+    == found.step.promises.map(promise => Group { number: promise.number, cells: promise.homes })
+  require every cross in light.crosses {
+    any promise in found.step.promises {
+      promise.number == cross.number
+        and not promise.homes.has(cross.cell)
+        and board.clues.get(promise.clue) is some(clue)
+        and clue.area.has(cross.cell)
+    }
+  }
+
+  claim is_true_of(light, filling)
+
+  prove every at, promise in found.step.promises { is_kept_by(light.groups[at], filling) } by {
+    promises_are_kept(board, found.options, promise, filling)
+  }
 }
 
 fn crosses_note(board: Board, light: Spotlight) -> Str {
