@@ -4,6 +4,7 @@ import ./helpers { beads, clue, coach_says, digits, outlined, pencil_marks, writ
 with test_tabs
 
 const sprout_lesson = "/?grade=sprout"
+const storage_key = "smallest-missing-number"
 
 fn solve_lesson(tab: BrowserTab) {
   for index, number in [0, 0, 0, 1, 2, 1, 1, 0, 2, 2, 2] { write(tab, index, number) }
@@ -65,13 +66,37 @@ test "two tabs share a puzzle, and Undo in one can't erase the other's work" {
   expect coach_says(first)[0] == "Only home" and elsewhere.address() == "/?grade=bud"
 }
 
+// A tab that's frozen, or in the back/forward cache, doesn't hear what other tabs save.
+fn play_behind_its_back(tab: BrowserTab, address: Str, play: fn(BrowserTab)) {
+  other = open_blank_tab(browser: "other")
+  other.store(:local, storage_key, tab.stored(:local, storage_key))
+  other.visit(address)
+  play(other)
+  tab.store(:local, storage_key, other.stored(:local, storage_key), is_heard: false)
+  other.close()
+}
+
+test "a tab that was asleep doesn't erase what another did on its puzzle" {
+  tab = open_tab(sprout_lesson)
+  play_behind_its_back(tab, sprout_lesson, other => write(other, 0, 0))
+  write(tab, 1, 0)
+  expect digits(tab) == "0.........." and tab.is_disabled("Undo")
+  tab.reload()
+  expect digits(tab) == "0.........."
+}
+
+test "a tab that was asleep keeps its next number if another played a different puzzle" {
+  tab = open_tab(sprout_lesson)
+  play_behind_its_back(tab, "/?grade=bud", other => write(other, 0, 0))
+  write(tab, 1, 0)
+  expect digits(tab) == ".0........." and tab.is_enabled("Undo")
+  tab.click("Bud")
+  expect digits(tab) == "0......2..."
+}
+
 test "saved work that's damaged, or doesn't fit, gives a clean board" {
   tab = open_blank_tab()
-  tab.store(
-    :local,
-    "smallest-missing-number",
-    each("[1,", `{"sheets":{"sprout-0":{"entries":[{"ink":1}]}}}`),
-  )
+  tab.store(:local, storage_key, each("[1,", `{"sheets":{"sprout-0":{"entries":[{"ink":1}]}}}`))
   tab.visit(sprout_lesson)
   write(tab, 1, 0)
   expect digits(tab) == ".0........."
