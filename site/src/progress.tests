@@ -94,6 +94,54 @@ test "a tab that was asleep keeps its next number if another played a different 
   expect digits(tab) == "0......2..."
 }
 
+type Place = Int where 0 <= it < 3
+type Move = write(Place) | undo | redo | start_over | fill_in
+type Turn = here(Move) | unheard_on_this_puzzle(Place) | unheard_on_another(Place)
+type Turns = List<Turn> where it.size <= 8
+
+fn make(tab: BrowserTab, move: Move) {
+  match move {
+    :write(place) => write(tab, place, 0)
+    :undo => tab.press("ctrl+z")
+    :redo => tab.press("ctrl+shift+z")
+    :start_over => tab.click("Start over")
+    :fill_in => tab.click(css(".hint .primary"))
+  }
+}
+
+// What a reload would show of the first lesson.
+fn saved_digits(tab: BrowserTab) -> Text {
+  text = tab.stored(:local, storage_key) else panic("nothing is saved")
+  saved = json.try_decode<Saved>(text) else panic("it can't be read")
+  sheet = saved.sheets.get("sprout-0") else return "..........."
+  sheet.entries.map(entry => entry.ink.map(number => "{number}") else ".").join("")
+}
+
+test "a move only replaces work that the player could see, and what it shows is saved" (
+  turns: Turns,
+) {
+  set_time_limit(120s)
+  tab = open_tab(sprout_lesson)
+  for turn in turns {
+    (shown, saved) = (digits(tab), saved_digits(tab))
+    match turn {
+      :here(move) => {
+        make(tab, move)
+        if shown != saved { expect saved_digits(tab) == saved }
+        if digits(tab) != shown or saved_digits(tab) != saved {
+          expect digits(tab) == saved_digits(tab)
+        }
+
+        if shown == saved and move is :write(place) { expect digits(tab)[place] != shown[place] }
+      }
+      :unheard_on_this_puzzle(place) =>
+        play_behind_its_back(tab, sprout_lesson, other => write(other, place, 0))
+      :unheard_on_another(place) =>
+        play_behind_its_back(tab, "/?grade=bud", other => write(other, place, 0))
+    }
+  }
+}
+
 test "saved work that's damaged, or doesn't fit, gives a clean board" {
   tab = open_blank_tab()
   tab.store(:local, storage_key, each("[1,", `{"sheets":{"sprout-0":{"entries":[{"ink":1}]}}}`))
