@@ -75,9 +75,11 @@ pub fn change(make_change: fn(edit Sheet)) {
   show(changed)
 }
 
+// Saving comes first, since that's when a tab may learn that its sheet is out of date. The change
+// was then made to the wrong sheet, so it gives way to the other tab's work.
 fn show(take changed: Sheet) {
+  if not progress.save(@level, @puzzle, @sheet, changed) { return catch_up() }
   before = replace(edit @sheet, changed)
-  progress.save(@level, @sheet, @is_solved)
   advice.notice_change(before)
   if @is_solved { controls.reset() }
 }

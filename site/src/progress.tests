@@ -66,7 +66,7 @@ test "two tabs share a puzzle, and Undo in one can't erase the other's work" {
   expect coach_says(first)[0] == "Only home" and elsewhere.address() == "/?grade=bud"
 }
 
-// A tab that's frozen, or in the back/forward cache, doesn't hear what other tabs save.
+// Plays in another tab, whose saves this one doesn't hear.
 fn play_behind_its_back(tab: BrowserTab, address: Str, play: fn(BrowserTab)) {
   other = open_blank_tab(browser: "other")
   other.store(:local, storage_key, tab.stored(:local, storage_key))
@@ -92,6 +92,27 @@ test "a tab that was asleep keeps its next number if another played a different 
   expect digits(tab) == ".0........." and tab.is_enabled("Undo")
   tab.click("Bud")
   expect digits(tab) == "0......2..."
+}
+
+test "a tab shows what it missed as soon as it's looked at again" {
+  tab = open_tab(sprout_lesson)
+  tab.hide()
+  play_behind_its_back(tab, sprout_lesson, other => write(other, 0, 0))
+  tab.show()
+  write(tab, 1, 0)
+  expect digits(tab) == "00........."
+}
+
+test "work that can't be saved outlasts a look at another tab or another puzzle" {
+  tab = open_tab(sprout_lesson)
+  tab.set_storage_full(true)
+  write(tab, 0, 0)
+  tab.hide()
+  tab.show()
+  tab.click("Leaf")
+  tab.click("Sprout")
+  write(tab, 1, 0)
+  expect digits(tab) == "00........."
 }
 
 type Place = Int where 0 <= it < 3
@@ -122,17 +143,19 @@ test "a move only replaces work that the player could see, and what it shows is 
 ) {
   set_time_limit(120s)
   tab = open_tab(sprout_lesson)
+  var shown = digits(tab)
   for turn in turns {
-    (shown, saved) = (digits(tab), saved_digits(tab))
     match turn {
       :here(move) => {
+        (was_shown, was_saved) = (copy shown, saved_digits(tab))
         make(tab, move)
-        if shown != saved { expect saved_digits(tab) == saved }
-        if digits(tab) != shown or saved_digits(tab) != saved {
-          expect digits(tab) == saved_digits(tab)
+        shown = digits(tab)
+        saved = saved_digits(tab)
+        if was_shown != was_saved { expect saved == was_saved }
+        if shown != was_shown or saved != was_saved { expect shown == saved }
+        if was_shown == was_saved and move is :write(place) {
+          expect shown[place] != was_shown[place]
         }
-
-        if shown == saved and move is :write(place) { expect digits(tab)[place] != shown[place] }
       }
       :unheard_on_this_puzzle(place) =>
         play_behind_its_back(tab, sprout_lesson, other => write(other, place, 0))
