@@ -109,6 +109,18 @@ test "filling in a pair completes marks that were half made" {
   expect pencil_marks(tab, 0) == "01" and pencil_marks(tab, 3) == "01"
 }
 
+test "filling in a pair doesn't bring back a number that the player had ruled out" {
+  tab = open_tab("/?grade=leaf")
+  tab.click("Close the hint")
+  tab.click("Pencil all")
+  tab.press("p")
+  write(tab, 3, 1)
+  expect pencil_marks(tab, 3) == "02"
+  for label in ["Hint", "Show me", "Fill it in"] { tab.click(label) }
+
+  expect pencil_marks(tab, 0) == "01" and pencil_marks(tab, 3) == "0"
+}
+
 test "starting a lesson over brings its guide back to the first step" {
   tab = open_tab("/?grade=leaf")
   tab.click("Fill it in")

@@ -33,6 +33,17 @@ test "following the hints solves a puzzle, whichever cells the player has filled
   expect is_solved(puzzle, sheet)
 }
 
+test "a hint doesn't pencil in a number that an earlier hint ruled out" {
+  puzzle = grow(:bud, 3)
+  var sheet = Sheet.blank(puzzle.board), marks = List<List<Number>>()
+  while hint_for(puzzle, sheet) is some(hint) {
+    hint.carry_out(edit sheet)
+    marks.push_unique(sheet.entries[9].pencil.list())
+  }
+
+  expect marks == [[], [0, 1], [1]]
+}
+
 test "a hint says nothing about a cell that a larger number could fill" {
   board = board_from(4, "2>  0   1   .")
   expect next_deduction(board, :honey, [], Sheet.blank(board)) is none
