@@ -11,6 +11,9 @@ pub type Help = nudge | answer | guide
 pub var help = Help.guide
 pub var hint = opening_hint()
 
+// The sheet as it was when the hint was given.
+var asked_on = game.sheet
+
 pub live explanation = @hint.map(shown => explain(game.board, game.written, shown))
 
 pub live light = match @explanation {
@@ -24,13 +27,16 @@ fn opening_hint() -> Hint? {
   if game.level.seed is none { hint_for(game.puzzle, game.sheet) } else { none }
 }
 
-pub fn reset() { (@help, @hint) = (:guide, opening_hint()) }
+pub fn reset() { give(opening_hint(), :guide) }
+
+fn give(take next: Hint?, how_much: Help) {
+  (@hint, @help, @asked_on) = (next, how_much, game.sheet)
+}
 
 // The Hint button gives a nudge, and then the answer, but never changes the sheet.
 pub fn ask() {
   if @hint is none {
-    @hint = hint_for(game.puzzle, game.sheet)
-    @help = :nudge
+    give(hint_for(game.puzzle, game.sheet), :nudge)
   } else if @help == :nudge {
     @help = :answer
   }
@@ -41,7 +47,7 @@ pub fn ask() {
 pub fn follow() {
   shown = @hint else return
   if @help == :nudge { return ask() }
-  game.change(it => shown.carry_out(edit it))
+  game.change(it => shown.carry_out(@asked_on, edit it))
   move_on()
 }
 
@@ -53,5 +59,5 @@ pub fn notice_change(before: Sheet) {
 }
 
 fn move_on() {
-  @hint = if @help == :guide { hint_for(game.puzzle, game.sheet) } else { none }
+  if @help == :guide { give(hint_for(game.puzzle, game.sheet), :guide) } else { close() }
 }

@@ -93,14 +93,30 @@ fn first_slip(puzzle: Puzzle, sheet: Sheet) -> Hint? {
   :wrong_group(group)
 }
 
-// Does what the hint says, which for a slip is to take it out.
-pub fn Hint.carry_out(self, edit sheet: Sheet) {
+// Does what the hint says, which for a slip is to take it out. `asked_on` is the sheet as it was
+// when the hint was given.
+pub fn Hint.carry_out(self, asked_on: Sheet, edit sheet: Sheet) {
+  require asked_on.entries.size == sheet.entries.size
+
+  // It never brings back a number that the player's marks had ruled out.
+  claim sheet.entries.size == asked_on.entries.size and every cell, entry in sheet.entries {
+    every number: Number {
+      not entry.pencil.has(number)
+        or (old sheet).entries[cell].pencil.has(number)
+        or not is_ruled_out(asked_on.entries[cell], number)
+    }
+  }
+
   match self {
     :wrong_number(cell) => sheet.entries[cell].ink = none
     :wrong_pencil(cell) => sheet.entries[cell] = Entry {}
     :wrong_group(group) => sheet.groups.retain(other => other != group)
     :deduction(found) => for finding in found.findings { finding.show(edit sheet) }
   }
+}
+
+spec fn is_ruled_out(entry: Entry, number: Number) -> Bool {
+  not entry.pencil.has(number) and any mark: Number { entry.pencil.has(mark) }
 }
 
 // Whether a hint that was given for one sheet has nothing more to say about a later one. A

@@ -26,7 +26,7 @@ test "following the hints solves a puzzle, whichever cells the player has filled
     // The search never needs the spare steps, which wouldn't be worded for this moment.
     expect next_deduction(puzzle.board, puzzle.grade, [], sheet).map(found => Hint.deduction(found))
       == some(hint)
-    hint.carry_out(edit sheet)
+    hint.carry_out(copy sheet, edit sheet)
     expect sheet != before
   }
 
@@ -37,7 +37,7 @@ test "a hint doesn't pencil in a number that an earlier hint ruled out" {
   puzzle = grow(:bud, 3)
   var sheet = Sheet.blank(puzzle.board), marks = List<List<Number>>()
   while hint_for(puzzle, sheet) is some(hint) {
-    hint.carry_out(edit sheet)
+    hint.carry_out(copy sheet, edit sheet)
     marks.push_unique(sheet.entries[9].pencil.list())
   }
 
@@ -90,7 +90,7 @@ test "slips are pointed out and mended one at a time, and right marks are left a
   ]
   for slip in slips {
     expect hint_for(puzzle, sheet) == some(slip)
-    slip.carry_out(edit sheet)
+    slip.carry_out(copy sheet, edit sheet)
   }
 
   expect sheet == sound
