@@ -2,7 +2,6 @@
 import ./explanation { explain }
 import ./game
 import ./hints { Hint, hint_for }
-import ./sheet { Sheet }
 import ./spotlight { Spotlight }
 
 // How much of a hint shows. A guide shows all of it, and goes on to the next by itself.
@@ -54,8 +53,8 @@ pub fn follow() {
 pub fn close() { @hint = none }
 
 // Hears of every change to the sheet, so that a hint can't outlive what it was about.
-pub fn notice_change(before: Sheet) {
-  if @hint is some(shown) and shown.is_spent(game.puzzle, before, game.sheet) { move_on() }
+pub fn notice_change() {
+  if @hint is some(shown) and shown.is_spent(game.puzzle, @asked_on, game.sheet) { move_on() }
 }
 
 fn move_on() {

@@ -121,6 +121,18 @@ test "filling in a pair doesn't bring back a number that the player had ruled ou
   expect pencil_marks(tab, 0) == "01" and pencil_marks(tab, 3) == "0"
 }
 
+test "a hint goes once it's penciled by hand, without asking for ruled-out numbers back" {
+  tab = open_tab("/?grade=leaf")
+  tab.click("Close the hint")
+  tab.press("p")
+  write(tab, 3, 0)
+  tab.click("Hint")
+  write(tab, 0, 0)
+  expect coach_says(tab)[0] == "Tight fit"
+  tab.press("1")
+  expect coach_says(tab).is_empty()
+}
+
 test "starting a lesson over brings its guide back to the first step" {
   tab = open_tab("/?grade=leaf")
   tab.click("Fill it in")

@@ -79,8 +79,8 @@ pub fn change(make_change: fn(edit Sheet)) {
 // was then made to the wrong sheet, so it gives way to the other tab's work.
 fn show(take changed: Sheet) {
   if not progress.save(@level, @puzzle, @sheet, changed) { return catch_up() }
-  before = replace(edit @sheet, changed)
-  advice.notice_change(before)
+  @sheet = changed
+  advice.notice_change()
   if @is_solved { controls.reset() }
 }
 
@@ -89,5 +89,6 @@ pub fn catch_up() {
   saved = progress.sheet_for(@level, @puzzle)
   if saved == @sheet { return }
   @history.clear()
-  advice.notice_change(replace(edit @sheet, saved))
+  @sheet = saved
+  advice.notice_change()
 }

@@ -94,7 +94,7 @@ fn first_slip(puzzle: Puzzle, sheet: Sheet) -> Hint? {
 }
 
 // Does what the hint says, which for a slip is to take it out. `asked_on` is the sheet as it was
-// when the hint was given.
+// when the hint was given, since any marks made after that may be half of the hint's own.
 pub fn Hint.carry_out(self, asked_on: Sheet, edit sheet: Sheet) {
   require asked_on.entries.size == sheet.entries.size
 
@@ -111,7 +111,7 @@ pub fn Hint.carry_out(self, asked_on: Sheet, edit sheet: Sheet) {
     :wrong_number(cell) => sheet.entries[cell].ink = none
     :wrong_pencil(cell) => sheet.entries[cell] = Entry {}
     :wrong_group(group) => sheet.groups.retain(other => other != group)
-    :deduction(found) => for finding in found.findings { finding.show(edit sheet) }
+    :deduction(found) => for finding in found.findings { finding.show(asked_on, edit sheet) }
   }
 }
 
@@ -121,14 +121,15 @@ spec fn is_ruled_out(entry: Entry, number: Number) -> Bool {
 
 // Whether a hint that was given for one sheet has nothing more to say about a later one. A
 // deduction stays while its pencil marks are being made, one key at a time.
-pub fn Hint.is_spent(self, puzzle: Puzzle, before: Sheet, after: Sheet) -> Bool {
+pub fn Hint.is_spent(self, puzzle: Puzzle, asked_on: Sheet, sheet: Sheet) -> Bool {
   // A deduction never outlives the numbers that it was reasoned from.
   claim if self is :deduction(_) and not result {
-    before.written(puzzle.board) == after.written(puzzle.board)
+    asked_on.written(puzzle.board) == sheet.written(puzzle.board)
   }
 
-  :deduction(found) = self else return hint_for(puzzle, after) != some(self)
-  before.written(puzzle.board) != after.written(puzzle.board) or found.findings.all(finding => {
-    finding.is_shown(after) and after.entries[finding.cell].pencil == finding.numbers
+  :deduction(found) = self else return hint_for(puzzle, sheet) != some(self)
+  asked_on.written(puzzle.board) != sheet.written(puzzle.board) or found.findings.all(finding => {
+    marks = sheet.entries[finding.cell].pencil
+    finding.is_shown(sheet) and finding.marks_after(asked_on).list().all(number => marks.has(number))
   })
 }

@@ -217,7 +217,18 @@ pub fn Finding.is_shown(self, sheet: Sheet) -> Bool {
   not marks.is_empty() and marks.all(mark => @numbers.has(mark))
 }
 
-pub fn Finding.show(self, edit sheet: Sheet) {
+// Its numbers, without any that the pencil marks on this sheet have ruled out.
+pub fn Finding.marks_after(self, sheet: Sheet) -> NumberSet {
+  marks = sheet.entries[@cell].pencil
+  if marks.list().is_empty() { return @numbers }
+  NumberSet.matching(number => @numbers.has(number) and marks.has(number))
+}
+
+pub fn Finding.show(self, asked_on: Sheet, edit sheet: Sheet) {
   edit entry = sheet.entries[@cell]
-  if @numbers.single() is some(number) { entry.ink = number } else { entry.pencil = @numbers }
+  if @numbers.single() is some(number) {
+    entry.ink = number
+  } else {
+    entry.pencil = @marks_after(asked_on)
+  }
 }
