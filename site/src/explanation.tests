@@ -133,6 +133,15 @@ test "a hint goes once it's penciled by hand, without asking for ruled-out numbe
   expect coach_says(tab).is_empty()
 }
 
+test "taking back a lesson's pencil marks brings its guide back to that step" {
+  tab = open_tab("/?grade=bud")
+  tab.click("Fill it in")
+  expect coach_says(tab)[1].contains("ruled out by an earlier step")
+  tab.click(cell(5))
+  tab.click(each("Undo", "Erase"))
+  expect coach_says(tab)[0] == "Crossed pair"
+}
+
 test "starting a lesson over brings its guide back to the first step" {
   tab = open_tab("/?grade=leaf")
   tab.click("Fill it in")
