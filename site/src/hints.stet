@@ -1,8 +1,8 @@
 // What to tell a player who asks for help.
 import ./numbers { Number }
 import ./puzzle { Puzzle }
-import ./reasoning { Deduction, are_news, are_true_of, is_reasoned, next_deduction }
-import ./sheet { Entry, Group, Sheet, is_kept_by }
+import ./reasoning { Deduction, are_in_view, are_news, are_true_of, is_reasoned, next_deduction }
+import ./sheet { Entry, Group, Sheet, is_kept_by, is_ruled_out }
 
 // A slip comes before any deduction, since reasoning on from it would lead nowhere.
 pub type Hint =
@@ -20,9 +20,10 @@ pub fn hint_for(puzzle: Puzzle, sheet: Sheet) -> Hint? {
     puzzle.grade.allows(found.step) and are_true_of(found.findings, puzzle.solution)
   }
 
-  // A deduction's reasons hold, and it tells the player something new.
+  // A deduction's reasons hold and are in view, and it tells the player something new.
   claim if result is some(:deduction(found)) {
     is_reasoned(found, puzzle.board, sheet.written(puzzle.board))
+      and are_in_view(found.options, puzzle.board, sheet)
       and are_news(found.findings, sheet.written(puzzle.board), sheet)
   }
 
@@ -115,21 +116,20 @@ pub fn Hint.carry_out(self, asked_on: Sheet, edit sheet: Sheet) {
   }
 }
 
-spec fn is_ruled_out(entry: Entry, number: Number) -> Bool {
-  not entry.pencil.has(number) and any mark: Number { entry.pencil.has(mark) }
-}
-
 // Whether a hint that was given for one sheet has nothing more to say about a later one. A
 // deduction stays while its pencil marks are being made, one key at a time.
 pub fn Hint.is_spent(self, puzzle: Puzzle, asked_on: Sheet, sheet: Sheet) -> Bool {
-  // A deduction never outlives the numbers that it was reasoned from.
-  claim if self is :deduction(_) and not result {
+  // A deduction never outlives the numbers that it was reasoned from, or the marks that show the
+  // steps before it.
+  claim if self is :deduction(found) and not result {
     asked_on.written(puzzle.board) == sheet.written(puzzle.board)
+      and are_in_view(found.options, puzzle.board, sheet)
   }
 
   :deduction(found) = self else return hint_for(puzzle, sheet) != some(self)
   asked_on.written(puzzle.board) != sheet.written(puzzle.board) or found.findings.all(finding => {
     marks = sheet.entries[finding.cell].pencil
-    finding.is_shown(sheet) and finding.marks_after(asked_on).list().all(number => marks.has(number))
+    finding.is_shown(sheet)
+      and finding.marks_after(asked_on).list().all(number => marks.has(number))
   })
 }

@@ -7,7 +7,7 @@ import ./numbers { Number, NumberSet }
 import ./options { Options, admits, is_within, opening_options }
 import ./puzzle { never_run_out }
 import ./search { find_step }
-import ./sheet { Sheet, Written }
+import ./sheet { Sheet, Written, is_ruled_out }
 import ./trouble { agrees }
 
 // All that a cell can still hold.
@@ -55,6 +55,19 @@ pub spec fn are_news(findings: [Finding], written: Written, sheet: Sheet) -> Boo
     and any finding in findings { not finding.is_shown(sheet) }
 }
 
+// Whether the player can see all that's been ruled out of the empty cells: either a clue forbids
+// it, or pencil marks leave it out.
+pub spec fn are_in_view(options: Options, board: Board, sheet: Sheet) -> Bool {
+  options.size == sheet.entries.size and every cell, entry in sheet.entries {
+    sheet.written(board)[cell] is not none or every number: Number {
+      options[cell].has(number)
+        or number >= board.number_count
+        or board.is_forbidden(cell, number)
+        or is_ruled_out(entry, number)
+    }
+  }
+}
+
 // The first step that the sheet doesn't show yet. Pencil marks aren't taken on trust: they only
 // say which steps the player has no need to see. `spares` are tried if the search finds nothing.
 pub fn next_deduction(board: Board, grade: Grade, spares: [Step], sheet: Sheet) -> Deduction? {
@@ -63,6 +76,7 @@ pub fn next_deduction(board: Board, grade: Grade, spares: [Step], sheet: Sheet) 
   claim if result is some(found) { grade.allows(found.step) }
   claim if result is some(found) { is_reasoned(found, board, sheet.written(board)) }
   claim if result is some(found) { are_news(found.findings, sheet.written(board), sheet) }
+  claim if result is some(found) { are_in_view(found.options, board, sheet) }
 
   // This holds on any board, even one whose larger numbers could go many ways. What's concluded is
   // true of every one of those ways.
@@ -87,6 +101,7 @@ pub fn next_deduction(board: Board, grade: Grade, spares: [Step], sheet: Sheet) 
   loop {
     invariant is_within(options, opening_options(board))
       and keeps_completions(board, written, options)
+    invariant are_in_view(options, board, sheet)
     invariant every cell, numbers in options {
       written[cell] is not none or numbers.single() is none
     }
@@ -143,7 +158,9 @@ spec fn are_open_where_empty(board: Board, written: Written, options: Options) -
 fn last_number(board: Board, written: Written, options: Options) -> Deduction? {
   proved require are_open_where_empty(board, written, options)
   claim if result is some(found) {
-    found.findings.size == 1 and is_last_number(board, found.findings[0])
+    found.options == options
+      and found.findings.size == 1
+      and is_last_number(board, found.findings[0])
   }
 
   for cell, numbers in options {
@@ -211,6 +228,12 @@ fn follow(board: Board, written: Written, step: Step, edit options: Options) -> 
 
 // A cell that's down to one number needs it written, and any other needs pencil marks.
 pub fn Finding.is_shown(self, sheet: Sheet) -> Bool {
+  claim if result and @numbers.single() is none {
+    every number: Number {
+      @numbers.has(number) or is_ruled_out(sheet.entries[@cell], number)
+    }
+  }
+
   entry = sheet.entries[@cell]
   if @numbers.single() is some(number) { return entry.ink == some(number) }
   marks = entry.pencil.list()

@@ -6,6 +6,11 @@ import ./options { opening_options }
 // Pencil marks stay under a number, and show again if it's erased.
 pub data Entry { ink: Number? = none, pencil: NumberSet = NumberSet {} }
 
+// Whether there are pencil marks, and they leave this number out.
+pub spec fn is_ruled_out(entry: Entry, number: Number) -> Bool {
+  not entry.pencil.has(number) and any mark: Number { entry.pencil.has(mark) }
+}
+
 // The second kind of mark, which says that `number` lies somewhere in these cells.
 pub data Group { number: Number, cells: List<Int> }
 
