@@ -127,7 +127,9 @@ pub fn Hint.is_spent(self, puzzle: Puzzle, asked_on: Sheet, sheet: Sheet) -> Boo
   }
 
   :deduction(found) = self else return hint_for(puzzle, sheet) != some(self)
-  asked_on.written(puzzle.board) != sheet.written(puzzle.board) or found.findings.all(finding => {
+  if asked_on.written(puzzle.board) != sheet.written(puzzle.board) { return true }
+  if not found.is_supported_by(puzzle.board, sheet) { return true }
+  found.findings.all(finding => {
     marks = sheet.entries[finding.cell].pencil
     finding.is_shown(sheet)
       and finding.marks_after(asked_on).list().all(number => marks.has(number))

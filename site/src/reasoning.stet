@@ -226,6 +226,23 @@ fn follow(board: Board, written: Written, step: Step, edit options: Options) -> 
   findings
 }
 
+// Whether the sheet still has the pencil marks of the steps that this one passed over.
+pub fn Deduction.is_supported_by(self, board: Board, sheet: Sheet) -> Bool {
+  require sheet.entries.size == board.cells.size, @options.size == board.cells.size
+  claim result == are_in_view(@options, board, sheet)
+
+  written = sheet.written(board)
+  for cell, opening in opening_options(board) {
+    marks = sheet.entries[cell].pencil
+    showing = opening.list().filter(number => marks.list().is_empty() or marks.has(number))
+    if written[cell] is none and not showing.all(number => @options[cell].has(number)) {
+      return false
+    }
+  }
+
+  true
+}
+
 // A cell that's down to one number needs it written, and any other needs pencil marks.
 pub fn Finding.is_shown(self, sheet: Sheet) -> Bool {
   claim if result and @numbers.single() is none {
