@@ -83,6 +83,13 @@ test "two groups of one number that meet are told apart" {
   expect tab.count(css(".thread")) == 3 and tab.count(css(".thread.dashed")) == 1
 }
 
+test "in a chain of three groups, the middle one is told apart from both ends" {
+  tab = open_tab(sprout_lesson)
+  for first in each([4, 6, 5], [4, 5, 6]) { draw(tab, [first, first + 1], 0) }
+
+  expect tab.count(css(".thread")) == 3 and tab.count(css(".thread.dashed")) == 1
+}
+
 test "a clue draws its promise over just the cells that could keep it" {
   tab = open_tab(sprout_lesson)
   tab.click(clue(5))
