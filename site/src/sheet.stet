@@ -19,8 +19,22 @@ pub spec fn is_kept_by(group: Group, filling: [Number]) -> Bool {
 }
 
 // Whether one cell could keep both groups.
-pub fn Group.meets(self, other: Group) -> Bool {
+fn Group.meets(self, other: Group) -> Bool {
   @number == other.number and @cells.any(cell => other.cells.has(cell))
+}
+
+// Which stitch to draw each group's thread in, where 0 is a plain line.
+pub fn stitches(groups: [Group]) -> List<Int> {
+  // Threads of one number that pass through one cell never look like a single group.
+  claim result.size == groups.size and every later, group in groups {
+    every earlier, other in groups[..later] {
+      result[earlier] != result[later]
+        or other.number != group.number
+        or every cell in group.cells { not other.cells.has(cell) }
+    }
+  }
+
+  List.filled_by(groups.size, at => groups[..at].count(other => groups[at].meets(other)) % 2)
 }
 
 pub data Sheet { entries: List<Entry>, groups: List<Group> = [] }

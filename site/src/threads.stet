@@ -5,7 +5,7 @@ import ./advice
 import ./game
 import ./geometry { Point, center, corner, translation }
 import ./numbers { Number }
-import ./sheet { Group }
+import ./sheet { Group, stitches }
 import ./trouble { Fate, fate_of }
 
 // A hint's promises take the place of the player's groups, and one that's kept has no more to say.
@@ -15,13 +15,14 @@ live groups = if advice.light.groups.is_empty() {
   advice.light.groups
 }
 
-// Where two threads of one number meet, one is dashed, or they'd look like a single group.
 pub view Threads() {
+  live thread_stitches = stitches(@groups)
+
   for index, group in @groups key index {
     path = thread_path(beaded_cells(group).map(cell => bead_point(game.board, cell, group.number)))
     <g
       class="thread"
-      class.dashed={@groups[..index].count(other => group.meets(other)) % 2 == 1}
+      class.dashed={@thread_stitches[index] > 0}
       class.broken={fate(group) is :homeless}
       data-number={group.number}
     >
