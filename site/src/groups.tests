@@ -90,6 +90,15 @@ test "in a chain of three groups, the middle one is told apart from both ends" {
   expect tab.count(css(".thread")) == 3 and tab.count(css(".thread.dashed")) == 1
 }
 
+test "four groups that share a cell each have their own stitch" {
+  tab = open_tab(sprout_lesson)
+  for other in [2, 4, 6, 9] { draw(tab, [5, other], 0) }
+
+  lines = [1, 2, 3, 4].map(nth => css(".thread:nth-child({nth} of .thread) .line"))
+  expect lines.map(line => tab.attribute(line, "stroke-dasharray") else "plain")
+    == ["plain", "1 9", "14 9", "14 9 1 9"]
+}
+
 test "a clue draws its promise over just the cells that could keep it" {
   tab = open_tab(sprout_lesson)
   tab.click(clue(5))

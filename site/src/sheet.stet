@@ -34,7 +34,17 @@ pub fn stitches(groups: [Group]) -> List<Int> {
     }
   }
 
-  List.filled_by(groups.size, at => groups[..at].count(other => groups[at].meets(other)) % 2)
+  var chosen = List<Int>()
+  for at, group in groups {
+    var stitch = 0
+    while at.any_below(earlier => chosen[earlier] == stitch and group.meets(groups[earlier])) {
+      stitch += 1
+    }
+
+    chosen.push(stitch)
+  }
+
+  chosen
 }
 
 pub data Sheet { entries: List<Entry>, groups: List<Group> = [] }

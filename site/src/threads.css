@@ -4,7 +4,7 @@
 path { fill: none; stroke: var(--hue); stroke-linecap: round; }
 .glow { stroke-width: 15; stroke-opacity: 0.14; }
 .line { stroke-width: 4; }
-.dashed .line { stroke-width: 5; stroke-dasharray: 1 9; }
+.dashed .line { stroke-width: 5; }
 
 .bead circle { fill: var(--hue); stroke: var(--tile); stroke-width: 1.5; }
 .bead text { font-size: 20px; font-weight: 700; fill: var(--tile); }

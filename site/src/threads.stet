@@ -27,8 +27,17 @@ pub view Threads() {
       data-number={group.number}
     >
       <path class="glow" d={path}/>
-      <path class="line" d={path}/>
+      <path class="line" d={path} stroke-dasharray={dashes(@thread_stitches[index])}/>
     </g>
+  }
+}
+
+// The first stitch after the plain line is dots. Then come a dash, a dash and a dot, and so on.
+fn dashes(stitch: Int) -> Text? {
+  match stitch {
+    0 => none
+    1 => "1 9"
+    else => "14 9" + " 1 9".repeat(stitch - 2)
   }
 }
 
