@@ -1,5 +1,5 @@
 import test_tabs { css, open_tab, role }
-import ./helpers { cell, digits, outlined, pencil_marks, write }
+import ./helpers { cell, coach_says, digits, outlined, pencil_marks, write }
 
 with test_tabs
 
@@ -29,6 +29,23 @@ test "holding a key writes its number once" {
   tab.key_down("1")
   tab.key_repeat("1")
   expect digits(tab) == "1.........2"
+}
+
+test "holding Backspace erases a number, and not the pencil marks under it" {
+  tab = open_tab(leaf_lesson)
+  tab.click("Pencil all")
+  write(tab, 0, 1)
+  tab.key_down("backspace")
+  tab.key_repeat("backspace")
+  expect digits(tab) == "..........2" and pencil_marks(tab, 0) == "01"
+}
+
+test "holding H gives a nudge, and not the answer" {
+  tab = open_tab("/?grade=sprout&seed=1")
+  tab.key_down("h")
+  tab.key_repeat("h")
+  expect coach_says(tab)
+    == ["Last number", "Look for a cell where the lit clues forbid all but one number."]
 }
 
 test "typing a seed writes nothing on the board" {
