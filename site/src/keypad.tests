@@ -1,4 +1,5 @@
 import test_tabs { css, open_tab, role }
+import ./keys
 import ./helpers { cell, coach_says, digits, outlined, pencil_marks, write }
 
 with test_tabs
@@ -46,6 +47,33 @@ test "holding H gives a nudge, and not the answer" {
   tab.key_repeat("h")
   expect coach_says(tab)
     == ["Last number", "Look for a cell where the lit clues forbid all but one number."]
+}
+
+test "a held key does no more than one press, unless it moves or steps through the history" {
+  shortcuts = keys.commands.filter(command => command.id is not :undo | :redo)
+  key = each(shortcuts.map(command => Text(command.keys)) + ["delete", "space", "0", "1"])
+  tab = open_tab(leaf_lesson)
+  for label in ["Close the hint", "Pencil all"] { tab.click(label) }
+
+  write(tab, 0, 1)
+  tab.press(each("w", "p", "g"))
+  tab.key_down(key)
+  pressed = (tab.screen(), outlined(tab, "selected"))
+  tab.key_repeat(key)
+  expect (tab.screen(), outlined(tab, "selected")) == pressed
+}
+
+test "held arrows and a held Undo keep going" {
+  tab = open_tab(leaf_lesson)
+  for index in [0, 1, 2] { write(tab, index, 1) }
+
+  tab.key_down("right")
+  tab.key_repeat("right")
+  expect outlined(tab, "selected") == [4]
+  for key in ["ctrl", "z"] { tab.key_down(key) }
+
+  tab.key_repeat("z")
+  expect digits(tab) == "1.........2"
 }
 
 test "typing a seed writes nothing on the board" {
