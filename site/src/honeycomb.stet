@@ -4,6 +4,7 @@ import ./bands { Bands }
 import ./controls
 import ./game
 import ./geometry { Point, cell_caught_at, frame_of }
+import ./keys
 import ./marks { Marks }
 import ./threads { Beads, Threads }
 import ./tiles { Outlines, Tiles }
@@ -28,7 +29,7 @@ pub view Honeycomb() {
     aria-multiselectable="true"
     aria-activedescendant={controls.selection.cursor.map(spot => spot.id())}
     tabindex="0"
-    on.keydown.space.prevent={controls.pick_at_cursor()}
+    on.keydown.space.prevent={keys.press_space_on_board(event)}
     on.pointerdown={if event.target_is_self { controls.deselect() }}
     on.pointermove={drag(event)}
     on.pointerup={@dragger = none}

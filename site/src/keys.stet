@@ -6,7 +6,7 @@ import ./game
 import ./numbers { Number }
 import ./selection { Arrow }
 
-pub type Action = tool(Tool) | hint | erase | deselect | undo | redo
+pub type Action = enter(Number) | pick | tool(Tool) | hint | erase | deselect | undo | redo
 
 pub const commands: List<Command<Action>> = [
   Command { id: :tool(:write), label: "Write numbers", keys: "w" },
@@ -22,19 +22,20 @@ pub const commands: List<Command<Action>> = [
 var listener = Listener()
 
 pub fn press(event: KeyEvent) {
-  if @listener.press(event, commands) is some(action) { return run(action) }
+  if @listener.press(event, commands) is some(action) { return run(action, event) }
   if event.in_text_field or event.ctrl or event.meta or event.alt { return }
   if arrow_of(event.key) is some(arrow) {
     event.prevent_default()
     Window.focus("board")
     controls.move(arrow, event.shift)
   } else if event.key == "Delete" {
-    run(:erase)
-  } else if Number.of(event.key.to_int() else -1) is some(number) and not event.repeat {
-    // A second press takes a number out, so a held key would make it flicker.
-    controls.enter(number)
+    run(:erase, event)
+  } else if Number.of(event.key.to_int() else -1) is some(number) {
+    run(:enter(number), event)
   }
 }
+
+pub fn press_space_on_board(event: KeyEvent) { run(:pick, event) }
 
 table arrow_of(key: Str) -> Arrow? {
   "ArrowLeft"  => some(:left)
@@ -44,8 +45,12 @@ table arrow_of(key: Str) -> Arrow? {
   else         => none
 }
 
-fn run(action: Action) {
+fn run(action: Action, event: KeyEvent) {
+  // A second press takes a number out, erases the next layer or gives away a hint's answer.
+  if event.repeat and action is not :undo | :redo { return }
   match action {
+    :enter(number) => controls.enter(number)
+    :pick => controls.pick_at_cursor()
     :tool(tool) => controls.choose_tool(tool)
     :hint => advice.ask()
     :erase => controls.erase()
