@@ -1,7 +1,10 @@
 // What to tell a player who asks for help.
 import ./numbers { Number }
 import ./puzzle { Puzzle }
-import ./reasoning { Deduction, are_in_view, are_news, are_true_of, is_reasoned, next_deduction }
+import ./reasoning {
+  Deduction, are_in_order, are_in_view, are_news, are_true_of, is_filled_in, is_reasoned,
+  next_deduction,
+}
 import ./sheet { Entry, Group, Sheet, is_kept_by, is_ruled_out }
 
 // A slip comes before any deduction, since reasoning on from it would lead nowhere.
@@ -108,12 +111,97 @@ pub fn Hint.carry_out(self, asked_on: Sheet, edit sheet: Sheet) {
     }
   }
 
+  // It touches only what it's about.
+  claim if self is not :wrong_group(_) { sheet.groups == (old sheet).groups }
+  claim every cell, entry in sheet.entries {
+    is_about(self, cell) or entry == (old sheet).entries[cell]
+  }
+
+  claim if self is :deduction(found) and are_in_order(found.findings) {
+    every finding in found.findings { is_filled_in(finding, asked_on, old sheet, sheet) }
+  }
+
   match self {
     :wrong_number(cell) => sheet.entries[cell].ink = none
     :wrong_pencil(cell) => sheet.entries[cell] = Entry {}
     :wrong_group(group) => sheet.groups.retain(other => other != group)
-    :deduction(found) => for finding in found.findings { finding.show(asked_on, edit sheet) }
+    :deduction(found) => for at, finding in found.findings {
+      invariant sheet.entries.size == asked_on.entries.size and sheet.groups == (old sheet).groups
+      invariant every cell, entry in sheet.entries {
+        found.findings[..at].any(done => done.cell == cell) or entry == (old sheet).entries[cell]
+      }
+
+      invariant if are_in_order(found.findings) {
+        every done in found.findings[..at] { is_filled_in(done, asked_on, old sheet, sheet) }
+      }
+
+      finding.show(asked_on, edit sheet)
+    }
   }
+}
+
+spec fn is_about(hint: Hint, cell: Int) -> Bool {
+  match hint {
+    :wrong_number(wrong) | :wrong_pencil(wrong) => cell == wrong
+    :wrong_group(_) => false
+    :deduction(found) => found.findings.any(finding => finding.cell == cell)
+  }
+}
+
+// Filling in a deduction makes no slip, and always narrows the sheet. A sheet can only narrow so
+// often, and there's a hint until it's solved, so following deductions solves it.
+pub proof fn deductions_lead_on(puzzle: Puzzle, sheet: Sheet) {
+  require sheet.fits(puzzle.board)
+  claim if hint_for(puzzle, sheet) returns hint {
+    if hint is some(:deduction(found)) {
+      if filled_in(found, sheet) returns after {
+        has_no_slip(puzzle, after) and is_narrower(after, sheet)
+      }
+    }
+  }
+
+  if hint_for(puzzle, sheet) returns hint {
+    if hint is some(:deduction(found)) {
+      if filled_in(found, sheet) returns after { filling_in_narrows(puzzle, sheet, found, after) }
+    }
+  }
+}
+
+fn filled_in(found: Deduction, sheet: Sheet) -> Sheet {
+  var after = sheet
+  Hint.deduction(found).carry_out(sheet, edit after)
+  after
+}
+
+proof fn filling_in_narrows(puzzle: Puzzle, sheet: Sheet, found: Deduction, after: Sheet) {
+  require sheet.entries.size == puzzle.board.cells.size, has_no_slip(puzzle, sheet)
+  require are_true_of(found.findings, puzzle.solution)
+  require are_news(found.findings, sheet.written(puzzle.board), sheet)
+
+  require after.entries.size == sheet.entries.size, after.groups == sheet.groups
+  require every cell, entry in after.entries {
+    is_about(:deduction(found), cell) or entry == sheet.entries[cell]
+  }
+
+  require every finding in found.findings { is_filled_in(finding, sheet, sheet, after) }
+
+  claim has_no_slip(puzzle, after)
+  claim is_narrower(after, sheet)
+}
+
+// Whether it has all the numbers of `wide`, rules out all that that does, and adds to one of those.
+spec fn is_narrower(narrow: Sheet, wide: Sheet) -> Bool {
+  narrow.entries.size == wide.entries.size
+    and (every cell, entry in wide.entries {
+      (entry.ink is none or narrow.entries[cell].ink == entry.ink) and every number: Number {
+        not is_ruled_out(entry, number) or is_ruled_out(narrow.entries[cell], number)
+      }
+    })
+    and any cell, entry in wide.entries {
+      narrow.entries[cell].ink != entry.ink or any number: Number {
+        narrow.entries[cell].pencil.has(number) != entry.pencil.has(number)
+      }
+    }
 }
 
 // Whether a hint that was given for one sheet has nothing more to say about a later one. A

@@ -7,7 +7,7 @@ import ./numbers { Number, NumberSet }
 import ./options { Options, admits, is_within, opening_options }
 import ./puzzle { never_run_out }
 import ./search { find_step }
-import ./sheet { Sheet, Written, is_ruled_out }
+import ./sheet { Entry, Sheet, Written, is_ruled_out }
 import ./trouble { agrees }
 
 // All that a cell can still hold.
@@ -46,13 +46,20 @@ spec fn are_left_by(findings: [Finding], step: Step, options: Options) -> Bool {
   }
 }
 
-// Whether they're all about empty cells, and the sheet doesn't show one of them yet.
+// Whether they're about empty cells, in reading order, and the sheet doesn't show one of them yet.
 pub spec fn are_news(findings: [Finding], written: Written, sheet: Sheet) -> Bool {
   written.size == sheet.entries.size
     and (every finding in findings {
       0 <= finding.cell < written.size and written[finding.cell] is none
     })
+    and are_in_order(findings)
     and any finding in findings { not finding.is_shown(sheet) }
+}
+
+pub spec fn are_in_order(findings: [Finding]) -> Bool {
+  every later, finding in findings {
+    every earlier in findings[..later] { earlier.cell < finding.cell }
+  }
 }
 
 // Whether the player can see all that's been ruled out of the empty cells: either a clue forbids
@@ -197,7 +204,7 @@ fn follow(board: Board, written: Written, step: Step, edit options: Options) -> 
       or result.has(Finding { cell, numbers })
   }
 
-  claim are_left_by(result, step, old options)
+  claim are_left_by(result, step, old options) and are_in_order(result)
   claim every finding in result {
     0 <= finding.cell < written.size and written[finding.cell] is none
   }
@@ -259,9 +266,25 @@ pub fn Finding.is_shown(self, sheet: Sheet) -> Bool {
 
 // Its numbers, without any that the pencil marks on this sheet have ruled out.
 pub fn Finding.marks_after(self, sheet: Sheet) -> NumberSet {
+  require 0 <= @cell < sheet.entries.size
+  claim every number: Number {
+    result.has(number) == (@numbers.has(number) and not is_ruled_out(sheet.entries[@cell], number))
+  }
+
   marks = sheet.entries[@cell].pencil
   if marks.list().is_empty() { return @numbers }
   NumberSet.matching(number => @numbers.has(number) and marks.has(number))
+}
+
+// Whether the finding's cell went from `before` to having its number, or else its pencil marks.
+pub spec fn is_filled_in(finding: Finding, asked_on: Sheet, before: Sheet, after: Sheet) -> Bool {
+  asked = asked_on.entries.get(finding.cell) else return false
+  was = before.entries.get(finding.cell) else return false
+  entry = after.entries.get(finding.cell) else return false
+  if finding.numbers.single() is some(number) { return entry == Entry { ..was, ink: number } }
+  entry.ink == was.ink and every number: Number {
+    entry.pencil.has(number) == (finding.numbers.has(number) and not is_ruled_out(asked, number))
+  }
 }
 
 pub fn Finding.show(self, asked_on: Sheet, edit sheet: Sheet) {
