@@ -214,6 +214,17 @@ pub fn Hint.is_spent(self, puzzle: Puzzle, asked_on: Sheet, sheet: Sheet) -> Boo
       and are_in_view(found.options, puzzle.board, sheet)
   }
 
+  // A slip only stays up while it's still a mistake, and a deduction stays while it's of use.
+  claim match self {
+    :wrong_number(cell) => result or is_wrong_number(puzzle, sheet, cell)
+    :wrong_pencil(cell) => result or is_wrong_pencil(puzzle, sheet, cell)
+    :wrong_group(group) => result or sheet.groups.has(group)
+    :deduction(found) => not (result
+      and asked_on.written(puzzle.board) == sheet.written(puzzle.board)
+      and are_in_view(found.options, puzzle.board, sheet)
+      and are_news(found.findings, sheet.written(puzzle.board), sheet))
+  }
+
   :deduction(found) = self else return hint_for(puzzle, sheet) != some(self)
   if asked_on.written(puzzle.board) != sheet.written(puzzle.board) { return true }
   if not found.is_supported_by(puzzle.board, sheet) { return true }
