@@ -26,6 +26,6 @@ fn band_path(board: Board, clue: Clue) -> Text {
   }
 
   places = clue.area.map(cell => board.cells[cell].place)
-  farthest = places.max_by(place => place.distance(clue.place)) else clue.place
+  farthest = places.max_by(place => place.distance(clue.place)) else panic("a line has no cells")
   "M{start.coordinates()} L{center(farthest).coordinates()}"
 }

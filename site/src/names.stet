@@ -29,7 +29,8 @@ pub fn clue_name(board: Board, clue: Clue) -> Text {
   match clue.watch {
     :ring => "Clue {clue.missing}, ring through {cell_name(board, clue.area[0])}"
     :line(direction) => {
-      first = clue.area.min_by(cell => board.cells[cell].place.distance(clue.place)) else 0
+      first = clue.area.min_by(cell => board.cells[cell].place.distance(clue.place))
+        else panic("a line has no cells")
       "Clue {clue.missing}, line {heading(direction)} from {cell_name(board, first)}"
     }
   }

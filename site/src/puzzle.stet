@@ -57,7 +57,10 @@ pub fn work_through(board: Board, grade: Grade) -> Progress {
   var steps = List<Step>(), options = opening_options(board)
   loop {
     step = find_step(board, options, grade) else break
-    if not (grade.allows(step) and step.advances(board, options)) { break }
+    if not (grade.allows(step) and step.advances(board, options)) {
+      panic("the search proposed a bad step")
+    }
+
     take_step(board, step, edit options)
     steps.push(step)
   }

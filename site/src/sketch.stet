@@ -17,7 +17,8 @@ pub fn board_from(number_count: Int, sketch: Str) -> Board {
       if watch_from(mark[1..]) is some(watch) {
         clues.push(Clue { place, watch, missing: digit else panic("a clue has no number") })
       } else {
-        cells.push(Cell { place, given: Number.of(digit else -1) })
+        given = digit.map(number => Number.of(number) else panic("a given is too large"))
+        cells.push(Cell { place, given })
       }
     }
   }
