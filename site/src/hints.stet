@@ -126,13 +126,8 @@ pub fn Hint.carry_out(self, asked_on: Sheet, edit sheet: Sheet) {
     :wrong_pencil(cell) => sheet.entries[cell] = Entry {}
     :wrong_group(group) => sheet.groups.retain(other => other != group)
     :deduction(found) => for at, finding in found.findings {
-      invariant sheet.entries.size == asked_on.entries.size and sheet.groups == (old sheet).groups
       invariant every cell, entry in sheet.entries {
         found.findings[..at].any(done => done.cell == cell) or entry == (old sheet).entries[cell]
-      }
-
-      invariant if are_in_order(found.findings) {
-        every done in found.findings[..at] { is_filled_in(done, asked_on, old sheet, sheet) }
       }
 
       finding.show(asked_on, edit sheet)

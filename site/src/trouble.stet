@@ -76,6 +76,7 @@ pub fn troubles(board: Board, written: Written) -> List<Trouble> {
     }
   }
 
+  // Whatever was found is real, and a board that can be solved has no real trouble.
   prove every filling: List<Number> {
     if board.is_solved_by(filling) and agrees(written, filling) { found.is_empty() }
   } by {
