@@ -13,7 +13,7 @@ It's a web page with no server, written in Stet. Stet's pages are experimental, 
 
 Select a cell, and choose a number. **Pencil** notes what a cell might be. A **group** notes that a number must lie somewhere in several cells: drag through them and choose the number, or press a clue and mark one of its promises. **Hint** says where to look, then why, and then fills it in if you ask. "How to play" lists the keys.
 
-Each grade has a guided lesson and 999,999 seeds, and adds a technique to those before it. A puzzle's address, such as `?grade=bud&seed=12`, gives everyone the same board. Your work is saved in the browser.
+Each grade has a guided lesson and 999,999 seeds, and adds a technique to those before it. A puzzle's address, such as `?grade=bud&seed=12`, gives everyone the same board. Your work is saved in the browser, and tabs share it. If a tab has missed another's work on its puzzle, a move there is dropped, and that work is shown instead.
 
 | Grade | Cells | Numbers | What it adds |
 |-|-|-|-|
@@ -28,6 +28,13 @@ The brief left these open:
 - A line runs right across the board, past any ring's clue in its way.
 - A number's *home* is an empty cell where no clue forbids it. Pencil marks never take a home away. When there's no home left, every cell of the clue is blocking, so all are outlined. The number is crossed out in the empty ones, and the clues that forbid it there are circled.
 - A hint first points out a wrong number, pencil marks that leave out the answer, or a false group. Only that looks at the solution. A deduction rests on the clues and the written numbers, and pencil marks only decide which steps you've no need to see.
+- Filling in a hint narrows the pencil marks that you had when it was given. Marks that you change while it's showing count as a start on it, so it finishes them.
+
+Questions for the owner:
+
+- Should a clue turn red when its promises can't all be kept, though each has a home? A 3 that still needs a 0 and a 1, with one empty cell, isn't highlighted until that cell is filled. Nor is a number whose homes you've all penciled away. Flagging either would warn sooner, and do some of the player's reasoning.
+- Should Start over ask first? Undo brings the work back, but only until you reload, open another puzzle, or play this one in another tab.
+- Should saves outlast a browser crash? One can lose the last minute of play. Stet's `:unsent` storage would keep it, but the work that's already saved may have to be moved there.
 
 ## The rules it keeps
 
@@ -38,16 +45,19 @@ These are proved, for calls that return. The files are in site/src.
 - **Every puzzle has exactly one solution, and its grade's techniques finish it,** in whatever order you work (puzzle.stet). The generator isn't proved. Each board that it proposes is worked through as the page loads it, by code that is, and is thrown away if that fails.
 - **There's a hint until the puzzle is solved,** and a deduction keeps to the grade's techniques. Its step is justified and gives its findings, and one of them is new. A Last number has all its cell's other numbers forbidden by clues (hints.stet, reasoning.stet).
 - **A deduction's crosses and threads are true** of every solution that has the numbers written so far (explanation.stet).
-- **Only a real mistake is called a slip,** and nothing is deduced while there is one (hints.stet).
+- **A deduction leans only on what you can see:** clues, written numbers, and earlier steps that your pencil marks show. The check for a stale hint rejects it once a number changes or those marks go (hints.stet, reasoning.stet).
+- **Filling in a new deduction makes no slip, and always narrows the sheet,** so it can't go round in circles. No hint touches a cell that it isn't about, or brings back a number that your marks had ruled out when it was given (hints.stet).
+- **Only a real mistake is called a slip,** and no new deduction is given while there is one (hints.stet).
 - **A promised number with no home is always reported,** and its clue and blocking cells are in the set to highlight. The number is crossed out in the empty ones, and each cross has a circled clue that forbids it. A forbidden number is reported too, and a promise's homes are just its empty cells where no clue forbids it. Nothing is reported while the board can still be solved (trouble.stet, spotlight.stet).
-- **Nothing you do changes a given** (sheet.stet).
+- **Nothing you do changes a given,** and groups of one number that share a cell get different stitches (sheet.stet).
 
 These are only tested:
 
-- That a line or a ring is drawn over its area, and which technique a step is counted as.
-- That the generator ends, that a seed always gives the same puzzle (pins.tests has the lessons and 200 seeds of each grade), and that the puzzle needs its grade's new technique. The page pauses while it generates. In Chromium, a Honey seed usually took about a third of a second, and the slowest of the first 400 took a second and a half.
-- That following the hints gets to the end.
-- All that the page draws and says, including the highlights and the wording of hints, and its selection, undo and saving.
+- That a line or a ring is drawn over its area.
+- Which technique a step is counted as. teaching.tests solves puzzles by the page's descriptions of the techniques, with code of its own.
+- That the generator ends, that a seed always gives the same puzzle (pins.tests has the lessons and 200 seeds of each grade), and that the puzzle needs its grade's new technique. The page pauses while it generates. In Chromium, a Honey seed usually took about a third of a second, and the slowest of the first 400 took a second and a half. Of 20,000 seeds of each grade, those that needed the most attempts took about as long.
+- That taking out a slip removes it, and that the page checks for a stale hint after each change.
+- All that the page draws and says, including the highlights and the wording of hints, and its selection, undo and saving, with one tab or several.
 
 ## The code
 
@@ -61,4 +71,4 @@ These are only tested:
 | The board's views | honeycomb, tiles, bands, threads, marks, badges |
 | The other views | app, shelf, keypad, coach, groups, teaching, rules_dialog |
 
-It uses Stet's look, icons, dialog, toasts, tooltips, shortcuts and extra/undo. It leaves widgets/tabs, since the grades are links to addresses and not panels. The arrows and digits are handled beside widgets/shortcuts, so that a held digit can be ignored and the help sheet isn't a row for each of them.
+It uses Stet's look, icons, dialog, toasts, tooltips, shortcuts and extra/undo. It leaves widgets/tabs, since the grades are links to addresses and not panels. The arrows and digits are handled beside widgets/shortcuts, so that the help sheet isn't a row for each of them.

@@ -162,6 +162,7 @@ pub proof fn deductions_lead_on(puzzle: Puzzle, sheet: Sheet) {
   }
 }
 
+// A claim can't make a call that edits its argument, so it calls this.
 fn filled_in(found: Deduction, sheet: Sheet) -> Sheet {
   var after = sheet
   Hint.deduction(found).carry_out(sheet, edit after)
@@ -184,7 +185,7 @@ proof fn filling_in_narrows(puzzle: Puzzle, sheet: Sheet, found: Deduction, afte
   claim is_narrower(after, sheet)
 }
 
-// Whether it has all the numbers of `wide`, rules out all that that does, and adds to one of those.
+// Whether every number stays written and every ruled-out one stays out, and some cell has changed.
 spec fn is_narrower(narrow: Sheet, wide: Sheet) -> Bool {
   narrow.entries.size == wide.entries.size
     and (every cell, entry in wide.entries {
