@@ -30,11 +30,11 @@ The brief left these open:
 - A hint first points out a wrong number, pencil marks that leave out the answer, or a false group. Only that looks at the solution. A deduction rests on the clues and the written numbers, and pencil marks only decide which steps you've no need to see.
 - Filling in a hint narrows the pencil marks that you had when it was given. Marks that you change while it's showing count as a start on it, so it finishes them.
 
-Questions for the owner:
+The owner decided these:
 
-- Should a clue turn red when its promises can't all be kept, though each has a home? A 3 that still needs a 0 and a 1, with one empty cell, isn't highlighted until that cell is filled. Nor is a number whose homes you've all penciled away. Flagging either would warn sooner, and do some of the player's reasoning.
-- Should Start over ask first? Undo brings the work back, but only until you reload, open another puzzle, or play this one in another tab.
-- Should saves outlast a browser crash? One can lose the last minute of play. Stet's `:unsent` storage would keep it, but the work that's already saved may have to be moved there.
+- **A clue turns red only for a forbidden number, or a promised number with no home.** Pencil marks, and promises that merely crowd each other, don't turn it red. So a 3 that still needs a 0 and a 1, with one empty cell, isn't highlighted until that cell is filled. Nor is a number whose homes you've all penciled away.
+- **Start over doesn't ask first, since Undo takes it back.** That only lasts until you reload, open another puzzle, or play this one in another tab.
+- **A browser crash may lose the last minute of play.** Each move is saved at once, but the browser can take that long to put it on disk.
 
 ## The rules it keeps
 
