@@ -54,6 +54,30 @@ test "a group can be drawn with the keyboard alone" {
   expect beads(tab, 0) == [0, 3]
 }
 
+fn open_and_press(keys: Str) -> BrowserTab {
+  tab = open_tab(sprout_lesson)
+  tab.click("Close the hint")
+  for key in keys.split(' ') { tab.press(key) }
+
+  tab
+}
+
+test "a sweep with Shift has the cell that it started from" {
+  tab = open_and_press("g right down down left shift+right shift+right 2")
+  expect beads(tab, 2) == [4, 5, 6] and listed(tab) == ["2 in 3 cells"]
+  expect tab.count(css(".broken")) == 0
+}
+
+test "a sweep away from a finished group starts a new one" {
+  tab = open_and_press("g right space right space 0 down down down shift+right 2")
+  expect beads(tab, 0) == [0, 1] and beads(tab, 2) == [9, 10]
+}
+
+test "a sweep adds to a group that isn't finished" {
+  tab = open_and_press("g right space down down shift+right")
+  expect outlined(tab, "selected") == [0, 5, 6]
+}
+
 test "a group shrinks as its cells fill, and leaves the board once it's kept" {
   tab = open_tab(sprout_lesson)
   draw(tab, [4, 5, 6], 0)
