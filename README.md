@@ -13,6 +13,8 @@ It's a web page with no server, written in Stet. Stet's pages are experimental, 
 
 Select a cell, and choose a number. **Pencil** notes what a cell might be. A **group** notes that a number must lie somewhere in several cells: drag through them and choose the number, or press a clue and mark one of its promises. **Hint** says where to look, then why, and then fills it in if you ask. "How to play" lists the keys.
 
+With the Group tool, the arrows move the cursor alone. Shift and an arrow pick the cell that it leaves and the one that it reaches, and never unpick a cell or pick a clue. Once plain arrows have taken the cursor outside a finished group, even if they bring it back, the next cell that's swept starts a new group. The cells of an unfinished group stay picked.
+
 Each grade has a guided lesson and 999,999 seeds, and adds a technique to those before it. A puzzle's address, such as `?grade=bud&seed=12`, gives everyone the same board. Your work is saved in the browser, and tabs share it. If a tab has missed another's work on its puzzle, a move there is dropped, and that work is shown instead.
 
 | Grade | Cells | Numbers | What it adds |

@@ -51,13 +51,13 @@ pub fn drag_over(cell: Int) {
   if @selection.cursor != some(:cell(cell)) { @selection.extend(:cell(cell)) }
 }
 
-// With the Group tool, the cursor moves by itself, and Space picks the cell that it's on.
+// With the Group tool, the cursor moves by itself, and Space or Shift picks the cells.
 pub fn move(arrow: Arrow, is_adding: Bool) {
   spot = if @selection.cursor is some(from) { from.toward(game.board, arrow) } else { Spot.cell(0) }
-  if is_adding {
+  if @chosen_tool == :group {
+    if is_adding { @selection.sweep(spot) } else { @selection.move_cursor(spot) }
+  } else if is_adding {
     @selection.extend(spot)
-  } else if @chosen_tool == :group {
-    @selection.cursor = spot
   } else {
     @selection = Selection.of(spot)
   }
@@ -74,7 +74,7 @@ pub fn enter(number: Number) {
   if not can_enter(number) { return }
   if @selection.clue() is some(clue) { return mark_promise(clue, number) }
   cells = @selection.cells
-  @selection.is_used = true
+  @selection.mark_used()
   match @tool {
     :write => game.change(it => it.toggle_ink(game.board, cells[0], number))
     :pencil => game.change(it => it.toggle_pencil(game.board, cells, number))

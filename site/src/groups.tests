@@ -1,5 +1,5 @@
 import test_tabs { BrowserTab, css, open_tab, role }
-import ./helpers { beads, cell, clue, digits, outlined, write }
+import ./helpers { beads, cell, clue, coach_says, digits, outlined, write }
 
 with test_tabs
 
@@ -76,6 +76,31 @@ test "a sweep away from a finished group starts a new one" {
 test "a sweep adds to a group that isn't finished" {
   tab = open_and_press("g right space down down shift+right")
   expect outlined(tab, "selected") == [0, 5, 6]
+}
+
+test "a sweep adds to a finished group until plain arrows take the cursor outside it" {
+  (arrows, selected) = each(("left", [0, 1, 2].list()), ("left left right", [0, 2].list()))
+  tab = open_and_press("g right shift+right 0 {arrows} shift+down")
+  expect outlined(tab, "selected") == selected
+}
+
+test "a sweep passes over a clue without picking it" {
+  tab = open_and_press("g right down shift+right")
+  expect outlined(tab, "selected") == [2] and coach_says(tab)[0] == "Drawing a group"
+  for key in ["shift+right", "1"] { tab.press(key) }
+
+  expect beads(tab, 1) == [2, 3]
+}
+
+test "a sweep from one clue to another picks neither, even after a finished group" {
+  tab = open_and_press("g right shift+right 0 left left shift+down")
+  expect tab.count(css(".clue[aria-selected=true]")) == 1
+  expect coach_says(tab)[0] == "Drawing a group"
+}
+
+test "with Write and Pencil, Shift adds to the cells that a number has gone to" {
+  tab = open_and_press("{each("w", "p")} right right shift+left 0 shift+down")
+  expect outlined(tab, "selected") == [0, 1, 2]
 }
 
 test "a group shrinks as its cells fill, and leaves the board once it's kept" {
