@@ -1,4 +1,4 @@
-import test_tabs { css, open_tab, role, wait }
+import test_tabs { BrowserTab, css, open_blank_tab, open_tab, role, wait }
 
 with test_tabs
 
@@ -75,6 +75,28 @@ test "on a phone, a hint is brought out from behind the keypad" {
   wait(1s)
   note = tab.bounding_box(css(".hint"))
   expect note.y + note.height <= tab.bounding_box(css(".keypad")).y
+}
+
+fn open_on_phone(address: Str) -> BrowserTab {
+  tab = open_blank_tab()
+  tab.resize(390, 800)
+  tab.visit(address)
+  tab
+}
+
+// Every cell and clue, and the whole hint, lie between the window's top and the keypad.
+fn expect_step_in_view(tab: BrowserTab) {
+  wait(1s)
+  keypad = tab.bounding_box(css(".keypad"))
+  expect keypad.y + keypad.height <= 800.0
+  for box in tab.bounding_boxes(css(".tile, .clue")) + [tab.bounding_box(css(".hint"))] {
+    expect box.y >= 0.0 and box.y + box.height <= keypad.y
+    expect box.x >= 0.0 and box.x + box.width <= 390.0
+  }
+}
+
+test "on a phone, a newcomer sees the board and the whole of the first hint" {
+  expect_step_in_view(open_on_phone(each("/", "/?grade=honey")))
 }
 
 test "pressing things at random never breaks the page" {
