@@ -1,4 +1,6 @@
 import test_tabs { BrowserTab, css, open_blank_tab, open_tab, role, wait }
+import ./grades { Grade }
+import ./helpers { clue }
 
 with test_tabs
 
@@ -97,6 +99,39 @@ fn expect_step_in_view(tab: BrowserTab) {
 
 test "on a phone, a newcomer sees the board and the whole of the first hint" {
   expect_step_in_view(open_on_phone(each("/", "/?grade=honey")))
+}
+
+test "on a phone, every step of every lesson is in view, whatever note is above its hint" {
+  set_time_limit(120s)
+  tab = open_on_phone("/?grade={each(Grade.all).name}")
+  expect_step_in_view(tab)
+  note_from = each(none, some("Group"), some(clue(0)))
+  if note_from is some(target) { tab.click(target) }
+  while tab.is_enabled("Hint") {
+    tab.click("Fill it in")
+    if tab.is_enabled("Hint") { expect_step_in_view(tab) }
+  }
+
+  tab.click("Start over")
+  expect_step_in_view(tab)
+}
+
+test "on a phone, a lesson's step is in view however the page was scrolled before it" {
+  set_time_limit(120s)
+  tab = open_on_phone("/?grade=honey")
+  tab.click(css("summary", text: "Last number"))
+  tab.scroll_by(css("html"), 0.0, 800.0)
+  match each("step", "reload", "link", "back") {
+    "step" => tab.click("Fill it in")
+    "reload" => tab.reload()
+    "link" => tab.click("Bloom")
+    else => {
+      tab.click("Honey 1")
+      tab.back()
+    }
+  }
+
+  expect_step_in_view(tab)
 }
 
 test "pressing things at random never breaks the page" {
