@@ -25,6 +25,8 @@ Each grade has a guided lesson and 999,999 seeds, and adds a technique to those 
 | Bloom | 24 | 0 to 5 | **Squeeze:** three or four promises from several clues fill that many cells |
 | Honey | 32 | 0 to 5 | **Shared home:** cells run so short that one where two promises of a number meet has to keep one |
 
+On a phone of 390 by 800, a lesson opens with its board and its whole hint above the keypad, and each step scrolls them back there if it has to. Where a window is too short for both, the board shows. One reload is left as it was: if you'd scrolled further than the reloaded page goes, it opens at its end.
+
 The brief left these open:
 
 - A line runs right across the board, past any ring's clue in its way.

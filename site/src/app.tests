@@ -119,9 +119,12 @@ test "on a phone, every step of every lesson is in view, whatever note is above 
 test "on a phone, a lesson's step is in view however the page was scrolled before it" {
   set_time_limit(120s)
   tab = open_on_phone("/?grade=honey")
-  tab.click(css("summary", text: "Last number"))
+  next = each("step", "reload", "link", "back")
+
+  // An open technique makes the page longer. A reload would then hold it at its end (README.md).
+  if next != "reload" { tab.click(css("summary", text: "Last number")) }
   tab.scroll_by(css("html"), 0.0, 800.0)
-  match each("step", "reload", "link", "back") {
+  match next {
     "step" => tab.click("Fill it in")
     "reload" => tab.reload()
     "link" => tab.click("Bloom")

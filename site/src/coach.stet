@@ -7,7 +7,24 @@ import ./game
 import ./groups { PromiseButtons }
 import ./wording { explain_clue, explain_trouble, trouble_title }
 
+// The screens on which keypad.css keeps the keypad in front of the notes.
+const keypad_in_front = "(max-width: 860px) and (min-height: 501px)"
+
 pub view Coach() {
+  // Another note, a larger font or a scroll can hide part of a lesson's step. The board is brought
+  // in last, so that it's the one that shows if there's no room for both.
+  task show_guided_step {
+    run while advice.help == :guide and advice.hint is not none
+    restart on advice.hint
+
+    if not Window.matches_media(keypad_in_front) { return }
+
+    // A reload first puts the page back where it was.
+    _ = await Window.next_frame()
+    Window.scroll_into_view("coach")
+    Window.scroll_into_view("board")
+  }
+
   <section id="coach" class="coach" aria-label="Coach" aria-live="polite" tabindex="-1">
     if game.is_solved { <SolvedNote/> }
     if game.troubles.first() is some(trouble) {
