@@ -1,5 +1,7 @@
 import test_tabs { BrowserTab, css, open_blank_tab, open_tab }
 import ./helpers { beads, clue, coach_says, digits, outlined, pencil_marks, write }
+import ./numbers { NumberSet }
+import ./sheet { Entry, Group }
 
 with test_tabs
 
@@ -130,10 +132,14 @@ fn make(tab: BrowserTab, move: Move) {
   }
 }
 
+fn stored_in(tab: BrowserTab) -> Saved {
+  text = tab.stored(:local, storage_key) else panic("nothing is saved")
+  json.try_decode<Saved>(text) else panic("it can't be read")
+}
+
 // What a reload would show of the first lesson.
 fn saved_digits(tab: BrowserTab) -> Text {
-  text = tab.stored(:local, storage_key) else panic("nothing is saved")
-  saved = json.try_decode<Saved>(text) else panic("it can't be read")
+  saved = stored_in(tab)
   sheet = saved.sheets.get("sprout-0") else return "..........."
   sheet.entries.map(entry => entry.ink.map(number => "{number}") else ".").join("")
 }
@@ -171,6 +177,36 @@ test "saved work that's damaged, or doesn't fit, gives a clean board" {
   tab.visit(sprout_lesson)
   write(tab, 1, 0)
   expect digits(tab) == ".0........."
+}
+
+// A save of the first lesson, with these marks in its first cell.
+fn lesson_sheet(pencil_bits: u8, groups: [Group]) -> Sheet {
+  var entries = List.filled(11, Entry {})
+  entries[0].pencil = NumberSet { bits: pencil_bits }
+  Sheet { entries, groups }
+}
+
+test "a save that the page couldn't have written opens clean, and other puzzles are kept" {
+  pair = Group { number: 0, cells: [0, 3] }
+  impossible = each(
+    lesson_sheet(0b100001, []),
+    lesson_sheet(0b1000001, []),
+    lesson_sheet(0, [Group { number: 0, cells: [3, 0] }]),
+    lesson_sheet(0, [Group { number: 0, cells: [0, 3, 3] }]),
+    lesson_sheet(0, [pair, Group { ..pair, number: 1 }, pair]),
+  )
+  tab = open_tab("/?grade=bud")
+  write(tab, 0, 0)
+  var saved = stored_in(tab)
+  saved.sheets["sprout-0"] = impossible
+  tab.store(:local, storage_key, json.encode(saved))
+  tab.visit(sprout_lesson)
+  expect pencil_marks(tab, 0) == "" and tab.count(css(".chip")) == 0
+  write(tab, 1, 0)
+  tab.reload()
+  expect digits(tab) == ".0........."
+  tab.click("Bud")
+  expect digits(tab) == "0......2..."
 }
 
 test "the puzzle can still be played when nothing can be saved" {
