@@ -49,6 +49,12 @@ fn expect_picks(keys: [Key]) {
 
     expect outlined(tab, "selected") == picked.sorted()
   }
+
+  // However its cells were picked, a group is still there after a reload.
+  groups = css("[aria-label='Your groups'] li")
+  drawn = tab.texts(groups)
+  tab.reload()
+  expect tab.texts(groups) == drawn
 }
 
 test "a group has every cell that was swept, and none from a finished one that was left" (

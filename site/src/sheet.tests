@@ -1,3 +1,6 @@
+import ./grades { Grade }
+import ./hints { hint_for }
+import ./lessons { lesson }
 import ./sketch { board_from }
 
 fn row() -> Board { board_from(4, "2>  .   .   3   .") }
@@ -58,4 +61,100 @@ test "a sheet from another board doesn't fit" {
   expect not Sheet { entries: [] }.fits(row())
   expect not Sheet { entries: List.filled(4, Entry { ink: 4 }) }.fits(row())
   expect not Sheet { ..blank, groups: [Group { number: 0, cells: [0, 4] }] }.fits(row())
+}
+
+// As much of the sheet as a player could copy onto a clean board, one move at a time.
+fn copied_by_hand(sheet: Sheet, board: Board) -> Sheet {
+  keypad = NumberSet.below(board.number_count).list()
+  cells = List.filled_by(board.cells.size, cell => cell)
+  var copied = Sheet.blank(board)
+  for cell, entry in sheet.entries {
+    for number in keypad {
+      if entry.pencil.has(number) { copied.toggle_pencil(board, [cell], number) }
+    }
+
+    if entry.ink is some(number) and keypad.has(number) { copied.toggle_ink(board, cell, number) }
+  }
+
+  for group in sheet.groups {
+    picked = cells.filter(cell => group.cells.has(cell))
+    if picked.size >= 2 and keypad.has(group.number) { copied.toggle_group(picked, group.number) }
+  }
+
+  copied
+}
+
+test "a cell's marks fit just if a player could have made them" {
+  board = board_from(each(2..=6), "1>  .   .")
+  for bits in 0..256 {
+    for ink in [none, some(0), some(3), some(4), some(5)] {
+      sheet = Sheet { entries: [Entry {}, Entry { ink, pencil: NumberSet { bits: u8(bits) } }] }
+      expect sheet.fits(board) == (copied_by_hand(sheet, board) == sheet)
+    }
+  }
+}
+
+// Every list of up to three of these.
+fn short_lists<T: Copy>(items: [T]) -> List<List<T>> {
+  var lists: List<List<T>> = [[]]
+  for first in items {
+    lists.push([first])
+    for second in items {
+      lists.push([first, second])
+      for third in items { lists.push([first, second, third]) }
+    }
+  }
+
+  lists
+}
+
+test "groups fit just if a player could have drawn them" {
+  board = row()
+  number: Number = each(3, 4)
+  alone = short_lists([-1, 0, 1, 2, 3, 4]).map(cells => [Group { number, cells }].list())
+  together = short_lists([
+    Group { number: 0, cells: [0, 1] },
+    Group { number: 1, cells: [0, 1] },
+    Group { number: 0, cells: [1, 0] },
+    Group { number: 0, cells: [0, 1, 3] },
+  ])
+  for groups in alone + together {
+    sheet = Sheet { ..Sheet.blank(board), groups }
+    expect sheet.fits(board) == (copied_by_hand(sheet, board) == sheet)
+  }
+}
+
+// Every lesson has these cells and these numbers.
+type Place = Int where 0 <= it < 11
+type Digit = Int where 0 <= it < 4
+
+type Move =
+  | ink(Place, Digit)
+  | pencil(Set<Place>, Digit)
+  | group(Set<Place>, Digit)
+  | erase(Set<Place>)
+  | pencil_all
+  | follow_hint
+
+test "whatever a player does, the sheet still fits, and so opens again" (
+  grade: Grade,
+  moves: List<Move>,
+) {
+  puzzle = lesson(grade)
+  board = puzzle.board
+  var sheet = Sheet.blank(board)
+  for move in moves {
+    match move {
+      :ink(cell, number) => sheet.toggle_ink(board, cell, number)
+      :pencil(cells, number) => sheet.toggle_pencil(board, cells.keys(), number)
+      :group(cells, number) => if cells.size >= 2 { sheet.toggle_group(cells.keys(), number) }
+      :erase(cells) => sheet.erase(cells.keys())
+      :pencil_all => sheet.pencil_all(board)
+      :follow_hint => if hint_for(puzzle, sheet) is some(hint) {
+        hint.carry_out(copy sheet, edit sheet)
+      }
+    }
+
+    expect sheet.fits(board)
+  }
 }
