@@ -17,6 +17,8 @@ With the Group tool, the arrows move the cursor alone. Shift and an arrow pick t
 
 Each grade has a guided lesson and 999,999 seeds, and adds a technique to those before it. A puzzle's address, such as `?grade=bud&seed=12`, gives everyone the same board. Your work is saved in the browser, and tabs share it. If a tab has missed another's work on its puzzle, a move there is dropped, and that work is shown instead.
 
+A puzzle opens clean if its save doesn't fit the board, and other puzzles keep their work. That covers a number or a pencil mark that the board doesn't use, a group whose cells are out of order or repeated, and a group that's there twice. If the saved text can't be read at all, as when it's been edited to have a 7 written in a cell, every puzzle opens clean.
+
 | Grade | Cells | Numbers | What it adds |
 |-|-|-|-|
 | Sprout | 17 | 0 to 3 | **Last number:** clues forbid all but one number in a cell. **Only home:** a promise has one cell left |

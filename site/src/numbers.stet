@@ -53,6 +53,13 @@ pub fn NumberSet.without(self, number: Number) -> NumberSet {
   NumberSet { bits: @bits & ~(u8(1) << number) }
 }
 
+// Whether it has nothing from `limit` up, even in the bits that stand for no number.
+pub fn NumberSet.is_below(self, limit: Int) -> Bool {
+  require 0 <= limit <= max_numbers
+
+  @bits >> limit == 0
+}
+
 // Whether it has this number and no other.
 pub fn NumberSet.is_only(self, number: Number) -> Bool {
   claim result == (every other: Number { @has(other) == (other == number) })

@@ -59,14 +59,19 @@ pub fn Sheet.blank(board: Board) -> Sheet {
 // Whether it could have been made on this board. A saved one might not have been.
 pub fn Sheet.fits(self, board: Board) -> Bool {
   @entries.size == board.cells.size
-    and @entries.all(entry => (entry.ink else 0) < board.number_count)
-    and @groups.all(group => group.fits(board))
+    and @entries.all(entry => entry.fits(board))
+    and @groups.all(group => group.fits(board) and @groups.count(other => other == group) == 1)
+}
+
+fn Entry.fits(self, board: Board) -> Bool {
+  (@ink else 0) < board.number_count and @pencil.is_below(board.number_count)
 }
 
 fn Group.fits(self, board: Board) -> Bool {
   @number < board.number_count
     and @cells.size >= 2
     and @cells.all(cell => 0 <= cell < board.cells.size)
+    and (@cells.size - 1).all_below(at => @cells[at] < @cells[at + 1])
 }
 
 pub fn Sheet.written(self, board: Board) -> Written {
