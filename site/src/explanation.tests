@@ -17,7 +17,7 @@ test "the first lesson explains a last number, and moves on to an only home" {
   write(tab, 1, 0)
   expect coach_says(tab) == [
     "Only home",
-    "The lit clue needs a 2. What’s crossed out is forbidden by a circled clue. It has just one home left.",
+    "The lit clue needs a 2. What’s crossed out is forbidden by a circled clue. The 2 has just one home left.",
     "So the outlined cell must be 2.",
   ]
   expect painted(tab, "hinted") == [0] and outlined(tab, "target") == [8]
