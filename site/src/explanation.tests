@@ -1,7 +1,12 @@
 import test_tabs { css, open_tab }
 import ./deduction { Step }
+import ./generator { grow }
+import ./grades { Grade }
 import ./helpers { beads, cell, coach_says, digits, outlined, painted, pencil_marks, write }
+import ./hints { hint_for }
+import ./puzzle { Puzzle }
 import ./reasoning { Finding }
+import ./sheet { Sheet }
 
 with test_tabs
 
@@ -174,4 +179,26 @@ test "cells that are left with different numbers are read out in order" {
   ]
   found = Deduction { options: [], step: Step { promises: [], room: [], strikes: [] }, findings }
   expect conclusion(found) == "So in reading order, the outlined cells must be 0 or 1; 0, 1 or 2."
+}
+
+// What a player is told who follows the hints from a clean board to the end.
+fn explanations_of(puzzle: Puzzle) -> List<Explanation> {
+  var sheet = Sheet.blank(puzzle.board), told = List<Explanation>()
+  while hint_for(puzzle, sheet) is some(hint) {
+    told.push(explain(puzzle.board, sheet.written(puzzle.board), hint))
+    hint.carry_out(copy sheet, edit sheet)
+  }
+
+  told
+}
+
+test "every only home ends by naming the number that belongs in its cell" {
+  set_time_limit(120s)
+  puzzle = grow(each(Grade.all), each(1..=3))
+  only_homes = explanations_of(puzzle).filter(told => told.title == "Only home")
+  expect not only_homes.is_empty()
+  for told in only_homes {
+    [home] = told.light.cells else panic("it doesn't outline one cell")
+    expect told.answer[0].ends_with(". The {puzzle.solution[home]} has just one home left.")
+  }
 }
