@@ -179,7 +179,8 @@ fn crosses_note(board: Board, light: Spotlight) -> Str {
 fn argument(technique: Technique, found: Deduction) -> Text {
   crowd = "That’s {found.step.promises.size} promises in {found.step.room.size} cells"
   match technique {
-    :last_number | :only_home => "It has just one home left."
+    :last_number => panic("a last number has no promises")
+    :only_home => "The {found.step.promises[0].number} has just one home left."
     :tight_fit | :crossed_pair => "{crowd}, which leaves no room for anything else."
     :squeeze => "{crowd}, and no cell can keep two. Each cell has to keep one that runs through it."
     :shared_home => "{crowd}, and a cell can only keep two where threads of one number meet. Any other number in an outlined cell would leave too few cells for them."
