@@ -53,7 +53,7 @@ These are proved, for calls that return. The files are in site/src.
 - **A deduction's crosses and threads are true** of every solution that has the numbers written so far (explanation.stet).
 - **A deduction leans only on what you can see:** clues, written numbers, and earlier steps that your pencil marks show. The check for a stale hint rejects it once a number changes or those marks go (hints.stet, reasoning.stet).
 - **Filling in a new deduction makes no slip, and always narrows the sheet,** so it can't go round in circles. No hint touches a cell that it isn't about, or brings back a number that your marks had ruled out when it was given (hints.stet).
-- **Only a real mistake is called a slip,** and no new deduction is given while there is one (hints.stet).
+- **Only a real mistake is called a slip,** and no new deduction is given while there is one (hints.stet). The cells that a slip's hint gives to be outlined are just those of the mistake (explanation.stet).
 - **A promised number with no home is always reported,** and its clue and blocking cells are in the set to highlight. The number is crossed out in the empty ones, and each cross has a circled clue that forbids it. A forbidden number is reported too, and a promise's homes are just its empty cells where no clue forbids it. Nothing is reported while the board can still be solved (trouble.stet, spotlight.stet).
 - **Nothing you do changes a given,** and groups of one number that share a cell get different stitches (sheet.stet).
 

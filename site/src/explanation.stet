@@ -19,6 +19,13 @@ pub fn explain(board: Board, written: Written, hint: Hint) -> Explanation {
       and result.light.cells == found.findings.map(finding => finding.cell)
   }
 
+  // A slip outlines just the cells of the mistake, and draws nothing else but a false group.
+  claim match hint {
+    :wrong_number(cell) | :wrong_pencil(cell) => result.light == Spotlight { cells: [cell] }
+    :wrong_group(group) => result.light == Spotlight { cells: group.cells, groups: [group] }
+    :deduction(_) => true
+  }
+
   match hint {
     :wrong_number(cell) => slip(
       "One of your numbers isn’t in the solution.",

@@ -88,6 +88,36 @@ test "a hint points out a wrong number that hasn't broken a clue yet" {
   expect digits(tab) == "..........."
 }
 
+test "a hint outlines a false group, and names its number" {
+  (number, cells) = each((1, [8, 9].list()), (3, [0, 4, 10].list()))
+  tab = open_tab("/?grade=sprout")
+  for label in ["Close the hint", "Group"] { tab.click(label) }
+
+  for index in cells { tab.click(cell(index)) }
+
+  for key in ["{number}", "w"] { tab.press(key) }
+
+  tab.click("Hint")
+  expect tab.texts(css(".hint p")) == ["One of your groups isn’t true."]
+  expect outlined(tab, "target").is_empty()
+  tab.click("Hint")
+  expect tab.texts(css(".hint p")) == ["None of the outlined cells holds a {number}."]
+  expect outlined(tab, "target") == cells
+}
+
+test "a hint outlines the cell whose pencil marks leave out its number" {
+  index = each(7, 3)
+  tab = open_tab("/?grade=sprout")
+  for label in ["Close the hint", "Pencil"] { tab.click(label) }
+
+  write(tab, index, 2)
+  for _ in 0..2 { tab.click("Hint") }
+
+  expect coach_says(tab)
+    == ["A slip", "The outlined cell’s pencil marks leave out the number that belongs there."]
+  expect outlined(tab, "target") == [index]
+}
+
 test "a hint goes when the number that it relied on is undone" {
   tab = open_tab("/?grade=sprout")
   tab.click("Fill it in")
