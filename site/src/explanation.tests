@@ -59,6 +59,21 @@ test "the other lessons open with their own conclusions" {
   expect outlined(tab, "target") == cells
 }
 
+test "the other lessons open with their own arguments" {
+  (grade, ending) = each(
+    ("leaf", "That’s 2 promises in 2 cells, which leaves no room for anything else."),
+    (
+      "bloom",
+      "That’s 4 promises in 4 cells, and no cell can keep two. Each cell has to keep one that runs through it.",
+    ),
+    (
+      "honey",
+      "That’s 3 promises in 3 cells, and a cell can only keep two where threads of one number meet. Any other number in an outlined cell would leave too few cells for them.",
+    ),
+  )
+  expect coach_says(open_tab("/?grade={grade}"))[1].ends_with(ending)
+}
+
 test "a hint nudges, then answers, and only changes the board when it's told to" {
   tab = open_tab("/?grade=sprout&seed=1")
   blank = digits(tab)
@@ -230,5 +245,22 @@ test "every only home ends by naming the number that belongs in its cell" {
   for told in only_homes {
     [home] = told.light.cells else panic("it doesn't outline one cell")
     expect told.answer[0].ends_with(". The {puzzle.solution[home]} has just one home left.")
+  }
+}
+
+test "an argument counts the threads that are drawn, and the cells that they run through" {
+  set_time_limit(120s)
+  grade = each(Grade.all.filter(grade => grade != :sprout))
+  crowded = explanations_of(grow(grade, each(1..=3))).filter(told => told.light.groups.size > 1)
+  expect crowded.any(told => told.title == grade.teaches.title)
+  for told in crowded {
+    threads = told.light.groups
+    cells = Set.of(threads.flat_map(thread => thread.cells))
+    expect told.answer[0].contains("That’s {threads.size} promises in {cells.size} cells, ")
+
+    // A cell could keep two promises just where threads of one number meet.
+    beads = threads.flat_map(thread => thread.cells.map(cell => (cell, thread.number)))
+    do_meet = Set.of(beads).size < beads.size
+    expect told.answer[0].contains("where threads of one number meet") == do_meet
   }
 }
