@@ -27,7 +27,7 @@ A puzzle opens clean if its save doesn't fit the board, and other puzzles keep t
 | Bloom | 24 | 0 to 5 | **Squeeze:** three or four promises from several clues fill that many cells |
 | Honey | 32 | 0 to 5 | **Shared home:** cells run so short that one where two promises of a number meet has to keep one |
 
-On a phone of 390 by 800, a lesson opens with its board and its whole hint above the keypad, and each step scrolls them back there if it has to. Where a window is too short for both, the board shows. One reload is left as it was: if you'd scrolled further than the reloaded page goes, it opens at its end.
+On a phone of 390 by 800, a lesson opens with its board and its whole hint above the keypad, and each step scrolls them back there if it has to. Where a window is too short for both, the board shows. The exception is a reload after you've scrolled further than the reloaded page goes, which opens at its end.
 
 The brief left these open:
 
@@ -55,6 +55,7 @@ These are proved, for calls that return. The files are in site/src.
 - **Filling in a new deduction makes no slip, and always narrows the sheet,** so it can't go round in circles. No hint touches a cell that it isn't about, or brings back a number that your marks had ruled out when it was given (hints.stet).
 - **Only a real mistake is called a slip,** and no new deduction is given while there is one (hints.stet). The cells that a slip's hint gives to be outlined are just those of the mistake (explanation.stet).
 - **A promised number with no home is always reported,** and its clue and blocking cells are in the set to highlight. The number is crossed out in the empty ones, and each cross has a circled clue that forbids it. A forbidden number is reported too, and a promise's homes are just its empty cells where no clue forbids it. Nothing is reported while the board can still be solved (trouble.stet, spotlight.stet).
+- **A step of a sweep picks the cells that it leaves and reaches, and adds no other.** It drops the cells of a finished group that the cursor has strayed from, and keeps those of any other (selection.stet). Noticing that a group is finished, and that the cursor has strayed, is only tested.
 - **Nothing you do changes a given,** and groups of one number that share a cell get different stitches (sheet.stet).
 
 These are only tested:
@@ -63,6 +64,8 @@ These are only tested:
 - Which technique a step is counted as. teaching.tests solves puzzles by the page's descriptions of the techniques, with code of its own.
 - That the generator ends, that a seed always gives the same puzzle (pins.tests has the lessons and 200 seeds of each grade), and that the puzzle needs its grade's new technique. The page pauses while it generates. In Chromium, a Honey seed usually took about a third of a second, and the slowest of the first 400 took a second and a half. Of 20,000 seeds of each grade, those that needed the most attempts took about as long.
 - That taking out a slip removes it, and that the page checks for a stale hint after each change.
+- That a save which doesn't fit is refused, and that whatever the page saves opens again.
+- That each step of each lesson is clear of the keypad, in Chromium at 390 by 800.
 - All that the page draws and says, including the highlights and the wording of hints, and its selection, undo and saving, with one tab or several.
 
 ## The code
