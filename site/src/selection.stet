@@ -42,7 +42,9 @@ pub fn Selection.sweep(edit self, to: Spot) {
 
   // Every swept cell is picked, and no other is added.
   claim @cursor == some(to) and every cell: Int {
-    if is_swept(cell, old @cursor, to) { @cells.has(cell) } else {
+    if is_swept(cell, old @cursor, to) {
+      @cells.has(cell)
+    } else {
       not @cells.has(cell) or (old @cells).has(cell)
     }
   }
