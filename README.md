@@ -29,6 +29,31 @@ A puzzle opens clean if its save doesn't fit the board, and other puzzles keep t
 
 On a phone of 390 by 800, a lesson opens with its board and its whole hint above the keypad, and each step scrolls them back there if it has to. Where a window is too short for both, the board shows. The exception is a reload after you've scrolled further than the reloaded page goes, which opens at its end.
 
+### Open cells
+
+A group's cell is *open* if it's empty, no clue forbids the number there, and its pencil marks, if any, include that number. A group's beads and thread use only its open cells, and its chip counts them. A group keeps all its cells, so restoring a mark opens one again.
+
+A group whose number is written in one of its cells "is placed", and leaves the board. One that "has no home" is red. Any other with no open cell "is penciled out": it's drawn in its empty cells, and isn't red. A hint's threads take no notice of open cells.
+
+Pointing at a chip, or focusing it, fades your other groups on the board. If one chip is pointed at and another has the focus, the pointer wins.
+
+### Combine
+
+While you have groups, the **Combine** button beside them, or the C key, looks at *crowds*. A crowd is one to six unplaced groups, and its cells are those open to any of them. A cell is *shared* if it's open to two of them that have the same number.
+
+- A *clash* has fewer cells than groups, and none shared. "Your groups clash" outlines its cells, or if it has none, its group's. Something that you've entered is wrong, but nothing turns red for it.
+- A *fit* has as many cells as groups, and at most one shared. It narrows the shared cell, or if there's none, every cell, to the numbers of its groups that are open there. It counts only if that leaves some cell one number, or would change some cell's pencil marks. "Your groups fit" outlines the cells that it narrows. "Fill it in" writes each single number and pencils the rest, as one step of Undo.
+
+Combine shows one crowd: a clash before any fit, then the fewest groups, then the earliest in your list, comparing first groups, then second, and so on. Only that crowd's threads show. If there's none, it says so, and all your threads stay. It works in every grade, and even after a slip. It never looks at the solution, so it's only as right as your marks are.
+
+Its note closes any hint, and a lesson's guide with it. You can close the note. Hint closes it too, as does opening another puzzle, or any change to your numbers, marks or groups, even from another tab. The note comes before any other, and at 390 by 800 Combine brings it and the board into view above the keypad.
+
+### Groups from a hint
+
+A hint that shows its reasons for two or more promises also offers **Draw the groups**. That adds each promise as "Mark the 2" would, in the order that the hint names them, and closes the hint. It's one step of Undo. It skips a promise that has just one home, or that's already drawn, which means that you have a group of its number on exactly its homes.
+
+### Decisions
+
 The brief left these open:
 
 - A line runs right across the board, past any ring's clue in its way.
