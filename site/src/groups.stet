@@ -40,7 +40,10 @@ fn standing(group: Group, fate: Fate) -> Text {
   match fate {
     :kept => "is placed"
     :homeless => "has no home"
-    :open(_) => "in {group.cells.count(cell => game.written[cell] is none).with_noun("cell")}"
+    :open(_) => match game.sheet.open_cells(game.board, group).size {
+      0 => "is penciled out"
+      count => "in {count.with_noun("cell")}"
+    }
   }
 }
 

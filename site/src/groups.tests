@@ -1,19 +1,9 @@
 import test_tabs { BrowserTab, css, open_tab, role }
-import ./helpers { beads, cell, clue, coach_says, digits, outlined, write }
+import ./helpers { beads, cell, clue, coach_says, digits, draw, listed, outlined, pencil, write }
 
 with test_tabs
 
 const sprout_lesson = "/?grade=sprout"
-
-fn draw(tab: BrowserTab, cells: [Int], number: Int) {
-  tab.click("Group")
-  for index in cells { tab.click(cell(index)) }
-
-  tab.press("{number}")
-  tab.click("Write")
-}
-
-fn listed(tab: BrowserTab) -> List<Text> { tab.texts(css("[aria-label='Your groups'] li")) }
 
 test "a group takes cells that needn't touch, and the next press starts a new one" {
   tab = open_tab(sprout_lesson)
@@ -63,8 +53,8 @@ fn open_and_press(keys: Str) -> BrowserTab {
 }
 
 test "a sweep with Shift has the cell that it started from" {
-  tab = open_and_press("g right down down left shift+right shift+right 2")
-  expect beads(tab, 2) == [4, 5, 6] and listed(tab) == ["2 in 3 cells"]
+  tab = open_and_press("g right down down left shift+right shift+right 2 0")
+  expect beads(tab, 0) == [4, 5, 6] and listed(tab) == ["2 in 1 cell", "0 in 3 cells"]
   expect tab.count(css(".broken")) == 0
 }
 
@@ -124,6 +114,48 @@ test "a group with no home left turns red, and can be removed" {
   expect tab.count(css(".thread")) == 0 and listed(tab).is_empty()
 }
 
+test "a group's beads, thread and chip leave out a cell where a clue forbids its number" {
+  tab = open_and_press("w")
+  draw(tab, [4, 5, 7], 2)
+  expect beads(tab, 2) == [4, 7] and listed(tab) == ["2 in 2 cells"]
+  thread = tab.attribute(css(".thread .line"), "d")
+  tab.click("Remove 2 in 2 cells")
+  draw(tab, [4, 7], 2)
+  expect tab.attribute(css(".thread .line"), "d") == thread
+}
+
+test "pencil marks close a group's cells, and restoring a mark opens one again" {
+  tab = open_and_press("w")
+  draw(tab, [4, 5, 6], 0)
+  pencil(tab, 5, 1)
+  expect beads(tab, 0) == [4, 6] and listed(tab) == ["0 in 2 cells"]
+  pencil(tab, 4, 2)
+  tab.reload()
+  tab.click("Close the hint")
+  expect beads(tab, 0) == [6] and listed(tab) == ["0 in 1 cell"]
+  pencil(tab, 5, 0)
+  expect beads(tab, 0) == [5, 6] and listed(tab) == ["0 in 2 cells"]
+}
+
+test "a group that's penciled out is drawn in its empty cells, and isn't red" {
+  tab = open_and_press("w")
+  draw(tab, [4, 5, 7], 2)
+  write(tab, 7, 0)
+  pencil(tab, 4, 1)
+  expect beads(tab, 2) == [4, 5] and listed(tab) == ["2 is penciled out"]
+  expect tab.count(css(".broken, [aria-invalid=true]")) == 0
+}
+
+test "a hint's threads take no notice of open cells" {
+  tab = open_and_press("w")
+  draw(tab, [5, 6, 7], 2)
+  expect beads(tab, 2) == [7]
+  for _ in 0..2 { tab.click("Hint") }
+
+  expect coach_says(tab) == ["A slip", "None of the outlined cells holds a 2."]
+  expect beads(tab, 2) == [5, 6, 7]
+}
+
 test "two groups of one number that meet are told apart" {
   tab = open_tab(sprout_lesson)
   draw(tab, [4, 5], 0)
@@ -162,9 +194,9 @@ test "a clue draws its promise over just the cells that could keep it" {
 
 test "a group's beads and thread are drawn at its number's corner of its cells" {
   tab = open_tab(sprout_lesson)
-  draw(tab, [4, 7], 1)
+  draw(tab, [4, 6], 1)
 
-  // Those cells are centered at (50, 259.8) and (350, 259.8), and a 1 goes in the top corner.
+  // Those cells are centered at (50, 259.8) and (250, 259.8), and a 1 goes in the top corner.
   expect tab.attribute(css(".bead[data-cell='4']"), "transform") == some("translate(50.0 231.3)")
-  expect tab.attribute(css(".thread .line"), "d") == some("M50.0 231.3 Q200.0 171.3 350.0 231.3 ")
+  expect tab.attribute(css(".thread .line"), "d") == some("M50.0 231.3 Q150.0 191.3 250.0 231.3 ")
 }

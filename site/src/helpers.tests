@@ -9,6 +9,23 @@ pub fn write(tab: BrowserTab, index: Int, number: Int) {
   tab.press("{number}")
 }
 
+pub fn pencil(tab: BrowserTab, index: Int, number: Int) {
+  tab.press("p")
+  write(tab, index, number)
+  tab.press("w")
+}
+
+pub fn draw(tab: BrowserTab, cells: [Int], number: Int) {
+  for key in ["escape", "g"] { tab.press(key) }
+
+  for index in cells { tab.click(cell(index)) }
+
+  for key in ["{number}", "w"] { tab.press(key) }
+}
+
+// What the chips of the player's groups say.
+pub fn listed(tab: BrowserTab) -> List<Text> { tab.texts(css("[aria-label='Your groups'] li")) }
+
 // The number that's drawn in each cell, with a dot for none.
 pub fn digits(tab: BrowserTab) -> Text {
   List

@@ -88,6 +88,28 @@ fn Sheet.number_in(self, board: Board, cell: Int) -> Number? {
   if board.cells[cell].given is some(given) { given } else { @entries[cell].ink }
 }
 
+// The cells of a group that could still take its number, if the pencil marks are right.
+pub fn Sheet.open_cells(self, board: Board, group: Group) -> List<Int> {
+  claim result == group.cells.filter(cell => is_open(board, self, cell, group.number))
+
+  group.cells.filter(cell => {
+    marks = @entries[cell].pencil
+    @number_in(board, cell) is none
+      and not board.is_forbidden(cell, group.number)
+      and (marks.list().is_empty() or marks.has(group.number))
+  })
+}
+
+// It's empty, no clue forbids the number there, and its pencil marks, if any, include that number.
+pub spec fn is_open(board: Board, sheet: Sheet, cell: Int, number: Number) -> Bool {
+  board.cells.get(cell) is some(place)
+    and place.given is none
+    and sheet.entries.get(cell) is some(entry)
+    and entry.ink is none
+    and not is_ruled_out(entry, number)
+    and every clue in board.clues { clue.missing != number or not clue.area.has(cell) }
+}
+
 // Writing a number a second time takes it out.
 pub fn Sheet.toggle_ink(edit self, board: Board, cell: Int, number: Number) {
   if board.cells[cell].given is not none { return }

@@ -8,8 +8,10 @@ import ./numbers { Number }
 import ./sheet { Group, stitches }
 import ./trouble { Fate, fate_of }
 
+live are_players_own = advice.light.groups.is_empty()
+
 // A hint's promises take the place of the player's groups, and one that's kept has no more to say.
-live groups = if advice.light.groups.is_empty() {
+live groups = if @are_players_own {
   game.sheet.groups.filter(group => fate(group) is not :kept)
 } else {
   advice.light.groups
@@ -61,8 +63,11 @@ pub view Beads() {
 
 fn fate(group: Group) -> Fate { fate_of(game.board, game.written, group.cells, group.number) }
 
-// A cell that has been filled drops out, unless that would leave nothing to see.
+// The player's groups keep to their open cells. In one that has none, and in a hint's, a cell that
+// has been filled drops out, unless that would leave nothing to see.
 fn beaded_cells(group: Group) -> List<Int> {
+  open = game.sheet.open_cells(game.board, group)
+  if @are_players_own and not open.is_empty() { return open }
   empty = group.cells.filter(cell => game.written[cell] is none)
   if empty.is_empty() { group.cells } else { empty }
 }
