@@ -28,6 +28,21 @@ pub live watchers = if @selection.cells is [cell] {
   List<Int>()
 }
 
+// The groups whose chips have the pointer and the focus.
+var pointed_group: Group? = none
+var focused_group: Group? = none
+
+// The group that stands out on the board, while the player's others fade.
+pub live singled_out = if @pointed_group is some(group) { some(group) } else { @focused_group }
+
+pub fn point_at_chip(take group: Group?) { @pointed_group = group }
+pub fn focus_chip(take group: Group?) { @focused_group = group }
+
+pub fn forget_chip(group: Group) {
+  if @pointed_group == some(group) { @pointed_group = none }
+  if @focused_group == some(group) { @focused_group = none }
+}
+
 pub fn reset() { (@selection, @chosen_tool) = (Selection {}, :write) }
 
 pub fn choose_tool(tool: Tool) {

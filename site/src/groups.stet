@@ -20,11 +20,21 @@ view GroupChip(group: Group) {
   live fate = fate_of(game.board, game.written, group.cells, group.number)
   live words = "{group.number} {standing(group, @fate)}"
 
+  // A chip that's removed doesn't hear the pointer or the focus leave.
+  task forget_once_gone {
+    on_exit(() => controls.forget_chip(group))
+    await sleep(forever)
+  }
+
   <li
     class="chip"
     class.kept={@fate is :kept}
     class.broken={@fate is :homeless}
     data-number={group.number}
+    on.pointerenter={controls.point_at_chip(group)}
+    on.pointerleave={controls.point_at_chip(none)}
+    on.focusin={controls.focus_chip(group)}
+    on.focusout={controls.focus_chip(none)}
   >
     <button class="plain" data-tip="Select its cells" on.click={controls.select_group(group)}>
       <b>"{group.number}"</b>

@@ -156,6 +156,55 @@ test "a hint's threads take no notice of open cells" {
   expect beads(tab, 2) == [5, 6, 7]
 }
 
+fn open_with_three_groups() -> BrowserTab {
+  tab = open_and_press("w")
+  for (cells, number) in [([5, 6], 0), ([4, 5], 1), ([4, 7], 2)] { draw(tab, cells, number) }
+
+  tab
+}
+
+fn chip(number: Int) -> Text { css(".chip[data-number='{number}'] button:first-child") }
+
+// The numbers whose threads are faded. Their beads have to be too.
+fn faded(tab: BrowserTab) -> List<Int> {
+  numbers = [0, 1, 2].filter(number => tab.count(css(".thread.faded[data-number='{number}']")) > 0)
+  expect tab.texts(css(".bead.faded")) == numbers.flat_map(number => ["{number}", "{number}"])
+  numbers
+}
+
+test "pointing at a chip, or focusing it, fades the other groups" {
+  tab = open_with_three_groups()
+  expect faded(tab).is_empty()
+  tab.hover(chip(1))
+  expect faded(tab) == [0, 2]
+  tab.hover(cell(0))
+  expect faded(tab).is_empty()
+  tab.focus(each(chip(0), "Remove 0 in 2 cells"))
+  expect faded(tab) == [1, 2]
+  tab.hover(chip(2))
+  expect faded(tab) == [0, 1]
+  tab.hover(cell(0))
+  expect faded(tab) == [1, 2]
+  tab.focus(css("#board"))
+  expect faded(tab).is_empty()
+}
+
+test "a chip that has gone fades nothing, even once its group is back" {
+  tab = open_with_three_groups()
+  tab.click("Remove 2 in 2 cells")
+  expect faded(tab).is_empty()
+  tab.hover(cell(0))
+  tab.press("ctrl+z")
+  expect listed(tab).size == 3 and faded(tab).is_empty()
+}
+
+test "a chip doesn't fade a hint's threads" {
+  tab = open_tab("/?grade=bud")
+  draw(tab, [5, 6], 1)
+  tab.hover(chip(1))
+  expect tab.count(css(".thread")) == 2 and faded(tab).is_empty()
+}
+
 test "two groups of one number that meet are told apart" {
   tab = open_tab(sprout_lesson)
   draw(tab, [4, 5], 0)

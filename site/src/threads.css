@@ -1,4 +1,5 @@
-.thread, .bead { animation: appear 0.25s; }
+.thread, .bead { animation: appear 0.25s; transition: opacity 0.15s; }
+.faded { opacity: 0.2; }
 .broken[data-number] { --hue: var(--alarm); }
 
 path { fill: none; stroke: var(--hue); stroke-linecap: round; }

@@ -2,6 +2,7 @@
 // corner, so that groups of different numbers never hide each other.
 import ./board { Board }
 import ./advice
+import ./controls
 import ./game
 import ./geometry { Point, center, corner, translation }
 import ./numbers { Number }
@@ -26,6 +27,7 @@ pub view Threads() {
       class="thread"
       class.dashed={@thread_stitches[index] > 0}
       class.broken={fate(group) is :homeless}
+      class.faded={is_faded(group)}
       data-number={group.number}
     >
       <path class="glow" d={path}/>
@@ -50,6 +52,7 @@ pub view Beads() {
       <g
         class="bead"
         class.broken={fate(group) is :homeless}
+        class.faded={is_faded(group)}
         data-number={group.number}
         data-cell={cell}
         transform={translation(bead_point(game.board, cell, group.number))}
@@ -62,6 +65,10 @@ pub view Beads() {
 }
 
 fn fate(group: Group) -> Fate { fate_of(game.board, game.written, group.cells, group.number) }
+
+fn is_faded(group: Group) -> Bool {
+  @are_players_own and controls.singled_out is some(other) and other != group
+}
 
 // The player's groups keep to their open cells. In one that has none, and in a hint's, a cell that
 // has been filled drops out, unless that would leave nothing to see.
