@@ -2,6 +2,7 @@
 import ./explanation { explain }
 import ./game
 import ./hints { Hint, hint_for }
+import ./promises { draw_promises }
 import ./spotlight { Spotlight }
 
 // How much of a hint shows. A guide shows all of it, and goes on to the next by itself.
@@ -20,6 +21,10 @@ pub live light = match @explanation {
   some(shown) => shown.light
   none => Spotlight {}
 }
+
+pub live offers_groups = @help != :nudge
+  and @hint is some(:deduction(found))
+  and found.step.promises.size >= 2
 
 // A lesson starts with its guide on.
 fn opening_hint() -> Hint? {
@@ -48,6 +53,12 @@ pub fn follow() {
   if @help == :nudge { return ask() }
   game.change(it => shown.carry_out(@asked_on, edit it))
   move_on()
+}
+
+pub fn draw_groups() {
+  some(:deduction(found)) = @hint else return
+  game.change(it => draw_promises(game.board, found.step.promises, edit it))
+  close()
 }
 
 pub fn close() { @hint = none }

@@ -24,6 +24,7 @@ p { margin: 0; }
 .verdict { font-weight: 600; }
 .primary { justify-self: start; }
 footer { display: flex; align-items: center; gap: 0.6rem; }
+footer button { flex: none; }
 small { color: var(--muted-foreground); }
 .close { position: absolute; top: 0.5rem; right: 0.5rem; }
 

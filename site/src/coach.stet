@@ -86,6 +86,9 @@ view HintNote(explanation: Explanation) {
           "Take it out"
         }
       </button>
+      if advice.offers_groups {
+        <button class="small" on.click={advice.draw_groups()}>"Draw the groups"</button>
+      }
       if advice.help == :guide { <small>"or select a cell and do it yourself"</small> }
     </footer>
     <button class="ghost icon small close" aria-label="Close the hint" on.click={advice.close()}>
