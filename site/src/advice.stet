@@ -1,8 +1,10 @@
-// The hint that's showing, if there is one.
+// The hint that's showing, or else what Combine found, if there's either.
+import ./crowds { Combination }
 import ./explanation { explain }
 import ./game
 import ./hints { Hint, hint_for }
 import ./promises { draw_promises }
+import ./report { report_on }
 import ./spotlight { Spotlight }
 
 // How much of a hint shows. A guide shows all of it, and goes on to the next by itself.
@@ -14,12 +16,15 @@ pub var hint = opening_hint()
 // The sheet as it was when the hint was given.
 var asked_on = game.sheet
 
+pub var combination: Combination? = none
+
+pub live report = @combination.map(found => report_on(found))
 pub live explanation = @hint.map(shown => explain(game.board, game.written, shown))
 
 pub live light = match @explanation {
   some(shown) if @help == :nudge => shown.light.clues_alone()
   some(shown) => shown.light
-  none => Spotlight {}
+  none => @report?.light else Spotlight {}
 }
 
 pub live offers_groups = @help != :nudge
@@ -35,6 +40,7 @@ pub fn reset() { give(opening_hint(), :guide) }
 
 fn give(take next: Hint?, how_much: Help) {
   (@hint, @help, @asked_on) = (next, how_much, game.sheet)
+  close_report()
 }
 
 // The Hint button gives a nudge, and then the answer, but never changes the sheet.
@@ -63,8 +69,22 @@ pub fn draw_groups() {
 
 pub fn close() { @hint = none }
 
-// Hears of every change to the sheet, so that a hint can't outlive what it was about.
+pub fn combine() {
+  if game.sheet.groups.is_empty() { return }
+  close()
+  @combination = crowds.combine(game.board, game.sheet)
+}
+
+pub fn fill_in_fit() {
+  some(:fit(_, findings)) = @combination else return
+  game.change(it => crowds.fill_in(findings, edit it))
+}
+
+pub fn close_report() { @combination = none }
+
+// Hears of every change to the sheet, so that no note can outlive what it was about.
 pub fn notice_change() {
+  close_report()
   if @hint is some(shown) and shown.is_spent(game.puzzle, @asked_on, game.sheet) { move_on() }
 }
 

@@ -20,7 +20,7 @@ p { margin: 0; }
 .trouble { --accent: var(--alarm); }
 .trouble h2 { color: var(--alarm); }
 
-.hint, .solved { --accent: var(--honey); }
+.hint, .combination, .solved { --accent: var(--honey); }
 .verdict { font-weight: 600; }
 .primary { justify-self: start; }
 footer { display: flex; align-items: center; gap: 0.6rem; }

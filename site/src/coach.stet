@@ -5,6 +5,7 @@ import ./advice
 import ./controls
 import ./game
 import ./groups { PromiseButtons }
+import ./report { Report }
 import ./wording { explain_clue, explain_trouble, trouble_title }
 
 // The screens on which keypad.css keeps the keypad in front of the notes.
@@ -26,6 +27,7 @@ pub view Coach() {
   }
 
   <section id="coach" class="coach" aria-label="Coach" aria-live="polite" tabindex="-1">
+    if advice.report is some(report) { <CombineNote report={report}/> }
     if game.is_solved { <SolvedNote/> }
     if game.troubles.first() is some(trouble) {
       <Note kind="trouble" title={trouble_title(game.board, trouble)}>
@@ -72,9 +74,7 @@ view HintNote(explanation: Explanation) {
     if advice.help == :nudge {
       <p>{explanation.nudge}</p>
     } else {
-      for index, paragraph in explanation.answer key index {
-        <p class.verdict={index > 0}>{paragraph}</p>
-      }
+      <Argument paragraphs={explanation.answer}/>
     }
     <footer>
       <button class="primary small" on.click={advice.follow()}>
@@ -91,10 +91,27 @@ view HintNote(explanation: Explanation) {
       }
       if advice.help == :guide { <small>"or select a cell and do it yourself"</small> }
     </footer>
-    <button class="ghost icon small close" aria-label="Close the hint" on.click={advice.close()}>
-      <Icon name={icons.x}/>
-    </button>
+    <CloseButton aria-label="Close the hint" on.click={advice.close()}/>
   </Note>
+}
+
+view CombineNote(report: Report) {
+  <Note kind="combination" title={report.title}>
+    <Argument paragraphs={report.paragraphs}/>
+    if advice.combination is some(:fit(_, _)) {
+      <button class="primary small" on.click={advice.fill_in_fit()}>"Fill it in"</button>
+    }
+    <CloseButton aria-label="Close the note" on.click={advice.close_report()}/>
+  </Note>
+}
+
+// The reasons, and then what follows from them.
+view Argument(paragraphs: [Text]) {
+  for index, paragraph in paragraphs key index { <p class.verdict={index > 0}>{paragraph}</p> }
+}
+
+view CloseButton(...button) {
+  <button class="ghost icon small close" ...><Icon name={icons.x}/></button>
 }
 
 view Note(kind: Literal, title: Str, children: view()) {

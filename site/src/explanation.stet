@@ -5,7 +5,7 @@ import ./grades { Technique, technique_of }
 import ./hints { Hint }
 import ./numbers { Number, NumberSet }
 import ./options { admits }
-import ./reasoning { Deduction, completes, is_reasoned }
+import ./reasoning { Deduction, Finding, completes, is_reasoned }
 import ./sheet { Group, Written, is_kept_by }
 import ./spotlight { Spotlight }
 import ./wording { listed, some_of }
@@ -194,13 +194,14 @@ fn argument(technique: Technique, found: Deduction) -> Text {
   }
 }
 
-fn conclusion(found: Deduction) -> Text {
-  choices =
-    found.findings.map(finding => listed(finding.numbers.list().map(number => "{number}"), "or"))
-  if choices is [only] { return "So the outlined cell must be {only}." }
+fn conclusion(found: Deduction) -> Text { "So {what_must_be(found.findings)}." }
+
+pub fn what_must_be(findings: [Finding]) -> Text {
+  choices = findings.map(finding => listed(finding.numbers.list().map(number => "{number}"), "or"))
+  if choices is [only] { return "the outlined cell must be {only}" }
   if choices.all(choice => choice == choices[0]) {
-    return "So each outlined cell must be {choices[0]}."
+    return "each outlined cell must be {choices[0]}"
   }
 
-  "So in reading order, the outlined cells must be {choices.join("; ")}."
+  "in reading order, the outlined cells must be {choices.join("; ")}"
 }

@@ -5,7 +5,6 @@ import ./grades { Grade }
 import ./helpers { beads, cell, coach_says, digits, outlined, painted, pencil_marks, write }
 import ./hints { hint_for }
 import ./puzzle { Puzzle }
-import ./reasoning { Finding }
 import ./sheet { Sheet }
 
 with test_tabs

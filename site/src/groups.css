@@ -1,3 +1,6 @@
+header { display: flex; align-items: center; justify-content: space-between; margin-bottom: 0.4rem; }
+header h2.label { margin: 0; }
+
 ul { display: flex; flex-wrap: wrap; gap: 0.4rem; margin: 0; padding: 0; list-style: none; }
 ul:empty { display: none; }
 
@@ -12,7 +15,7 @@ ul:empty { display: none; }
 .chip.kept { opacity: 0.6; }
 .chip.broken { --hue: var(--alarm); color: var(--alarm); }
 
-button {
+.chip button {
   display: flex;
   align-items: center;
   gap: 0.3rem;
@@ -23,7 +26,7 @@ button {
   cursor: pointer;
 }
 
-button + button { padding-left: 0.1rem; color: var(--muted-foreground); }
+.chip button + button { padding-left: 0.1rem; color: var(--muted-foreground); }
 
 b {
   width: 1.3rem;

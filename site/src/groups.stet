@@ -1,5 +1,6 @@
 // The list of the player's groups, and the buttons that draw a clue's promises as groups.
 import icons { Icon }
+import ./advice
 import ./board { Clue }
 import ./controls
 import ./game
@@ -9,7 +10,10 @@ import ./trouble { Fate, fate_of }
 pub view GroupList() {
   if game.sheet.groups.is_empty() { return }
   <section aria-label="Your groups">
-    <h2 class="label">"Your groups"</h2>
+    <header>
+      <h2 class="label">"Your groups"</h2>
+      <button class="small" on.click={advice.combine()}><Icon name={icons.merge}/>"Combine"</button>
+    </header>
     <ul tabindex="-1">
       for group in game.sheet.groups key (group.number, group.cells) { <GroupChip group={group}/> }
     </ul>

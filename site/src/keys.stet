@@ -6,13 +6,14 @@ import ./game
 import ./numbers { Number }
 import ./selection { Arrow }
 
-pub type Action = enter(Number) | pick | tool(Tool) | hint | erase | deselect | undo | redo
+pub type Action = enter(Number) | pick | tool(Tool) | hint | combine | erase | deselect | undo | redo
 
 pub const commands: List<Command<Action>> = [
   Command { id: :tool(:write), label: "Write numbers", keys: "w" },
   Command { id: :tool(:pencil), label: "Make pencil marks", keys: "p" },
   Command { id: :tool(:group), label: "Draw groups", keys: "g" },
   Command { id: :hint, label: "Ask for a hint", keys: "h" },
+  Command { id: :combine, label: "Combine your groups", keys: "c" },
   Command { id: :erase, label: "Erase", keys: "backspace" },
   Command { id: :deselect, label: "Select nothing", keys: "escape" },
   Command { id: :undo, label: "Undo", keys: "mod+z" },
@@ -53,6 +54,7 @@ fn run(action: Action, event: KeyEvent) {
     :pick => controls.pick_at_cursor()
     :tool(tool) => controls.choose_tool(tool)
     :hint => advice.ask()
+    :combine => advice.combine()
     :erase => controls.erase()
     :deselect => controls.deselect()
     :undo => game.undo()

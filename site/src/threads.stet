@@ -12,10 +12,12 @@ import ./trouble { Fate, fate_of }
 live are_players_own = advice.light.groups.is_empty()
 
 // A hint's promises take the place of the player's groups, and one that's kept has no more to say.
-live groups = if @are_players_own {
-  game.sheet.groups.filter(group => fate(group) is not :kept)
-} else {
+live groups = if not @are_players_own {
   advice.light.groups
+} else if advice.combination is some(:clash(crowd) | :fit(crowd, _)) {
+  crowd.members.map(member => member.group)
+} else {
+  game.sheet.groups.filter(group => fate(group) is not :kept)
 }
 
 pub view Threads() {
