@@ -7,6 +7,9 @@ import ./promises { draw_promises }
 import ./report { report_on }
 import ./spotlight { Spotlight }
 
+// The screens on which keypad.css keeps the keypad in front of the notes.
+pub const keypad_in_front = "(max-width: 860px) and (min-height: 501px)"
+
 // How much of a hint shows. A guide shows all of it, and goes on to the next by itself.
 pub type Help = nudge | answer | guide
 
@@ -27,9 +30,8 @@ pub live light = match @explanation {
   none => @report?.light else Spotlight {}
 }
 
-pub live offers_groups = @help != :nudge
-  and @hint is some(:deduction(found))
-  and found.step.promises.size >= 2
+pub live offers_groups =
+  @help != :nudge and @hint is some(:deduction(found)) and found.step.promises.size >= 2
 
 // A lesson starts with its guide on.
 fn opening_hint() -> Hint? {
@@ -73,6 +75,8 @@ pub fn combine() {
   if game.sheet.groups.is_empty() { return }
   close()
   @combination = crowds.combine(game.board, game.sheet)
+  Window.scroll_into_view("report")
+  if Window.matches_media(keypad_in_front) { Window.scroll_into_view("board") }
 }
 
 pub fn fill_in_fit() {

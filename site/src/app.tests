@@ -1,6 +1,12 @@
+import random
 import test_tabs { BrowserTab, css, open_blank_tab, open_tab, role, wait }
+import ./crowds { combine }
 import ./grades { Grade }
-import ./helpers { clue }
+import ./helpers { clue, draw, write }
+import ./board { Board }
+import ./level { Level }
+import ./report { report_on }
+import ./sheet { Group, Sheet }
 
 with test_tabs
 
@@ -87,11 +93,13 @@ fn open_on_phone(address: Str) -> BrowserTab {
 }
 
 // Every cell and clue, and the whole hint, lie between the window's top and the keypad.
-fn expect_step_in_view(tab: BrowserTab) {
+fn expect_step_in_view(tab: BrowserTab) { expect_in_view(tab, css(".hint")) }
+
+fn expect_in_view(tab: BrowserTab, note: Str) {
   wait(1s)
   keypad = tab.bounding_box(css(".keypad"))
   expect keypad.y + keypad.height <= 800.0
-  for box in tab.bounding_boxes(css(".tile, .clue")) + [tab.bounding_box(css(".hint"))] {
+  for box in tab.bounding_boxes(css(".tile, .clue")) + [tab.bounding_box(note)] {
     expect box.y >= 0.0 and box.y + box.height <= keypad.y
     expect box.x >= 0.0 and box.x + box.width <= 390.0
   }
@@ -135,6 +143,57 @@ test "on a phone, a lesson's step is in view however the page was scrolled befor
   }
 
   expect_step_in_view(tab)
+}
+
+// Groups of so many numbers, on as many cells, which are chosen to give Combine the most to say.
+fn wordiest_groups(board: Board, count: Int) -> List<Group> {
+  var rng = random.new(1), tried = List<Sheet>()
+  var empty = List.filled_by(board.cells.size, at => at).filter(at => board.cells[at].given is none)
+  for _ in 0..300 {
+    rng.shuffle(edit empty)
+    var sheet = Sheet.blank(board)
+    for number in 0..count { sheet.toggle_group(empty[..count], number) }
+
+    tried.push(sheet)
+  }
+
+  wordiest = tried.max_by(sheet => report_on(combine(board, sheet)).paragraphs.join("").size)
+  wordiest?.groups else panic("nothing was tried")
+}
+
+test "on a phone, Combine brings the board and its note into view, whatever else is showing" {
+  set_time_limit(120s)
+
+  // Leaf 37 has the tallest board of the first 40 seeds of each grade.
+  (level, count) = each(
+    (Level { grade: :sprout }, 3),
+    (Level { grade: :leaf, seed: 37 }, 5),
+    (Level { grade: :honey, seed: 15 }, 6),
+  )
+  board = level.puzzle().board
+  groups = wordiest_groups(board, count)
+  tab = open_on_phone("/{level.address()}")
+  for group in groups { draw(tab, group.cells, group.number) }
+
+  tab.click("Combine")
+  expect tab.has_text(css("#report"), "{count} groups in {count} cells")
+  expect_in_view(tab, css("#report"))
+
+  // A forbidden number and a selected clue each add a note.
+  spare = List.filled_by(board.cells.size, at => at).first_where(cell => {
+    board.cells[cell].given is none
+      and not groups[0].cells.has(cell)
+      and board.is_forbidden(cell, 3)
+  })
+
+  write(tab, spare else panic("no cell forbids a 3"), 3)
+  tab.click(clue(0))
+  for distance in [2000.0, -2000.0] {
+    tab.scroll_by(css("html"), 0.0, distance)
+    tab.press("c")
+    expect tab.count(css(".note")) == 3
+    expect_in_view(tab, css("#report"))
+  }
 }
 
 test "pressing things at random never breaks the page" {

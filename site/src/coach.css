@@ -30,8 +30,9 @@ small { color: var(--muted-foreground); }
 
 @media (max-width: 860px) {
   /* This much of the window is behind the keypad. */
-  .coach { scroll-margin-bottom: 9.5rem; }
+  .coach, .combination { scroll-margin-bottom: 9.5rem; }
   .note { gap: 0.3rem; padding: 0.6rem 0.75rem; font-size: 0.9rem; line-height: 1.35; }
   h2 { font-size: 1.1rem; }
+  small { line-height: 1; }
   .close { top: 0.2rem; right: 0.2rem; }
 }

@@ -8,9 +8,6 @@ import ./groups { PromiseButtons }
 import ./report { Report }
 import ./wording { explain_clue, explain_trouble, trouble_title }
 
-// The screens on which keypad.css keeps the keypad in front of the notes.
-const keypad_in_front = "(max-width: 860px) and (min-height: 501px)"
-
 pub view Coach() {
   // Another note, a larger font or a scroll can hide part of a lesson's step. The board is brought
   // in last, so that it's the one that shows if there's no room for both.
@@ -18,7 +15,7 @@ pub view Coach() {
     run while advice.help == :guide and advice.hint is not none
     restart on advice.hint
 
-    if not Window.matches_media(keypad_in_front) { return }
+    if not Window.matches_media(advice.keypad_in_front) { return }
 
     // A reload first puts the page back where it was.
     _ = await Window.next_frame()
@@ -27,6 +24,7 @@ pub view Coach() {
   }
 
   <section id="coach" class="coach" aria-label="Coach" aria-live="polite" tabindex="-1">
+    // This comes straight after the board, so that a phone has room for both.
     if advice.report is some(report) { <CombineNote report={report}/> }
     if game.is_solved { <SolvedNote/> }
     if game.troubles.first() is some(trouble) {
@@ -96,7 +94,7 @@ view HintNote(explanation: Explanation) {
 }
 
 view CombineNote(report: Report) {
-  <Note kind="combination" title={report.title}>
+  <Note id="report" kind="combination" title={report.title}>
     <Argument paragraphs={report.paragraphs}/>
     if advice.combination is some(:fit(_, _)) {
       <button class="primary small" on.click={advice.fill_in_fit()}>"Fill it in"</button>
@@ -114,8 +112,8 @@ view CloseButton(...button) {
   <button class="ghost icon small close" ...><Icon name={icons.x}/></button>
 }
 
-view Note(kind: Literal, title: Str, children: view()) {
-  <div class="note {kind}">
+view Note(kind: Literal, title: Str, children: view(), ...div) {
+  <div class="note {kind}" ...>
     <h2>{title}</h2>
     children()
   </div>

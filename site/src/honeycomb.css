@@ -20,6 +20,9 @@ svg:focus-visible:not([aria-activedescendant]) { outline: 2px solid var(--select
 @media (max-width: 860px) {
   svg { height: auto; max-height: max(15rem, 100dvh - 21rem); }
 
+  /* A tall board makes room for Combine's longest note and the keypad. */
+  .reported { max-height: max(14rem, 100dvh - 25rem); }
+
   /* A lesson's board leaves room for the header, the longest hint and the keypad. */
   .small { max-height: clamp(14rem, 100dvh - 34.5rem, 26rem); }
 }

@@ -1,4 +1,5 @@
 // The board in SVG, as layers from the bottom up.
+import ./advice
 import ./badges { Badges }
 import ./bands { Bands }
 import ./controls
@@ -23,6 +24,7 @@ pub view Honeycomb() {
   <svg
     id="board"
     class.small={game.level.seed is none}
+    class.reported={advice.report is not none}
     viewBox={@frame.view_box()}
     role="listbox"
     aria-label="Board"

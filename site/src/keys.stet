@@ -6,7 +6,16 @@ import ./game
 import ./numbers { Number }
 import ./selection { Arrow }
 
-pub type Action = enter(Number) | pick | tool(Tool) | hint | combine | erase | deselect | undo | redo
+pub type Action =
+  | enter(Number)
+  | pick
+  | tool(Tool)
+  | hint
+  | combine
+  | erase
+  | deselect
+  | undo
+  | redo
 
 pub const commands: List<Command<Action>> = [
   Command { id: :tool(:write), label: "Write numbers", keys: "w" },
