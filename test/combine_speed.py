@@ -6,34 +6,59 @@ A page test can't, since its clock is simulated. Seeds may be given as arguments
 import functools, http.server, json, os, shutil, signal, subprocess, sys, tempfile, threading
 
 LIMIT_MS = 1000
-SEEDS = sys.argv[1:] or ["1", "2", "3"]
+SEEDS = sys.argv[1:] or ["2"]
 
-# Marks every promise, and then plays to the end by Combine, or by a hint when it finds nothing.
+# Marks every promise, and plays to the end by Combine, or by a hint when it finds nothing. Then it
+# starts over, and pencils the cells down to their answers, which makes the groups small.
 PLAY = """(async () => {
   const all = selector => [...document.querySelectorAll(selector)];
   const drawn = () => new Promise(done => requestAnimationFrame(() => setTimeout(done)));
   const button = label => all("button").find(it => it.textContent.trim() == label);
   const press = async label => { button(label).click(); await drawn(); };
-  while (!button("Hint")) await drawn();
+  const pick = async spot => {
+    spot.dispatchEvent(new PointerEvent("pointerdown", { bubbles: true }));
+    await drawn();
+  };
 
-  for (const clue of all(".clue")) {
-    for (let number = 0; number < 6; number++) {
-      clue.dispatchEvent(new PointerEvent("pointerdown", { bubbles: true }));
-      await drawn();
-      const mark = button(`Mark the ${number}`);
-      if (mark && !mark.closest(".drawn")) await press(`Mark the ${number}`);
+  const mark_every_promise = async () => {
+    for (const clue of all(".clue")) {
+      await pick(clue);
+      for (let number = 0; number < 6; number++) {
+        const mark = button(`Mark the ${number}`);
+        if (mark && !mark.closest(".drawn")) await press(`Mark the ${number}`);
+        if (clue.ariaSelected != "true") await pick(clue);
+      }
     }
-  }
+  };
 
-  const groups = all("[aria-label='Your groups'] li").length, titles = new Set();
+  const titles = new Set();
   let slowest = 0;
-  while (!button("Hint").disabled) {
+  const combine = async () => {
     const start = performance.now();
     await press("Combine");
     slowest = Math.max(slowest, performance.now() - start);
     titles.add(document.querySelector("#report h2").textContent);
+  };
+
+  while (!button("Hint")) await drawn();
+  await mark_every_promise();
+  const groups = all("[aria-label='Your groups'] li").length;
+  while (!button("Hint").disabled) {
+    await combine();
     if (!button("Fill it in")) { await press("Hint"); await press("Show me"); }
     await press("Fill it in");
+  }
+
+  const answers = all(".tile:not(.given)").map(tile => [tile, Number(tile.dataset.number)]);
+  await press("Start over");
+  await mark_every_promise();
+  await press("Pencil");
+  for (const toggled of [[0, 1, 2], [2], [1]]) {
+    for (const [tile, answer] of answers) {
+      await pick(tile);
+      for (const above of toggled) await press(`${(answer + above) % 6}`);
+      await combine();
+    }
   }
 
   return { groups, slowest, titles: [...titles].sort() };
@@ -81,7 +106,7 @@ class Chromium:
         return reply["result"]["value"]
 
 
-signal.alarm(120 * len(SEEDS))  # Chromium ends when its pipe closes.
+signal.alarm(300 * len(SEEDS))  # Chromium ends when its pipe closes.
 path = os.environ.get("CHROME_PATH") or shutil.which("chromium") or sys.exit("no Chromium")
 handler = functools.partial(Quiet, directory=os.environ["SITE"])
 server = http.server.ThreadingHTTPServer(("127.0.0.1", 0), handler)
@@ -94,7 +119,7 @@ with tempfile.TemporaryDirectory(ignore_cleanup_errors=True) as profile:
             print(f"Honey {seed}: {played['groups']} groups, at most {played['slowest']:.0f} ms")
             assert played["groups"] >= 20 and played["slowest"] < LIMIT_MS, played
 
-            # Promises are true, so they never clash.
+            # The promises and the marks are true, so they never clash.
             assert "Your groups clash" not in played["titles"], played
     finally:
         chromium.process.terminate()

@@ -7,12 +7,12 @@ import ./trouble { fate_of }
 
 const max_crowd = 6
 
-// A group that isn't placed, with its open cells.
-pub data Member { group: Group, open: List<Int> }
+// A group that isn't placed, with its position in the player's list and its open cells.
+data Member { position: Int, group: Group, open: List<Int> }
 
 // `cells` are open to any of its members, and `shared` to two that have the same number.
 pub type Crowd {
-  pub readonly members: List<Member> = [],
+  members: List<Member> = [],
   pub readonly cells: List<Int> = [],
   pub readonly shared: List<Int> = [],
 }
@@ -41,16 +41,22 @@ pub fn combine(board: Board, sheet: Sheet) -> Combination {
 
 fn unplaced(board: Board, sheet: Sheet) -> List<Member> {
   written = sheet.written(board)
-  sheet.groups
-    .filter(group => fate_of(board, written, group.cells, group.number) is not :kept)
-    .map(group => Member { group, open: sheet.open_cells(board, group) })
+  var members = List<Member>()
+  for position, group in sheet.groups {
+    if fate_of(board, written, group.cells, group.number) is :kept { continue }
+    members.push(Member { position, group, open: sheet.open_cells(board, group) })
+  }
+
+  members
 }
 
 // What's being looked for: a crowd of `size` groups, with no more than so many cells.
 data Goal { size: Int, max_cells: Int, max_shared: Int }
 
-// The earliest wanted crowd that adds some of the candidates to this one. A crowd never loses a
-// cell as it grows, so a candidate that would overfill it now needn't be tried again further in.
+// The earliest wanted crowd that adds some of the candidates to this one.
+//
+// It only tries crowds that hang together by their cells. One that falls into parts has a smaller
+// clash or new fit inside it, which would have been found first.
 fn Crowd.grown(
   self,
   candidates: [Member],
@@ -61,13 +67,27 @@ fn Crowd.grown(
     return if is_wanted(self) { self } else { none }
   }
 
-  joiners = candidates.filter(member => @has_room_for(member, goal))
-  for at, member in joiners {
-    if @joined_by(member).grown(joiners[at + 1..], goal, is_wanted) is some(crowd) { return crowd }
+  // A crowd never loses a cell as it grows, so what would overfill it now is of no use further in.
+  var untried = candidates.filter(member => @has_room_for(member, goal))
+  var earliest: Crowd? = none
+  while untried.find_where(member => @members.is_empty() or @touches(member)) is some(at) {
+    member = untried.remove(at)
+    found = @joined_by(member).grown(untried, goal, is_wanted) else continue
+    if earliest is some(other) and other.positions() < found.positions() { continue }
+    earliest = found
   }
 
-  none
+  earliest
 }
+
+fn Crowd.positions(self) -> List<Int> { @members.map(member => member.position).sorted() }
+
+// They're in the order of the player's list.
+pub fn Crowd.groups(self) -> List<Group> {
+  @members.sorted_by(member => member.position).map(member => member.group)
+}
+
+fn Crowd.touches(self, member: Member) -> Bool { member.open.any(cell => @cells.has(cell)) }
 
 fn Crowd.has_room_for(self, member: Member, goal: Goal) -> Bool {
   @cells.size + @new_cells(member).size <= goal.max_cells

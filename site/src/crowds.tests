@@ -61,12 +61,12 @@ fn answer_of(board: Board, sheet: Sheet) -> Answer {
   match combine(board, sheet) {
     :clash(crowd) => Answer {
       kind: "clash",
-      groups: crowd.members.map(member => member.group),
+      groups: crowd.groups(),
       cells: crowd.cells.sorted().map(cell => (cell, [])),
     }
     :fit(crowd, findings) => Answer {
       kind: "fit",
-      groups: crowd.members.map(member => member.group),
+      groups: crowd.groups(),
       cells: findings.map(finding => (finding.cell, finding.numbers.list())),
     }
     :nothing_new => Answer { kind: "nothing" }

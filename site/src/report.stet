@@ -12,7 +12,7 @@ pub fn report_on(combination: Combination) -> Report {
       title: "Your groups clash",
       paragraphs: [clash_reason(crowd), "So something you’ve entered is wrong."],
       light: Spotlight {
-        cells: if crowd.cells.is_empty() { crowd.members[0].group.cells } else { crowd.cells },
+        cells: if crowd.cells.is_empty() { crowd.groups()[0].cells } else { crowd.cells },
       },
     }
     :fit(crowd, findings) => Report {
@@ -36,7 +36,7 @@ fn clash_reason(crowd: Crowd) -> Text {
 }
 
 fn fit_reason(crowd: Crowd) -> Text {
-  if crowd.members.size == 1 { return "{tally(crowd)}, since no other is open to it." }
+  if crowd.groups().size == 1 { return "{tally(crowd)}, since no other is open to it." }
   if crowd.shared.is_empty() {
     return "{tally(crowd)}, and no cell can keep two. Each cell has to keep one that runs through it."
   }
@@ -45,6 +45,6 @@ fn fit_reason(crowd: Crowd) -> Text {
 }
 
 fn tally(crowd: Crowd) -> Text {
-  needs = some_of(crowd.members.map(member => member.group.number))
-  "You need {needs}. That’s {crowd.members.size.with_noun("group")} in {crowd.cells.size.with_noun("cell")}"
+  needs = crowd.groups().map(group => group.number)
+  "You need {some_of(needs)}. That’s {needs.size.with_noun("group")} in {crowd.cells.size.with_noun("cell")}"
 }

@@ -15,7 +15,7 @@ live are_players_own = advice.light.groups.is_empty()
 live groups = if not @are_players_own {
   advice.light.groups
 } else if advice.combination is some(:clash(crowd) | :fit(crowd, _)) {
-  crowd.members.map(member => member.group)
+  crowd.groups()
 } else {
   game.sheet.groups.filter(group => fate(group) is not :kept)
 }
