@@ -1,9 +1,9 @@
 // What the player's groups add up to. Nothing here sees the solution, or what the clues promise.
 import ./board { Board }
 import ./numbers { Number, NumberSet }
-import ./reasoning { Finding }
-import ./sheet { Group, Sheet }
-import ./trouble { fate_of }
+import ./reasoning { Finding, are_true_of }
+import ./sheet { Group, Sheet, is_kept_by, is_ruled_out }
+import ./trouble { agrees, fate_of }
 
 const max_crowd = 6
 
@@ -16,6 +16,16 @@ pub type Crowd {
   pub readonly cells: List<Int> = [],
   pub readonly shared: List<Int> = [],
 }
+  claim every member in @members {
+    every cell in member.open { @cells.has(cell) }
+  }
+  claim every cell in @shared { @cells.has(cell) }
+  claim every later, member in @members {
+    every earlier in 0..later {
+      @members[earlier].group.number != member.group.number
+        or every cell in member.open { not @members[earlier].open.has(cell) or @shared.has(cell) }
+    }
+  }
 
 pub type Combination = clash(Crowd) | fit(crowd: Crowd, findings: List<Finding>) | nothing_new
 
@@ -23,10 +33,22 @@ pub type Combination = clash(Crowd) | fit(crowd: Crowd, findings: List<Finding>)
 pub fn combine(board: Board, sheet: Sheet) -> Combination {
   require sheet.fits(board)
 
+  // What it concludes is true of every way to fill the board that keeps the player's work, whether
+  // or not that's a solution. It shows a clash only if there's no such way.
+  claim every filling: List<Number> {
+    if keeps_work(board, sheet, filling) { is_true_of(result, filling) }
+  }
+
   members = unplaced(board, sheet)
   for size in 1..=max_crowd {
     goal = Goal { size, max_cells: size - 1, max_shared: 0 }
-    if Crowd {}.grown(members, goal, _ => true) is some(crowd) { return :clash(crowd) }
+    if Crowd {}.grown(members, goal, _ => true) is some(crowd) {
+      prove every filling: List<Number> { not keeps_work(board, sheet, filling) } by {
+        if keeps_work(board, sheet, filling) { members_need_room(crowd, crowd.cells, filling) }
+      }
+
+      return :clash(crowd)
+    }
   }
 
   for size in 1..=max_crowd {
@@ -39,7 +61,57 @@ pub fn combine(board: Board, sheet: Sheet) -> Combination {
   :nothing_new
 }
 
+// Whether it has the player's numbers, keeps to the pencil marks that show, keeps every group, and
+// has no forbidden number.
+spec fn keeps_work(board: Board, sheet: Sheet, filling: [Number]) -> Bool {
+  sheet.entries.size == board.cells.size
+    and agrees(sheet.written(board), filling)
+    and (every cell, entry in sheet.entries {
+      sheet.written(board)[cell] is not none or not is_ruled_out(entry, filling[cell])
+    })
+    and (every group in sheet.groups { is_kept_by(group, filling) })
+    and every clue in board.clues {
+      every cell in clue.area { filling[cell] != clue.missing }
+    }
+}
+
+spec fn is_true_of(combination: Combination, filling: [Number]) -> Bool {
+  match combination {
+    :clash(_) => false
+    :fit(_, findings) => are_true_of(findings, filling)
+    :nothing_new => true
+  }
+}
+
+// Whether each member has its number in one of its open cells.
+spec fn are_kept(members: [Member], filling: [Number]) -> Bool {
+  every member in members {
+    any cell in member.open { filling.get(cell) == some(member.group.number) }
+  }
+}
+
+// The cell that keeps a member in this filling, or -1 if none does.
+spec fn keeper(member: Member, filling: [Number]) -> Int {
+  member.open.first_where(cell => filling.get(cell) == some(member.group.number)) else -1
+}
+
+// Members that are kept by cells that aren't shared have one each, so they can't outnumber them.
+proof fn members_need_room(crowd: Crowd, room: [Int], filling: [Number]) {
+  require are_kept(crowd.members, filling)
+  require every member in crowd.members {
+    room.has(keeper(member, filling)) and not crowd.shared.has(keeper(member, filling))
+  }
+
+  claim crowd.members.size <= room.size
+
+  pigeonhole(crowd.members, member => keeper(member, filling), room)
+}
+
 fn unplaced(board: Board, sheet: Sheet) -> List<Member> {
+  claim every filling: List<Number> {
+    if keeps_work(board, sheet, filling) { are_kept(result, filling) }
+  }
+
   written = sheet.written(board)
   var members = List<Member>()
   for position, group in sheet.groups {
@@ -63,6 +135,9 @@ fn Crowd.grown(
   goal: Goal,
   is_wanted: pure fn(Crowd) -> Bool,
 ) -> Crowd? {
+  proved require @cells.size <= goal.max_cells and @shared.size <= goal.max_shared
+  claim if result is some(crowd) { is_grown_from(crowd, self, candidates, goal) }
+
   if @members.size == goal.size {
     return if is_wanted(self) { self } else { none }
   }
@@ -71,6 +146,9 @@ fn Crowd.grown(
   var untried = candidates.filter(member => @has_room_for(member, goal))
   var earliest: Crowd? = none
   while untried.find_where(member => @members.is_empty() or @touches(member)) is some(at) {
+    invariant every member in untried { candidates.has(member) and @has_room_for(member, goal) }
+    invariant if earliest is some(crowd) { is_grown_from(crowd, self, candidates, goal) }
+
     member = untried.remove(at)
     found = @joined_by(member).grown(untried, goal, is_wanted) else continue
     if earliest is some(other) and other.positions() < found.positions() { continue }
@@ -78,6 +156,13 @@ fn Crowd.grown(
   }
 
   earliest
+}
+
+spec fn is_grown_from(crowd: Crowd, start: Crowd, candidates: [Member], goal: Goal) -> Bool {
+  crowd.members.size == goal.size
+    and crowd.cells.size <= goal.max_cells
+    and crowd.shared.size <= goal.max_shared
+    and every member in crowd.members { start.members.has(member) or candidates.has(member) }
 }
 
 fn Crowd.positions(self) -> List<Int> { @members.map(member => member.position).sorted() }
@@ -122,13 +207,43 @@ fn Crowd.is_new_fit(self, sheet: Sheet) -> Bool {
 
 // What a fit narrows its cells to, in reading order.
 fn Crowd.findings(self) -> List<Finding> {
+  claim every filling: List<Number> {
+    if @cells.size <= @members.size and @shared.size <= 1 and are_kept(@members, filling) {
+      are_true_of(result, filling)
+    }
+  }
+
   narrowed = if @shared.is_empty() { @cells } else { @shared }
+
+  // If such a cell kept none of the groups, the other cells would be too few for them.
+  prove every filling: List<Number> {
+    if @cells.size <= @members.size and @shared.size <= 1 and are_kept(@members, filling) {
+      every cell in narrowed {
+        any member in @members { keeper(member, filling) == cell }
+      }
+    }
+  } by {
+    prove every cell in narrowed {
+      any member in @members { keeper(member, filling) == cell }
+    } by {
+      if every member in @members { keeper(member, filling) != cell } {
+        members_need_room(self, @cells.filter(other => other != cell), filling)
+      }
+    }
+  }
+
   narrowed.sorted()
     .map(cell => Finding { cell, numbers: NumberSet.matching(number => @wants(number, cell)) })
 }
 
 // Writes each single number, and pencils the rest.
 pub fn fill_in(findings: [Finding], edit sheet: Sheet) {
+  // It touches no group, and no cell but those that were narrowed.
+  claim sheet.groups == (old sheet).groups and sheet.entries.size == (old sheet).entries.size
+  claim every cell, entry in sheet.entries {
+    findings.any(finding => finding.cell == cell) or entry == (old sheet).entries[cell]
+  }
+
   before = sheet
   for finding in findings { finding.show(before, edit sheet) }
 }

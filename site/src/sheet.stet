@@ -90,7 +90,9 @@ fn Sheet.number_in(self, board: Board, cell: Int) -> Number? {
 
 // The cells of a group that could still take its number, if the pencil marks are right.
 pub fn Sheet.open_cells(self, board: Board, group: Group) -> List<Int> {
-  claim result == group.cells.filter(cell => is_open(board, self, cell, group.number))
+  claim every cell: Int {
+    result.has(cell) == (group.cells.has(cell) and is_open(board, self, cell, group.number))
+  }
 
   group.cells.filter(cell => {
     marks = @entries[cell].pencil
