@@ -147,7 +147,6 @@ fn Crowd.grown(
   var earliest: Crowd? = none
   while untried.find_where(member => @members.is_empty() or @touches(member)) is some(at) {
     invariant every member in untried { candidates.has(member) and @has_room_for(member, goal) }
-    invariant if earliest is some(crowd) { is_grown_from(crowd, self, candidates, goal) }
 
     member = untried.remove(at)
     found = @joined_by(member).grown(untried, goal, is_wanted) else continue

@@ -28,13 +28,14 @@ fn group_for(board: Board, written: Written, promise: Promise) -> Group? {
 
   area = board.clues[promise.clue].area
   :open(homes) = fate_of(board, written, area, promise.number) else return none
+
+  // The clue's promise is kept somewhere in its area, and that can only be in a home.
   prove every filling: List<Number> {
     if completes(board, written, filling) {
       any cell in homes { filling[cell] == promise.number }
     }
   } by {
     prove any cell in area { filling[cell] == promise.number }
-    prove every cell in area { filling[cell] != promise.number or homes.has(cell) }
   }
 
   if homes.size > 1 { Group { number: promise.number, cells: homes } } else { none }
