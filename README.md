@@ -5,7 +5,7 @@ A number-placing puzzle on a honeycomb. Each clue watches a line or a ring of ce
 It's a web page with no server, written in Stet. Stet's pages are experimental, and this one has only been tried in Chromium.
 
     stet run --watch    # serves it at http://127.0.0.1:8080, and needs Node 22.15 or later
-    stet test           # some of the tests need Chromium
+    stet test           # some of the tests need Chromium, and --scripts needs Python too
     stet prove
     stet release        # writes the site to site/dist
 
@@ -46,7 +46,7 @@ While you have groups, the **Combine** button beside them, or the C key, looks a
 
 Combine shows one crowd: a clash before any fit, then the fewest groups, then the earliest in your list, comparing first groups, then second, and so on. Only that crowd's threads show. If there's none, it says so, and all your threads stay. It works in every grade, and even after a slip. It never looks at the solution, so it's only as right as your marks are.
 
-Its note closes any hint, and a lesson's guide with it. You can close the note. Hint closes it too, as does opening another puzzle, or any change to your numbers, marks or groups, even from another tab. The note comes before any other, and at 390 by 800 Combine brings it and the board into view above the keypad.
+Its note closes any hint, and a lesson's guide with it. You can close the note. Hint closes it too, as does opening another puzzle, or any change to your numbers, marks or groups, even from another tab. The note comes before any other, and at 390 by 800 Combine brings it and the board into view above the keypad. A tall board shrinks a little to make room.
 
 ### Groups from a hint
 
@@ -80,6 +80,9 @@ These are proved, for calls that return. The files are in site/src.
 - **Filling in a new deduction makes no slip, and always narrows the sheet,** so it can't go round in circles. No hint touches a cell that it isn't about, or brings back a number that your marks had ruled out when it was given (hints.stet).
 - **Only a real mistake is called a slip,** and no new deduction is given while there is one (hints.stet). The cells that a slip's hint gives to be outlined are just those of the mistake (explanation.stet).
 - **A promised number with no home is always reported,** and its clue and blocking cells are in the set to highlight. The number is crossed out in the empty ones, and each cross has a circled clue that forbids it. A forbidden number is reported too, and a promise's homes are just its empty cells where no clue forbids it. Nothing is reported while the board can still be solved (trouble.stet, spotlight.stet).
+- **What Combine concludes is true of every way to fill the board** that keeps your numbers, the pencil marks that show and your groups, and has no forbidden number. It shows a clash only if there's no such way. Filling in a fit touches no group, and no cell but those that it narrows (crowds.stet). That it finds a crowd whenever there is one, which one it shows, and what it writes in those cells, are only tested.
+- **A group's open cells are just those that the rule above gives** (sheet.stet).
+- **Drawing a hint's groups takes nothing away,** and the group that's made for a promise is true of every solution that has the numbers written so far (promises.stet). Which promises are drawn, and in what order, is only tested.
 - **A step of a sweep picks the cells that it leaves and reaches, and adds no other.** It drops the cells of a finished group that the cursor has strayed from, and keeps those of any other (selection.stet). Noticing that a group is finished, and that the cursor has strayed, is only tested.
 - **Nothing you do changes a given,** and groups of one number that share a cell get different stitches (sheet.stet).
 
@@ -90,7 +93,9 @@ These are only tested:
 - That the generator ends, that a seed always gives the same puzzle (pins.tests has the lessons and 200 seeds of each grade), and that the puzzle needs its grade's new technique. The page pauses while it generates. In Chromium, a Honey seed usually took about a third of a second, and the slowest of the first 400 took a second and a half. Of 20,000 seeds of each grade, those that needed the most attempts took about as long.
 - That taking out a slip removes it, and that the page checks for a stale hint after each change.
 - That a save which doesn't fit is refused, and that whatever the page saves opens again.
-- That each step of each lesson is clear of the keypad, in Chromium at 390 by 800.
+- That Combine shows the crowd that the rules above choose. crowds.tests compares it with trying every crowd, on 3,000 scribbled sheets.
+- That Combine answers within a second with every promise of a Honey puzzle marked. test/combine_speed.py times it in Chromium all through a game, and as the cells are penciled down. On five seeds with 57 to 72 groups, its slowest answer took under a tenth of a second. There's no limit on groups, and with several hundred the page can pause for longer.
+- That each step of each lesson, and Combine's note, is clear of the keypad, in Chromium at 390 by 800.
 - All that the page draws and says, including the highlights and the wording of hints, and its selection, undo and saving, with one tab or several.
 
 ## The code
@@ -98,9 +103,9 @@ These are only tested:
 | | |
 |-|-|
 | The rules | numbers, hex, board, sheet, trouble |
-| Reasoning | options, deduction, grades, search, puzzle, reasoning, hints |
+| Reasoning | options, deduction, grades, search, puzzle, reasoning, hints, promises, crowds |
 | Making puzzles | filling, generator, sketch, lessons, level |
-| What to show | geometry, selection, spotlight, explanation, wording, names |
+| What to show | geometry, selection, spotlight, explanation, report, wording, names |
 | State | game, controls, advice, progress, keys |
 | The board's views | honeycomb, tiles, bands, threads, marks, badges |
 | The other views | app, shelf, keypad, coach, groups, teaching, rules_dialog |

@@ -67,6 +67,14 @@ test "the sample line in the rules follows its cells, and keys there don't reach
   expect tab.count(css(".digit")) == 0
 }
 
+test "the rules explain groups, and list Combine's key" {
+  tab = open_tab("/")
+  tab.click("How to play")
+  expect tab.texts(css(".rules h3 + ul b"))
+    == ["open", "Combine", "clash", "fit", "Draw the groups"]
+  expect tab.has_text(css(".rules dl"), "Combine your groups")
+}
+
 test "the largest board and the keypad fit on a phone together" {
   tab = open_tab("/?grade=honey&seed=1")
   tab.resize(each(360, 390), 740)

@@ -52,6 +52,7 @@ view Rules() {
       " notes that a number must lie somewhere in several cells: drag through them, and choose the number."
     </li>
   </ul>
+  <GroupRules/>
   <div class="wide-only">
     <h3>"Keys"</h3>
     <p>
@@ -59,6 +60,36 @@ view Rules() {
     </p>
     <shortcuts.Sheet commands={keys.commands}/>
   </div>
+}
+
+view GroupRules() {
+  <h3>"Putting groups to work"</h3>
+  <ul>
+    <li>
+      "A group’s cell is "
+      <b>"open"</b>
+      " if it’s empty, no clue forbids the number there, and its pencil marks, if any, include that number. Beads, threads and chips use only open cells. If your marks close them all, the group is penciled out until you restore one. Point at a chip, or focus it, to fade your other groups."
+    </li>
+    <li>
+      <b>"Combine"</b>
+      " looks at crowds of one to six unplaced groups, and the cells open to them. A cell is shared if it’s open to two that have the same number. It shows one crowd: a clash before a fit, then the smallest, then the earliest in your list."
+    </li>
+    <li>
+      "Groups "
+      <b>"clash"</b>
+      " if they outnumber their cells, and share none. Then something you’ve entered is wrong."
+    </li>
+    <li>
+      "Groups "
+      <b>"fit"</b>
+      " if they have just as many cells, and share at most one. The shared cell, or else every cell, must take a number from the groups that are open there. If that’s news, “Fill it in” writes or pencils it. Combine never looks at the solution, so it’s only as right as your marks. Its note goes when you change them."
+    </li>
+    <li>
+      "When a hint gives its reasons for two or more promises, "
+      <b>"Draw the groups"</b>
+      " adds them to yours, apart from any that’s already drawn or has just one home."
+    </li>
+  </ul>
 }
 
 const sample_limit = 5
