@@ -52,13 +52,28 @@ Its note closes any hint, and a lesson's guide with it. You can close the note. 
 
 A hint that shows its reasons for two or more promises also offers **Draw the groups**. That adds each promise as "Mark the 2" would, in the order that the hint names them, and closes the hint. It's one step of Undo. It skips a promise that has just one home, or that's already drawn, which means that you have a group of its number on exactly its homes.
 
+### Hints and pencil marks
+
+A hint starts from the steps that you've *penciled in*, whether by a hint, by Combine or by hand. A step is penciled in once each cell that it outlines has pencil marks, and none that the step rules out. It may be any technique, even a harder grade's, or any fit of up to six promises that Combine could find.
+
+A number that such a step took out of a cell stays out. No thread of it runs through the cell, no conclusion offers it there, and a hint that uses a promise of it crosses it out as "ruled out by an earlier step". Hint gives the easiest technique that's left, so a promise that's down to one cell is an Only home.
+
+That lasts while the cell's own marks leave the number out, whatever becomes of the step's other cells. The steps are saved with your work, so it outlasts a reload, and other tabs share it. Erase or undo the marks, and hints stop building on them.
+
+Hints still assume nothing that the clues and your numbers don't prove, so:
+
+- A mark that no step accounts for is never a reason, even if it's right. Nor is a fit that rests on such a mark, or on a group that no clue promises.
+- If you take out a number that a step rested on, the step doesn't count until that number is back.
+- A step that leaves a cell one number counts once that number is written. A lone pencil mark doesn't do, and lone marks by themselves never count as a harder grade's step.
+- Work that was saved before hints read marks has no record of its steps. Those that it still shows in full count, and one that's partly filled in may not.
+
 ### Decisions
 
 The brief left these open:
 
 - A line runs right across the board, past any ring's clue in its way.
-- A number's *home* is an empty cell where no clue forbids it. Pencil marks never take a home away. When there's no home left, every cell of the clue is blocking, so all are outlined. The number is crossed out in the empty ones, and the clues that forbid it there are circled.
-- A hint first points out a wrong number, pencil marks that leave out the answer, or a false group. Only that looks at the solution. A deduction rests on the clues and the written numbers, and pencil marks only decide which steps you've no need to see.
+- A number's *home* is an empty cell where no clue forbids it. For a clue, pencil marks never take a home away. When there's no home left, every cell of the clue is blocking, so all are outlined. The number is crossed out in the empty ones, and the clues that forbid it there are circled.
+- A hint first points out a wrong number, pencil marks that leave out the answer, or a false group. Only that looks at the solution. A deduction rests on the clues, the written numbers and the steps that you've penciled in.
 - Filling in a hint narrows the pencil marks that you had when it was given. Marks that you change while it's showing count as a start on it, so it finishes them.
 
 The owner decided these:
