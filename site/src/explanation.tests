@@ -186,8 +186,20 @@ test "taking back a lesson's pencil marks brings its guide back to that step" {
   tab = open_tab("/?grade=bud")
   tab.click("Fill it in")
   expect coach_says(tab)[1].contains("ruled out by an earlier step")
-  tab.click(cell(5))
+  tab.click(cell(6))
   tab.click(each("Undo", "Erase"))
+  expect coach_says(tab)[0] == "Crossed pair"
+}
+
+test "a cell's marks still count when those of the step's other cell are erased" {
+  tab = open_tab("/?grade=bud")
+  tab.click("Fill it in")
+  tab.click(cell(5))
+  tab.click("Erase")
+  expect coach_says(tab)[0] == "Only home" and outlined(tab, "target") == [0]
+  expect tab.texts(css(".cross[data-cell='6']")) == ["0"]
+  tab.click(cell(6))
+  tab.click("Erase")
   expect coach_says(tab)[0] == "Crossed pair"
 }
 
@@ -197,6 +209,18 @@ test "starting a lesson over brings its guide back to the first step" {
   expect coach_says(tab)[0] == "Only home"
   tab.click("Start over")
   expect coach_says(tab)[0] == "Tight fit"
+}
+
+test "after the Bud lesson's crossed pair, only homes finish it" {
+  tab = open_tab("/?grade=bud")
+  var titles = List<Text>()
+  while tab.is_enabled("Hint") {
+    titles.push(coach_says(tab)[0])
+    tab.click("Fill it in")
+  }
+
+  expect titles.size == 11 and titles[0] == "Crossed pair"
+  expect titles[1..].all(title => title == "Only home")
 }
 
 test "hints alone finish the hardest grade, and name only its techniques" {

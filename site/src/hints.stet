@@ -125,12 +125,18 @@ pub fn Hint.carry_out(self, asked_on: Sheet, edit sheet: Sheet) {
     :wrong_number(cell) => sheet.entries[cell].ink = none
     :wrong_pencil(cell) => sheet.entries[cell] = Entry {}
     :wrong_group(group) => sheet.groups.retain(other => other != group)
-    :deduction(found) => for at, finding in found.findings {
-      invariant every cell, entry in sheet.entries {
-        found.findings[..at].any(done => done.cell == cell) or entry == (old sheet).entries[cell]
+    :deduction(found) => {
+      for at, finding in found.findings {
+        invariant every cell, entry in sheet.entries {
+          found.findings[..at].any(done => done.cell == cell) or entry == (old sheet).entries[cell]
+        }
+
+        finding.show(asked_on, edit sheet)
       }
 
-      finding.show(asked_on, edit sheet)
+      if found.findings.any(finding => finding.numbers.single() is none) {
+        sheet.steps.push(found.step)
+      }
     }
   }
 }

@@ -1,7 +1,11 @@
-import ./generator { grow }
-import ./grades { Grade, technique_of }
+import ./board { Board }
+import ./generator { Seed, grow }
+import ./grades { Grade, Technique, technique_of }
 import ./lessons { lesson }
-import ./numbers { Number }
+import ./level { Level }
+import ./numbers { Number, NumberSet }
+import ./options { Options }
+import ./search { find_step }
 import ./sketch { board_from }
 
 // Each finding, as its cell and what's left there.
@@ -41,7 +45,83 @@ test "a hint doesn't pencil in a number that an earlier hint ruled out" {
     marks.push_unique(sheet.entries[9].pencil.list())
   }
 
-  expect marks == [[], [0, 1], [1]]
+  expect marks == [[], [0, 1]] and sheet.entries[9].ink == some(1)
+}
+
+data Turn { sheet: Sheet, hint: Deduction }
+
+// Each hint, with the sheet that it's given for, from a clean board to the end.
+fn turns_of(puzzle: Puzzle) -> List<Turn> {
+  var sheet = Sheet.blank(puzzle.board), turns = List<Turn>()
+  while hint_for(puzzle, sheet) is some(hint) {
+    :deduction(found) = hint else panic("a hint made a slip")
+    turns.push(Turn { sheet, hint: found })
+    hint.carry_out(copy sheet, edit sheet)
+  }
+
+  turns
+}
+
+fn Turn.says(self) -> (Technique?, List<(Int, List<Number>)>) {
+  (technique_of(@hint.step), findings(Hint.deduction(@hint)))
+}
+
+test "in Bud 3, the sixth hint pencils the marks that stay in cell 9" {
+  expect turns_of(grow(:bud, 3))[5].says().1.has((9, [0, 1]))
+}
+
+test "a promise that penciled steps have left one cell is an only home" {
+  turns = turns_of(grow(:leaf, 8))
+  expect turns[12].says().1 == [(0, [1, 2]), (8, [1, 2])]
+  expect turns[15].says() == (some(:only_home), [(14, [0])])
+  expect turns.size == 19
+}
+
+test "a tight fit's threads and conclusion leave out what an earlier hint penciled out" {
+  turns = turns_of(grow(:bloom, 8))
+  expect turns[4].says().1.has((16, [0, 1, 2, 3]))
+  (technique, left) = turns[7].says()
+  expect technique == some(:tight_fit) and left.map(finding => finding.0) == [12, 14, 15, 16]
+  expect left[3].1 == [0, 1, 3]
+  fives = turns[7].hint.step.promises.filter(promise => promise.number == 5)
+  expect fives.map(promise => copy promise.homes) == [[12, 14, 15]]
+}
+
+// What each cell can hold if its marks are taken at their word, as they can be if hints made them.
+fn options_as_marked(board: Board, sheet: Sheet) -> Options {
+  written = sheet.written(board)
+  List.filled_by(written.size, cell => {
+    marks = sheet.entries[cell].pencil
+    NumberSet.matching(number => {
+      if written[cell] is some(shown) { return number == shown }
+      if not marks.list().is_empty() { return marks.has(number) }
+      number < board.number_count and not board.is_forbidden(cell, number)
+    })
+  })
+}
+
+fn expect_hints_keep_to_their_marks(puzzle: Puzzle) {
+  for turn in turns_of(puzzle) {
+    expect turn.sheet.entries.all(entry => entry.pencil.single() is none)
+    marked = options_as_marked(puzzle.board, turn.sheet)
+    for promise in turn.hint.step.promises {
+      expect promise.homes.all(cell => marked[cell].has(promise.number))
+    }
+
+    for finding in turn.hint.findings {
+      expect finding.numbers.list().all(number => marked[finding.cell].has(number))
+    }
+
+    if turn.hint.step.promises.is_empty() { continue }
+    expect find_step(puzzle.board, marked, puzzle.grade) == some(turn.hint.step)
+  }
+}
+
+test "hints keep to the marks that hints made, and give the easiest step that those leave" {
+  set_time_limit(120s)
+  grade = each(Grade.all)
+  seed = each(0..=30)
+  expect_hints_keep_to_their_marks(Level { grade, seed: Seed.of(seed) }.puzzle())
 }
 
 test "a hint says nothing about a cell that a larger number could fill" {

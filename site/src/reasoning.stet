@@ -75,8 +75,8 @@ pub spec fn are_in_view(options: Options, board: Board, sheet: Sheet) -> Bool {
   }
 }
 
-// The first step that the sheet doesn't show yet. Pencil marks aren't taken on trust: they only
-// say which steps the player has no need to see. `spares` are tried if the search finds nothing.
+// The easiest step that the sheet doesn't show yet. Pencil marks aren't taken on trust: they only
+// count where a step accounts for them. `spares` are tried if the search finds nothing.
 pub fn next_deduction(board: Board, grade: Grade, spares: [Step], sheet: Sheet) -> Deduction? {
   require sheet.entries.size == board.cells.size
   proved require every step in spares { grade.allows(step) }
@@ -101,10 +101,10 @@ pub fn next_deduction(board: Board, grade: Grade, spares: [Step], sheet: Sheet) 
   }
 
   written = sheet.written(board)
-  var options = options_beside(board, written)
 
   // Once is enough, since a step that leaves an empty cell one number is never passed over.
-  if last_number(board, written, options) is some(found) { return found }
+  if last_number(board, written, options_beside(board, written)) is some(found) { return found }
+  var options = penciled_options(board, sheet)
   loop {
     invariant is_within(options, opening_options(board))
       and keeps_completions(board, written, options)
@@ -151,6 +151,33 @@ fn options_beside(board: Board, written: Written) -> Options {
       number => opening[cell].has(number) and (written[cell] else number) == number
     )
   })
+}
+
+// What each cell could hold, without the numbers that the sheet's steps took out of it and its marks
+// still leave out.
+pub fn penciled_options(board: Board, sheet: Sheet) -> Options {
+  require sheet.entries.size == board.cells.size
+
+  written = sheet.written(board)
+  bare = options_beside(board, written)
+  reached = options_after(board, written, sheet.steps)
+  List.filled_by(bare.size, cell => {
+    marked = Finding { cell, numbers: bare[cell] }.marks_after(sheet)
+    left = NumberSet.matching(number => reached[cell].has(number) or marked.has(number))
+
+    // A cell that's down to one number needs it written, and a hint has to be able to say why.
+    if left.single() is none { left } else { bare[cell] }
+  })
+}
+
+// Takes each of the steps that still holds. One doesn't if a number that it rested on has gone.
+fn options_after(board: Board, written: Written, steps: [Step]) -> Options {
+  var options = options_beside(board, written)
+  for step in steps {
+    if step.is_justified(board, options) { _ = follow(board, written, step, edit options) }
+  }
+
+  options
 }
 
 // Whether each empty cell has lost only what its clues forbid.

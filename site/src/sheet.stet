@@ -1,5 +1,6 @@
 // All that the player has put on a board: numbers, pencil marks and groups.
 import ./board { Board }
+import ./deduction { Step }
 import ./numbers { Number, NumberSet }
 import ./options { opening_options }
 
@@ -47,7 +48,9 @@ pub fn stitches(groups: [Group]) -> List<Int> {
   chosen
 }
 
-pub data Sheet { entries: List<Entry>, groups: List<Group> = [] }
+// `steps` are those that have been penciled in, in order. They're kept because the marks alone can't
+// show a step once some of its cells are filled. Hints check each one again before they use it.
+pub data Sheet { entries: List<Entry>, groups: List<Group> = [], steps: List<Step> = [] }
 
 // The number that shows in each cell, whether it was given or written.
 pub type Written = List<Number?>
