@@ -61,6 +61,23 @@ pub fn combine(board: Board, sheet: Sheet) -> Combination {
   :nothing_new
 }
 
+// The positions of the fewest groups that fit, if all their cells are open. `is_wanted` is given a
+// fit's positions and findings.
+pub fn find_fit(groups: [Group], is_wanted: pure fn([Int], [Finding]) -> Bool) -> List<Int>? {
+  members =
+    List.filled_by(groups.size, at => Member { position: at, group: groups[at], open: groups[at].cells })
+  for size in 1..=max_crowd {
+    goal = Goal { size, max_cells: size, max_shared: 1 }
+    found = Crowd {}.grown(members, goal, crowd => {
+      crowd.cells.size == size and is_wanted(crowd.positions(), crowd.findings())
+    })
+
+    if found is some(crowd) { return crowd.positions() }
+  }
+
+  none
+}
+
 // Whether it has the player's numbers, keeps to the pencil marks that show, keeps every group, and
 // has no forbidden number.
 spec fn keeps_work(board: Board, sheet: Sheet, filling: [Number]) -> Bool {

@@ -6,6 +6,7 @@ import ./advice
 import ./controls
 import ./level { Level, first_level }
 import ./hints
+import ./penciled { with_shown_steps }
 import ./progress
 import ./sheet { Group, Sheet }
 import ./spotlight { alarm_for }
@@ -68,9 +69,11 @@ pub fn redo() {
 }
 
 pub fn change(make_change: fn(edit Sheet)) {
-  var changed = @sheet
+  // This is the last chance to see a step in full, if the change fills or erases one of its cells.
+  before = with_shown_steps(@board, @puzzle.grade, @sheet)
+  var changed = before
   make_change(edit changed)
-  if changed == @sheet { return }
+  if changed == before { return }
   @history.record(@sheet)
   show(changed)
 }

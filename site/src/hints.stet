@@ -1,5 +1,6 @@
 // What to tell a player who asks for help.
 import ./numbers { Number }
+import ./penciled { with_shown_steps }
 import ./puzzle { Puzzle }
 import ./reasoning {
   Deduction, are_in_order, are_in_view, are_news, are_true_of, is_filled_in, is_reasoned,
@@ -41,7 +42,8 @@ pub fn hint_for(puzzle: Puzzle, sheet: Sheet) -> Hint? {
 
   if is_solved(puzzle, sheet) { return none }
   if first_slip(puzzle, sheet) is some(slip) { return slip }
-  :deduction(try next_deduction(puzzle.board, puzzle.grade, puzzle.steps, sheet))
+  noted = with_shown_steps(puzzle.board, puzzle.grade, sheet)
+  :deduction(try next_deduction(puzzle.board, puzzle.grade, puzzle.steps, noted))
 }
 
 // The player wrote a number there, and the solution has another.

@@ -27,7 +27,7 @@ table promise_counts(technique: Technique) -> (Int, Int)? {
 }
 
 // The promises that no settled cell has kept yet.
-fn open_promises(board: Board, options: Options) -> List<Promise> {
+pub fn open_promises(board: Board, options: Options) -> List<Promise> {
   var promises = List<Promise>()
   for index, clue in board.clues {
     for number in 0..clue.missing {
@@ -81,6 +81,17 @@ fn Crowd.step(self, promises: [Promise], options: Options, technique: Technique)
   if technique_of(step) != some(technique) { return none }
   step.strikes = forced_strikes(step, options)
   if step.strikes.is_empty() { none } else { step }
+}
+
+// All that these promises rule out together.
+pub fn step_of(promises: [Promise], options: Options) -> Step {
+  var step = Step { promises, room: [], strikes: [] }
+  for promise in promises {
+    for cell in promise.homes { step.room.push_unique(cell) }
+  }
+
+  step.strikes = forced_strikes(step, options)
+  step
 }
 
 fn forced_strikes(step: Step, options: Options) -> List<Strike> {
