@@ -109,7 +109,7 @@ These are only tested:
 - That taking out a slip removes it, and that the page checks for a stale hint after each change.
 - That a save which doesn't fit is refused, and that whatever the page saves opens again.
 - That Combine shows the crowd that the rules above choose. crowds.tests compares it with trying every crowd, on 3,000 scribbled sheets.
-- That Combine answers within a second with every promise of a Honey puzzle marked. test/combine_speed.py times it in Chromium all through a game, and as the cells are penciled down. On five seeds with 57 to 72 groups, its slowest answer took under a tenth of a second. There's no limit on groups, and with several hundred the page can pause for longer.
+- That Combine answers within a second with every promise of a Honey puzzle marked. test/speed.py times it in Chromium all through a game, and as the cells are penciled down. On five seeds with 57 to 72 groups, its slowest answer took under a tenth of a second. There's no limit on groups, and with several hundred the page can pause for longer.
 - That each step of each lesson, and Combine's note, is clear of the keypad, in Chromium at 390 by 800.
 - All that the page draws and says, including the highlights and the wording of hints, and its selection, undo and saving, with one tab or several.
 

@@ -1,5 +1,5 @@
 #!/usr/bin/env python3
-"""Times Combine on the built site, in Chromium, with every promise of a Honey puzzle marked.
+"""Times Combine, Hint and the Pencil on the built site, in Chromium, on a Honey puzzle.
 
 A page test can't, since its clock is simulated. Seeds may be given as arguments.
 """
@@ -9,7 +9,8 @@ LIMIT_MS = 1000
 SEEDS = sys.argv[1:] or ["2"]
 
 # Marks every promise, and plays to the end by Combine, or by a hint when it finds nothing. Then it
-# starts over, and pencils the cells down to their answers, which makes the groups small.
+# starts over, and pencils the cells down to their answers, which makes the groups small, and
+# leaves many marks for a hint to account for.
 PLAY = """(async () => {
   const all = selector => [...document.querySelectorAll(selector)];
   const drawn = () => new Promise(done => requestAnimationFrame(() => setTimeout(done)));
@@ -32,11 +33,15 @@ PLAY = """(async () => {
   };
 
   const titles = new Set();
-  let slowest = 0;
-  const combine = async () => {
+  const slowest = { Combine: 0, Hint: 0, Pencil: 0 };
+  const time = async (name, label = name) => {
     const start = performance.now();
-    await press("Combine");
-    slowest = Math.max(slowest, performance.now() - start);
+    await press(label);
+    slowest[name] = Math.max(slowest[name], Math.round(performance.now() - start));
+  };
+
+  const combine = async () => {
+    await time("Combine");
     titles.add(document.querySelector("#report h2").textContent);
   };
 
@@ -45,7 +50,7 @@ PLAY = """(async () => {
   const groups = all("[aria-label='Your groups'] li").length;
   while (!button("Hint").disabled) {
     await combine();
-    if (!button("Fill it in")) { await press("Hint"); await press("Show me"); }
+    if (!button("Fill it in")) { await time("Hint"); await press("Show me"); }
     await press("Fill it in");
   }
 
@@ -56,8 +61,9 @@ PLAY = """(async () => {
   for (const toggled of [[0, 1, 2], [2], [1]]) {
     for (const [tile, answer] of answers) {
       await pick(tile);
-      for (const above of toggled) await press(`${(answer + above) % 6}`);
+      for (const above of toggled) await time("Pencil", `${(answer + above) % 6}`);
       await combine();
+      await time("Hint");
     }
   }
 
@@ -116,8 +122,8 @@ with tempfile.TemporaryDirectory(ignore_cleanup_errors=True) as profile:
     try:
         for seed in SEEDS:
             played = chromium.play(f"http://127.0.0.1:{server.server_port}/?grade=honey&seed={seed}")
-            print(f"Honey {seed}: {played['groups']} groups, at most {played['slowest']:.0f} ms")
-            assert played["groups"] >= 20 and played["slowest"] < LIMIT_MS, played
+            print(f"Honey {seed}: {played['groups']} groups, slowest in ms {played['slowest']}")
+            assert played["groups"] >= 20 and max(played["slowest"].values()) < LIMIT_MS, played
 
             # The promises and the marks are true, so they never clash.
             assert "Your groups clash" not in played["titles"], played
