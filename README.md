@@ -54,7 +54,7 @@ A hint that shows its reasons for two or more promises also offers **Draw the gr
 
 ### Hints and pencil marks
 
-A hint starts from the steps that you've *penciled in*, whether by a hint, by Combine or by hand. A step is penciled in once each cell that it outlines has pencil marks, and none that the step rules out. It may be any technique, even a harder grade's, or any fit of up to six promises that Combine could find.
+A hint starts from the steps that you've *penciled in*, whether by a hint, by Combine or by hand. A step is penciled in once each cell that it outlines has pencil marks, and none that the step rules out. It may be any technique, even a harder grade's, or a larger fit of promises that you've drawn as groups.
 
 A number that such a step took out of a cell stays out. No thread of it runs through the cell, no conclusion offers it there, and a hint that uses a promise of it crosses it out as "ruled out by an earlier step". Hint gives the easiest technique that's left, so a promise that's down to one cell is an Only home.
 

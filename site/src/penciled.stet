@@ -3,7 +3,7 @@
 import ./board { Board }
 import ./crowds { find_fit }
 import ./deduction { Promise, Step }
-import ./grades { Grade }
+import ./grades { Grade, technique_of }
 import ./options { Options }
 import ./reasoning { Finding, penciled_options }
 import ./search { open_promises, step_of }
@@ -26,15 +26,45 @@ pub fn with_shown_steps(board: Board, grade: Grade, sheet: Sheet) -> Sheet {
 
 // The smallest step that narrows these options, and that the marks show in full.
 fn shown_step(board: Board, grade: Grade, sheet: Sheet, options: Options) -> Step? {
+  // This runs on every move, and most have no marks to account for.
+  are_accounted_for = options.size.all_below(cell => {
+    Finding { cell, numbers: options[cell] }.marks_after(sheet) == options[cell]
+  })
+
+  if are_accounted_for { return none }
   promises = open_promises(board, options)
-  groups = promises.map(promise => Group { number: promise.number, cells: promise.homes })
-  chosen = try find_fit(groups, (positions, findings) => {
+  chosen = try find_fit(groups_of(promises), (positions, findings) => {
     findings.all(finding => finding.numbers.single() is none and finding.is_shown(sheet))
       and findings.any(finding => finding.numbers != options[finding.cell])
-      // Guesses at the answers would otherwise pass for steps that the player has never met.
-      and (findings.any(finding => sheet.entries[finding.cell].pencil.single() is none)
-        or grade.allows(step_of(positions.map(at => promises[at]), options)))
+      and not is_luck(grade, sheet, step_of(positions.map(at => promises[at]), options), findings)
   })
 
   step_of(chosen.map(at => promises[at]), options)
+}
+
+// Whether marks that agree with the step are too little to show that the player took it.
+fn is_luck(grade: Grade, sheet: Sheet, step: Step, findings: [Finding]) -> Bool {
+  // A fit that's too large for any technique only comes from the player's groups.
+  if technique_of(step) is none and not step.promises.all(promise => is_drawn(promise, sheet)) {
+    return true
+  }
+
+  // Guesses at the answers would otherwise pass for steps that the player has never met.
+  are_lone = findings.all(finding => sheet.entries[finding.cell].pencil.single() is not none)
+  if are_lone and not grade.allows(step) { return true }
+
+  // One cell's marks can't show a smaller step that's hidden inside a shared home.
+  findings.size == 1
+    and find_fit(groups_of(step.promises), (_, _) => true) is some(inner)
+    and inner.size < step.promises.size
+}
+
+fn is_drawn(promise: Promise, sheet: Sheet) -> Bool {
+  sheet.groups.any(group => {
+    group.number == promise.number and promise.homes.all(cell => group.cells.has(cell))
+  })
+}
+
+fn groups_of(promises: [Promise]) -> List<Group> {
+  promises.map(promise => Group { number: promise.number, cells: promise.homes })
 }

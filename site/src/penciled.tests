@@ -1,5 +1,13 @@
 import test_tabs { BrowserTab, css, open_blank_tab, open_tab }
-import ./helpers { beads, cell, coach_says, outlined, pencil, write }
+import ./deduction { Strike }
+import ./generator { grow }
+import ./helpers { beads, cell, coach_says, draw, outlined, pencil, pencil_marks, write }
+import ./hints { Hint, hint_for }
+import ./lessons { lesson }
+import ./numbers { Number, NumberSet }
+import ./options { opening_options }
+import ./puzzle { Puzzle }
+import ./sketch { board_from }
 
 with test_tabs
 
@@ -72,4 +80,176 @@ test "a hint builds on a step in work that was saved before steps were" {
   tab.store(:local, "smallest-missing-number", `{"sheets":{"bud-0":{"entries":[` + entries + "]}}}")
   tab.visit(bud_lesson)
   expect_only_home_in_cell_8(tab)
+}
+
+test "a step still counts once its other cell is filled, after a reload and in another tab" {
+  tab = open_with_pair_by_hand()
+  write(tab, 6, 1)
+  write_five_numbers(tab)
+  tab.reload()
+  expect_only_home_in_cell_8(tab)
+  expect_only_home_in_cell_8(open_tab(bud_lesson))
+}
+
+test "undoing a step's marks stops hints building on them, and Redo brings them back" {
+  tab = open_tab(bud_lesson)
+  tab.click("Close the hint")
+  write_five_numbers(tab)
+  for (index, number) in [(5, 1), (5, 2), (6, 1), (6, 2)] { pencil(tab, index, number) }
+
+  ask_twice(tab)
+  expect_only_home_in_cell_8(tab)
+  for _ in 0..4 { tab.click("Undo") }
+
+  ask_twice(tab)
+  expect_tight_fit_in_cells_5_and_8(tab)
+  tab.click("Close the hint")
+  for _ in 0..4 { tab.click("Redo") }
+
+  ask_twice(tab)
+  expect_only_home_in_cell_8(tab)
+}
+
+test "a number that's penciled back into a cell is a home again" {
+  tab = open_with_pair_by_hand()
+  write_five_numbers(tab)
+  pencil(tab, 5, 0)
+  ask_twice(tab)
+  expect_tight_fit_in_cells_5_and_8(tab)
+}
+
+test "a slip comes before a hint that builds on marks" {
+  tab = open_with_pair_by_hand()
+  write_five_numbers(tab)
+  pencil(tab, 8, 2)
+  ask_twice(tab)
+  expect coach_says(tab)[0] == "A slip" and outlined(tab, "target") == [8]
+}
+
+test "a fit that rests on a guessed group isn't used as a reason" {
+  tab = open_tab(bud_lesson)
+  tab.click("Close the hint")
+  for number in [0, 1] { draw(tab, [0, 1], number) }
+
+  for label in ["Combine", "Fill it in"] { tab.click(label) }
+
+  expect pencil_marks(tab, 0) == "01"
+  ask_twice(tab)
+  expect coach_says(tab)[0] == "Crossed pair"
+}
+
+// Hints are the same however their steps were penciled. This notes the steps before each change, as
+// the page does.
+test "hints that are copied by hand lead to the same hints as filling them in" {
+  set_time_limit(120s)
+  puzzle = grow(each(Grade.all), each(3, 8, 9, 14))
+  var filled = Sheet.blank(puzzle.board), copied = Sheet.blank(puzzle.board)
+  while hint_for(puzzle, filled) is some(hint) {
+    expect hint_for(puzzle, copied) == some(hint)
+    hint.carry_out(copy filled, edit filled)
+    copied = Sheet {
+      ..with_shown_steps(puzzle.board, puzzle.grade, copied),
+      entries: filled.entries,
+    }
+  }
+}
+
+fn marks(numbers: [Number]) -> NumberSet { NumberSet.matching(number => numbers.has(number)) }
+
+test "right marks that no step accounts for aren't used as a reason" {
+  puzzle = lesson(each(Grade.leaf, Grade.bud, Grade.bloom, Grade.honey))
+  blank = Sheet.blank(puzzle.board)
+  first = hint_for(puzzle, blank)
+  for cell, answer in puzzle.solution {
+    for other in 0..puzzle.board.number_count {
+      var sheet = copy blank
+      sheet.entries[cell].pencil = marks([answer, other])
+      expect hint_for(puzzle, sheet) == first
+    }
+  }
+}
+
+test "penciling every answer changes none of Sprout's hints" {
+  puzzle = grow(:sprout, each(1..=10))
+  var sheet = Sheet.blank(puzzle.board)
+  while hint_for(puzzle, sheet) is some(hint) {
+    var guessed = copy sheet
+    for cell, answer in puzzle.solution { guessed.entries[cell].pencil = marks([answer]) }
+
+    expect hint_for(puzzle, guessed) == some(hint)
+    hint.carry_out(copy sheet, edit sheet)
+  }
+}
+
+test "a harder grade's step counts too" {
+  board = lesson(:bud).board
+  var sheet = Sheet.blank(board)
+  for cell in [5, 6] { sheet.entries[cell].pencil = marks([1, 2]) }
+
+  expect penciled_options(board, with_shown_steps(board, :sprout, sheet))[5] == marks([1, 2])
+}
+
+test "a fit of five promises counts only if they're drawn as groups" {
+  board = lesson(:bud).board
+  var sheet = Sheet.blank(board)
+  sheet.entries[6].pencil = marks([1, 2])
+  expect with_shown_steps(board, :bud, sheet).steps.is_empty()
+  sheet.toggle_group([1, 5], 1)
+  sheet.toggle_group([0, 1], 0)
+  sheet.toggle_group([5, 6], 2)
+  sheet.toggle_group([0, 6, 10], 1)
+  sheet.toggle_group([6, 10], 2)
+  expect penciled_options(board, with_shown_steps(board, :bud, sheet))[6] == marks([1, 2])
+}
+
+test "a step lapses while a number that it rested on is taken out" {
+  board = board_from(4, "2>  .   .   .")
+  var sheet = Sheet.blank(board)
+  sheet.toggle_ink(board, 2, 3)
+  for cell in [0, 1] { sheet.entries[cell].pencil = marks([0, 1]) }
+
+  sheet = with_shown_steps(board, :leaf, sheet)
+  for left in [marks([0, 1, 3]), marks([0, 1])] {
+    sheet.toggle_ink(board, 2, 3)
+    expect penciled_options(board, sheet)[0] == left
+  }
+}
+
+test "a saved step that doesn't hold is ignored" {
+  puzzle = lesson(:bud)
+  var sheet = Sheet.blank(puzzle.board)
+  sheet.entries[5].pencil = marks([1, 2])
+  first = hint_for(puzzle, sheet)
+  promises: List<Promise> = [Promise { clue: each(-1, 3, 99), number: 1, homes: [5] }]
+  sheet.steps.push(Step { promises, room: [5], strikes: [Strike { cell: each(5, 99), number: 0 }] })
+  expect hint_for(puzzle, sheet) == first
+}
+
+// Marks every promise, and lets Combine play. It finds fits that no grade lists.
+test "hints keep to the marks that Combine made from promises" {
+  set_time_limit(120s)
+  puzzle = grow(each(Grade.leaf, Grade.bloom, Grade.honey), each(1..=8))
+  board = puzzle.board
+  var sheet = Sheet.blank(board)
+  for promise in open_promises(board, opening_options(board)) {
+    sheet.groups.push_unique(Group { number: promise.number, cells: promise.homes })
+  }
+
+  sheet.groups.retain(group => group.cells.size > 1)
+  while hint_for(puzzle, sheet) is some(hint) {
+    :deduction(found) = hint else panic("a fit made a slip")
+    written = sheet.written(board)
+    for cell, entry in sheet.entries {
+      if written[cell] is none and entry.pencil != NumberSet {} and found.step.promises.size > 0 {
+        expect found.options[cell] == entry.pencil
+      }
+    }
+
+    sheet = with_shown_steps(board, puzzle.grade, sheet)
+    if crowds.combine(board, sheet) is :fit(_, findings) {
+      crowds.fill_in(findings, edit sheet)
+    } else {
+      hint.carry_out(copy sheet, edit sheet)
+    }
+  }
 }
