@@ -137,7 +137,7 @@ pub fn Hint.carry_out(self, asked_on: Sheet, edit sheet: Sheet) {
       }
 
       if found.findings.any(finding => finding.numbers.single() is none) {
-        sheet.steps.push(found.step)
+        sheet.steps.push_unique(found.step)
       }
     }
   }

@@ -215,6 +215,19 @@ test "a step lapses while a number that it rested on is taken out" {
   }
 }
 
+test "saved steps count in any order, and penciling one again doesn't save it twice" {
+  puzzle = grow(:bloom, 8)
+  var sheet = Sheet.blank(puzzle.board)
+  while hint_for(puzzle, sheet) is some(hint) {
+    expect hint_for(puzzle, Sheet { ..sheet, steps: sheet.steps.reversed() }) == some(hint)
+    asked_on = copy sheet
+    hint.carry_out(asked_on, edit sheet)
+    once = copy sheet
+    hint.carry_out(asked_on, edit sheet)
+    expect sheet == once
+  }
+}
+
 test "a saved step that doesn't hold is ignored" {
   puzzle = lesson(:bud)
   var sheet = Sheet.blank(puzzle.board)

@@ -173,8 +173,8 @@ pub fn penciled_options(board: Board, sheet: Sheet) -> Options {
 // Takes each of the steps that still holds. One doesn't if a number that it rested on has gone.
 fn options_after(board: Board, written: Written, steps: [Step]) -> Options {
   var options = options_beside(board, written)
-  for step in steps {
-    if step.is_justified(board, options) { _ = follow(board, written, step, edit options) }
+  while steps.first_where(step => step.advances(board, options)) is some(step) {
+    _ = follow(board, written, step, edit options)
   }
 
   options

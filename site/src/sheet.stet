@@ -48,7 +48,7 @@ pub fn stitches(groups: [Group]) -> List<Int> {
   chosen
 }
 
-// `steps` are those that have been penciled in, in order. They're kept because the marks alone can't
+// `steps` are those that have been penciled in. They're kept because the marks alone can't
 // show a step once some of its cells are filled. Hints check each one again before they use it.
 pub data Sheet { entries: List<Entry>, groups: List<Group> = [], steps: List<Step> = [] }
 
