@@ -64,8 +64,12 @@ pub fn combine(board: Board, sheet: Sheet) -> Combination {
 // The positions of the fewest groups that fit, if all their cells are open. `is_wanted` is given a
 // fit's positions and findings.
 pub fn find_fit(groups: [Group], is_wanted: pure fn([Int], [Finding]) -> Bool) -> List<Int>? {
-  members =
-    List.filled_by(groups.size, at => Member { position: at, group: groups[at], open: groups[at].cells })
+  members = List.filled_by(groups.size, at => Member {
+    position: at,
+    group: groups[at],
+    open: groups[at].cells,
+  })
+
   for size in 1..=max_crowd {
     goal = Goal { size, max_cells: size, max_shared: 1 }
     found = Crowd {}.grown(members, goal, crowd => {

@@ -119,6 +119,13 @@ pub fn Hint.carry_out(self, asked_on: Sheet, edit sheet: Sheet) {
     is_about(self, cell) or entry == (old sheet).entries[cell]
   }
 
+  // It keeps a step that it pencils, and forgets none.
+  claim sheet.steps.starts_with((old sheet).steps)
+  claim if self is :deduction(found) {
+    sheet.steps.has(found.step)
+      or every finding in found.findings { finding.numbers.single() is not none }
+  }
+
   claim if self is :deduction(found) and are_in_order(found.findings) {
     every finding in found.findings { is_filled_in(finding, asked_on, old sheet, sheet) }
   }

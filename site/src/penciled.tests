@@ -6,7 +6,6 @@ import ./hints { Hint, hint_for }
 import ./lessons { lesson }
 import ./numbers { Number, NumberSet }
 import ./options { opening_options }
-import ./puzzle { Puzzle }
 import ./sketch { board_from }
 
 with test_tabs

@@ -85,6 +85,11 @@ pub fn next_deduction(board: Board, grade: Grade, spares: [Step], sheet: Sheet) 
   claim if result is some(found) { are_news(found.findings, sheet.written(board), sheet) }
   claim if result is some(found) { are_in_view(found.options, board, sheet) }
 
+  // It brings back nothing that the sheet's steps penciled out. A last number needs only clues.
+  claim if result is some(found) and not found.step.promises.is_empty() {
+    if penciled_options(board, sheet) returns start { is_within(found.options, start) }
+  }
+
   // This holds on any board, even one whose larger numbers could go many ways. What's concluded is
   // true of every one of those ways.
   claim every filling: List<Number> {
@@ -105,7 +110,9 @@ pub fn next_deduction(board: Board, grade: Grade, spares: [Step], sheet: Sheet) 
   // Once is enough, since a step that leaves an empty cell one number is never passed over.
   if last_number(board, written, options_beside(board, written)) is some(found) { return found }
   var options = penciled_options(board, sheet)
+  spec start = options
   loop {
+    invariant is_within(options, start)
     invariant is_within(options, opening_options(board))
       and keeps_completions(board, written, options)
     invariant are_in_view(options, board, sheet)
@@ -153,26 +160,68 @@ fn options_beside(board: Board, written: Written) -> Options {
   })
 }
 
-// What each cell could hold, without the numbers that the sheet's steps took out of it and its marks
-// still leave out.
+// What each cell could hold, without the numbers that the sheet's steps took out of it and its
+// marks still leave out.
 pub fn penciled_options(board: Board, sheet: Sheet) -> Options {
   require sheet.entries.size == board.cells.size
+  claim is_within(result, opening_options(board)) and are_in_view(result, board, sheet)
+  claim keeps_completions(board, sheet.written(board), result)
+
+  // What a step that still holds took out of a cell stays out, while the cell's marks leave it out
+  // and offer a choice of others.
+  claim every step in sheet.steps {
+    not step.is_justified(board, result) or every strike in step.strikes {
+      marks = sheet.entries[strike.cell].pencil
+      left = result[strike.cell]
+      marks.has(strike.number) or not left.has(strike.number) or not have_two_in_common(marks, left)
+    }
+  }
+
+  // It never leaves a cell one number, unless the clues do.
+  claim every cell, numbers in result {
+    numbers.single() is none or numbers == options_beside(board, sheet.written(board))[cell]
+  }
 
   written = sheet.written(board)
   bare = options_beside(board, written)
-  reached = options_after(board, written, sheet.steps)
-  List.filled_by(bare.size, cell => {
+  reached = options_after(board, written, sheet.steps, bare)
+  options = List.filled_by(bare.size, cell => {
     marked = Finding { cell, numbers: bare[cell] }.marks_after(sheet)
     left = NumberSet.matching(number => reached[cell].has(number) or marked.has(number))
 
     // A cell that's down to one number needs it written, and a hint has to be able to say why.
     if left.single() is none { left } else { bare[cell] }
   })
+
+  // A step that holds with these options held with the narrower ones too, so it was taken.
+  prove is_within(reached, options)
+  prove every step in sheet.steps {
+    not step.is_justified(board, options) or step.is_justified(board, reached)
+  }
+
+  prove every step in sheet.steps {
+    not step.is_justified(board, options)
+      or every strike in step.strikes { not reached[strike.cell].has(strike.number) }
+  }
+
+  options
+}
+
+spec fn have_two_in_common(a: NumberSet, b: NumberSet) -> Bool {
+  any low: Number {
+    any high: Number {
+      low < high and a.has(low) and b.has(low) and a.has(high) and b.has(high)
+    }
+  }
 }
 
 // Takes each of the steps that still holds. One doesn't if a number that it rested on has gone.
-fn options_after(board: Board, written: Written, steps: [Step]) -> Options {
-  var options = options_beside(board, written)
+fn options_after(board: Board, written: Written, steps: [Step], bare: Options) -> Options {
+  proved require keeps_completions(board, written, bare)
+  claim is_within(result, bare) and keeps_completions(board, written, result)
+  claim not steps.any(step => step.advances(board, result))
+
+  var options = bare
   while steps.first_where(step => step.advances(board, options)) is some(step) {
     _ = follow(board, written, step, edit options)
   }
