@@ -33,7 +33,7 @@ On a phone of 390 by 800, a lesson opens with its board and its whole hint above
 
 A group's cell is *open* if it's empty, no clue forbids the number there, and its pencil marks, if any, include that number. A group's beads and thread use only its open cells, and its chip counts them. A group keeps all its cells, so restoring a mark opens one again.
 
-A group whose number is written in one of its cells "is placed", and leaves the board. One that "has no home" is red. Any other with no open cell "is penciled out": it's drawn in its empty cells, and isn't red. A hint's threads take no notice of open cells.
+A group whose number is written in one of its cells "is placed", and leaves the board. One that "has no home" is red. Any other with no open cell "is penciled out": it's drawn in its empty cells, and isn't red. A hint's threads don't go by open cells, but by the steps that you've penciled in.
 
 Pointing at a chip, or focusing it, fades your other groups on the board. If one chip is pointed at and another has the focus, the pointer wins.
 
@@ -64,7 +64,7 @@ Hints still assume nothing that the clues and your numbers don't prove, so:
 
 - A mark that no step accounts for is never a reason, even if it's right. Nor is a fit that rests on such a mark, or on a group that no clue promises.
 - If you take out a number that a step rested on, the step doesn't count until that number is back.
-- A step that leaves a cell one number counts once that number is written. A lone pencil mark doesn't do, and lone marks by themselves never count as a harder grade's step.
+- A step that leaves a cell one number counts once that number is written. A lone pencil mark doesn't do, and lone marks by themselves never count as a harder grade's step. A Shared home doesn't count if some of its promises make a smaller step.
 - Work that was saved before hints read marks has no record of its steps. Those that it still shows in full count, and one that's partly filled in may not.
 
 ### Decisions
@@ -92,6 +92,7 @@ These are proved, for calls that return. The files are in site/src.
 - **There's a hint until the puzzle is solved,** and a deduction keeps to the grade's techniques. Its step is justified and gives its findings, and one of them is new. A Last number has all its cell's other numbers forbidden by clues (hints.stet, reasoning.stet).
 - **A deduction's crosses and threads are true** of every solution that has the numbers written so far (explanation.stet).
 - **A deduction leans only on what you can see:** clues, written numbers, and earlier steps that your pencil marks show. The check for a stale hint rejects it once a number changes or those marks go (hints.stet, reasoning.stet).
+- **What a saved step took out of a cell stays out of a deduction's conclusion,** while the step still holds, and the cell's marks leave that number out and offer two others that are still possible. Filling in a hint saves the step that it pencils, and forgets none (reasoning.stet, hints.stet). Recognizing a step that's penciled by hand or by Combine, keeping threads out of those cells, and choosing the easiest technique, are only tested.
 - **Filling in a new deduction makes no slip, and always narrows the sheet,** so it can't go round in circles. No hint touches a cell that it isn't about, or brings back a number that your marks had ruled out when it was given (hints.stet).
 - **Only a real mistake is called a slip,** and no new deduction is given while there is one (hints.stet). The cells that a slip's hint gives to be outlined are just those of the mistake (explanation.stet).
 - **A promised number with no home is always reported,** and its clue and blocking cells are in the set to highlight. The number is crossed out in the empty ones, and each cross has a circled clue that forbids it. A forbidden number is reported too, and a promise's homes are just its empty cells where no clue forbids it. Nothing is reported while the board can still be solved (trouble.stet, spotlight.stet).
@@ -106,6 +107,8 @@ These are only tested:
 - That a line or a ring is drawn over its area.
 - Which technique a step is counted as. teaching.tests solves puzzles by the page's descriptions of the techniques, with code of its own.
 - That the generator ends, that a seed always gives the same puzzle (pins.tests has the lessons and 200 seeds of each grade), and that the puzzle needs its grade's new technique. The page pauses while it generates. In Chromium, a Honey seed usually took about a third of a second, and the slowest of the first 400 took a second and a half. Of 20,000 seeds of each grade, those that needed the most attempts took about as long.
+- That if you only follow hints, none threads or offers a number that an earlier one penciled out, none leaves a lone mark, and each is the easiest step that the marks leave. hints.tests follows the lessons and seeds 1 to 30 of each grade. penciled.tests has steps that are made by hand and by Combine, lucky marks, and old saves.
+- That Hint answers within a second in Honey. test/speed.py times it in Chromium all through a game, and as every cell is penciled down. On five seeds, its slowest answer took under a tenth of a second.
 - That taking out a slip removes it, and that the page checks for a stale hint after each change.
 - That a save which doesn't fit is refused, and that whatever the page saves opens again.
 - That Combine shows the crowd that the rules above choose. crowds.tests compares it with trying every crowd, on 3,000 scribbled sheets.
@@ -118,7 +121,7 @@ These are only tested:
 | | |
 |-|-|
 | The rules | numbers, hex, board, sheet, trouble |
-| Reasoning | options, deduction, grades, search, puzzle, reasoning, hints, promises, crowds |
+| Reasoning | options, deduction, grades, search, puzzle, reasoning, penciled, hints, promises, crowds |
 | Making puzzles | filling, generator, sketch, lessons, level |
 | What to show | geometry, selection, spotlight, explanation, report, wording, names |
 | State | game, controls, advice, progress, keys |

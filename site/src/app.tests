@@ -75,6 +75,13 @@ test "the rules explain groups, and list Combine's key" {
   expect tab.has_text(css(".rules dl"), "Combine your groups")
 }
 
+test "the rules say what hints do with pencil marks" {
+  tab = open_tab("/")
+  tab.click("How to play")
+  expect tab.is_visible("Hints and your pencil marks")
+  expect tab.has_text(css(".rules"), "the numbers that it took out stay out")
+}
+
 test "the largest board and the keypad fit on a phone together" {
   tab = open_tab("/?grade=honey&seed=1")
   tab.resize(each(360, 390), 740)

@@ -53,6 +53,7 @@ view Rules() {
     </li>
   </ul>
   <GroupRules/>
+  <HintRules/>
   <div class="wide-only">
     <h3>"Keys"</h3>
     <p>
@@ -90,6 +91,16 @@ view GroupRules() {
       " adds them to yours, apart from any that’s already drawn or has just one home."
     </li>
   </ul>
+}
+
+view HintRules() {
+  <h3>"Hints and your pencil marks"</h3>
+  <p>
+    "A hint points out any slip first, and otherwise starts from your pencil marks. Once a step is penciled in, by a hint, by Combine or by hand, the numbers that it took out stay out, and Hint gives the easiest technique that’s left. Where it matters, they’re crossed out as “ruled out by an earlier step”."
+  </p>
+  <p>
+    "That lasts while the cell’s marks leave the number out. Erase or undo them, and hints stop building on them. A guess is never used as a reason, and a cell that’s down to one number needs it written."
+  </p>
 }
 
 const sample_limit = 5
