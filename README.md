@@ -84,23 +84,28 @@ The owner decided these:
 
 ## The rules it keeps
 
-These are proved, for calls that return. The files are in site/src.
+These are proved of the code that works out the answers, for calls that return. How the page uses and draws those answers is only tested. The files are in site/src.
 
-- **A clue means what the brief says:** every smaller number is in its area, its own isn't, and larger ones don't matter. Its area is just the line or ring that its place and direction give (board.stet).
-- **Hints never assume anything about larger numbers.** On any board, even one with many solutions, what a hint concludes is true of every solution that has the numbers written so far (reasoning.stet, deduction.stet).
-- **Every puzzle has exactly one solution, and its grade's techniques finish it,** in whatever order you work (puzzle.stet). The generator isn't proved. Each board that it proposes is worked through as the page loads it, by code that is, and is thrown away if that fails.
-- **There's a hint until the puzzle is solved,** and a deduction keeps to the grade's techniques. Its step is justified and gives its findings, and one of them is new. A Last number has all its cell's other numbers forbidden by clues (hints.stet, reasoning.stet).
-- **A deduction's crosses and threads are true** of every solution that has the numbers written so far (explanation.stet).
-- **A deduction leans only on what you can see:** clues, written numbers, and earlier steps that your pencil marks show. The check for a stale hint rejects it once a number changes or those marks go (hints.stet, reasoning.stet).
-- **What a saved step took out of a cell stays out of a deduction's conclusion,** while the step still holds, and the cell's marks leave that number out and offer two others that are still possible. Filling in a hint saves the step that it pencils, and forgets none (reasoning.stet, hints.stet). Recognizing a step that's penciled by hand or by Combine, keeping threads out of those cells, and choosing the easiest technique, are only tested.
-- **Filling in a new deduction makes no slip, and always narrows the sheet,** so it can't go round in circles. No hint touches a cell that it isn't about, or brings back a number that your marks had ruled out when it was given (hints.stet).
-- **Only a real mistake is called a slip,** and no new deduction is given while there is one (hints.stet). The cells that a slip's hint gives to be outlined are just those of the mistake (explanation.stet).
-- **A promised number with no home is always reported,** and its clue and blocking cells are in the set to highlight. The number is crossed out in the empty ones, and each cross has a circled clue that forbids it. A forbidden number is reported too, and a promise's homes are just its empty cells where no clue forbids it. Nothing is reported while the board can still be solved (trouble.stet, spotlight.stet).
-- **What Combine concludes is true of every way to fill the board** that keeps your numbers, the pencil marks that show and your groups, and has no forbidden number. It shows a clash only if there's no such way. Filling in a fit touches no group, and no cell but those that it narrows (crowds.stet). That it finds a crowd whenever there is one, which one it shows, and what it writes in those cells, are only tested.
-- **A group's open cells are just those that the rule above gives** (sheet.stet).
+The rules about hints are for a hint as it's first given. One that stays open doesn't take in the steps that you pencil meanwhile (see REVIEWS.md). A *deduction* is any hint that isn't about a slip.
+
+- **A clue means what the brief says:** every smaller number is in its area, its own isn't, and larger ones don't matter. Its area is just its line or ring (board.stet).
+- **Hints never assume anything about larger numbers.** Even on a board with many solutions, a deduction is true of every one that has the numbers written so far. So are its crosses and threads (reasoning.stet, deduction.stet, explanation.stet).
+- **Every puzzle has exactly one solution, and its grade's techniques finish it,** in whatever order you work (puzzle.stet). The generator isn't proved, but proved code solves each board that it proposes, and throws away any that fails.
+- **There's a hint until the puzzle is solved.** A deduction uses one of the grade's techniques, follows from its reasons, and tells you something new. In a Last number, clues forbid all the cell's other numbers (hints.stet, reasoning.stet).
+- **A deduction leans only on what you can see.** It treats a number as ruled out of an empty cell only if a clue forbids it there, or your pencil marks leave it out. It's found to be stale once that stops being so, or a written number changes (hints.stet, reasoning.stet). That those marks came from a step, and not from a guess, is only tested.
+- **A number that a penciled step took out of a cell stays out of later conclusions.** Only part of this is proved (reasoning.stet, hints.stet):
+  - Filling in a hint saves the step that it pencils, and forgets no other.
+  - Reasoning from the saved steps keeps the number out, while the step's reasons still show on the board, and the cell's marks leave the number out and offer two that are still possible. With just one mark left, it can come back (see REVIEWS.md).
+  - The rest is only tested: that Hint reasons from all the saved steps, recognizes those made by hand or by Combine, keeps threads out of those cells, and chooses the easiest technique.
+- **Filling in a deduction makes no slip, and always makes progress,** so hints can't go round in circles. No hint touches a cell that it isn't about, or pencils in a number that your marks had ruled out (hints.stet).
+- **Only a real mistake is called a slip,** and no deduction is given while there is one. A slip's hint outlines just the cells of the mistake (hints.stet, explanation.stet).
+- **A promised number with no home is always reported,** with its clue and blocking cells to highlight. The number is crossed out in the empty ones, and each cross has a circled clue that forbids it. A forbidden number is reported too. Nothing is reported while the board can still be solved (trouble.stet, spotlight.stet).
+- **Combine is right whenever your work is.** What it concludes is true of every way to fill the board that keeps your numbers, pencil marks and groups, and has no forbidden number. It shows a clash only if there's no such way. Filling in a fit changes only the cells that it narrows (crowds.stet). That it finds a crowd whenever there is one, which one it shows, and what it writes in those cells, are only tested.
+- **A promise's homes and a group's open cells are just those that the rules above give** (trouble.stet, sheet.stet).
 - **Drawing a hint's groups takes nothing away,** and the group that's made for a promise is true of every solution that has the numbers written so far (promises.stet). Which promises are drawn, and in what order, is only tested.
-- **A step of a sweep picks the cells that it leaves and reaches, and adds no other.** It drops the cells of a finished group that the cursor has strayed from, and keeps those of any other (selection.stet). Noticing that a group is finished, and that the cursor has strayed, is only tested.
-- **Nothing you do changes a given,** and groups of one number that share a cell get different stitches (sheet.stet).
+- **With the Group tool, Shift and an arrow pick the cell that the cursor leaves and the one that it reaches, and add no other.** The cells already picked stay, unless they're a finished group that the cursor has left (selection.stet). Noticing that a group is finished, and that the cursor has left it, is only tested.
+- **Nothing you do changes a given** (sheet.stet).
+- **Groups of one number that share a cell get different stitches,** such as a plain and a dotted thread (sheet.stet).
 
 These are only tested:
 
