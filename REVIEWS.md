@@ -1,5 +1,42 @@
 # Reviews
 
+## 2027-01-09, at 60cd7da
+
+A second look at the same code, where the review below didn't go: two tabs at once, touch, and the built page's own answers. Two more bugs, both seen in Chromium. Cells are counted from 0, in reading order.
+
+### Bugs
+
+**1. A move is lost if another tab is opening a different puzzle at that moment.**
+
+- *Input:* Open Bud 1 clean in one window, and select cell 0. In a second window, go to Honey 34, by its address or by the Seed field. While that window is still making its puzzle, press 1 in the first.
+- *Right answer:* The 1 stays, since nothing else touched Bud 1. README.md says "Each move is saved at once", and drops a move only where a tab has missed another's work on the same puzzle.
+- *What it did:* The 1 showed, and then vanished when Honey 34 appeared. There was no message, Undo and Redo were both disabled, and a reload didn't bring it back.
+- It needs quick timing. The move was lost in all 8 tries made 0.05 to 0.2 s after asking for Honey 34, and in none from 0.3 s on. With the second window's processor slowed four times, it was lost up to 1 s after. README.md has seen a seed take 1.5 s.
+- *Also seen* with one window: in Honey 1, middle-click the link to seed 2, and write a number about 0.1 s later.
+
+**2. On a phone, one tap can select two cells that are rows apart.**
+
+- *Input:* Open Honey 1 clean at 390 by 800. Tap the ring clue of 5 in the second row. Its "Mark the…" buttons are behind the keypad, so swipe to the end of the page. Tap cell 27 (row 6, cell 3), with the finger moving one pixel while it's down. Press 1.
+- *Right answer:* Cell 27 alone is selected, and 1 is written there, as happens if the finger is perfectly still. README.md says "Select a cell, and choose a number".
+- *What it did:* The page jumped under the finger, cells 27 and 8 were both selected, and the tool changed to Group. The 1 wasn't written, and a group of 1 was drawn on those two cells. With the Pencil, the 1 was marked in both cells, and Hint then reported a slip.
+- The same steps, with the first clue and the last cell but one, did it on 9 of the 25 puzzles with seeds 1 to 5, in every grade. A mouse does it too, in a window of that size. On Honey 1, it didn't happen when the page was 40 pixels or more short of its end.
+
+### For the owner to decide
+
+- **Should pressing Hint look for slips again while a hint is open?** In the Sprout lesson, leave the guide on, pencil only a 2 in cell 7, and press Hint twice. It still shows the Last number, and a reload then shows the slip. README.md limits its rules to a hint as first given, but How to play says "A hint points out any slip first". This is close to bug 1 of the review below.
+- **Should a group show while a lesson's guide is on?** The Bud lesson says "Draw each promise as a Group to see it". A group of 1 drawn there on cells 0 and 1 gets its chip, but no beads, since the hint's threads take the place of yours.
+- **Should a double tap on "Show me" fill the hint in?** At 390 by 800, the second tap landed on "Fill it in" in Sprout 1, Bud 3 and Honey 2, so the reasons were gone before they could be read. Undo takes the number back.
+- **Is high contrast meant to work?** With dark forced colors, the chosen tool's name is black on near black. The board is still clear.
+
+### What was tried
+
+- **The proved rules, on the built page.** On 1,200 random seeds across the five grades, a separate solver read each board from the drawing. Each had one solution, and hints reached it with the grade's techniques, always using its new one. No conclusion or cross was false. On three boards of random numbers for each seed, the red clues and blocking cells were right.
+- **Several windows, taking turns:** one puzzle and different ones, Start over and Undo, a frozen tab, and Back from another page. All kept their work.
+- **Saves:** full or blocked storage shows a warning, and play goes on. Nine kinds of damage to a saved step broke nothing. Undo goes back 1,000 moves.
+- **Input:** touch drags, a pinch, a drag that's let go off the board, keys after the focused button has gone, Caps Lock, the number pad, odd text in the Seed field, and serving the site from a subfolder. A lesson was looked at in four more phone sizes, and a hint in dark mode.
+- **Speed:** with up to 127 small groups, true or false, Combine took under 0.1 s. The slowest of Honey 1 to 400 opened in 0.25 s.
+- **Not tried:** a real phone (touch was emulated), a screen reader, and other browsers.
+
 ## 2027-01-09, at 612f725
 
 Two bugs, both in hints that read pencil marks. Each brings back what the ticket complained of. Neither gives a false conclusion. Cells are counted from 0, in reading order.
