@@ -1,8 +1,8 @@
 import random
-import test_tabs { BrowserTab, css, open_blank_tab, open_tab, role, wait }
+import test_tabs { BrowserTab, css, open_tab, role, wait }
 import ./crowds { combine }
 import ./grades { Grade }
-import ./helpers { clue, draw, write }
+import ./helpers { clue, draw, open_on_phone, write }
 import ./board { Board }
 import ./level { Level }
 import ./report { report_on }
@@ -98,13 +98,6 @@ test "on a phone, a hint is brought out from behind the keypad" {
   wait(1s)
   note = tab.bounding_box(css(".hint"))
   expect note.y + note.height <= tab.bounding_box(css(".keypad")).y
-}
-
-fn open_on_phone(address: Str) -> BrowserTab {
-  tab = open_blank_tab()
-  tab.resize(390, 800)
-  tab.visit(address)
-  tab
 }
 
 // Every cell and clue, and the whole hint, lie between the window's top and the keypad.

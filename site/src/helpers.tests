@@ -1,6 +1,13 @@
 // What the page tests share. Cells and clues are numbered in reading order, from 0.
-import test_tabs { BrowserTab, css }
+import test_tabs { BrowserTab, css, open_blank_tab }
 import ./geometry { Point }
+
+pub fn open_on_phone(address: Str) -> BrowserTab {
+  tab = open_blank_tab()
+  tab.resize(390, 800)
+  tab.visit(address)
+  tab
+}
 
 pub fn cell(index: Int) -> Text { css("#cell-{index}") }
 
