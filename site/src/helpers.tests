@@ -2,8 +2,9 @@
 import test_tabs { BrowserTab, css, open_blank_tab }
 import ./geometry { Point }
 
-pub fn open_on_phone(address: Str) -> BrowserTab {
+pub fn open_on_phone(address: Str, has_touch: Bool = false) -> BrowserTab {
   tab = open_blank_tab()
+  if has_touch { tab.add_touch_screen() }
   tab.resize(390, 800)
   tab.visit(address)
   tab

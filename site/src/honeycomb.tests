@@ -37,7 +37,7 @@ fn scroll_to_end(tab: BrowserTab) {
 
 // The clue's note makes the page longer, and goes when a cell is pressed.
 fn open_below_a_clue() -> BrowserTab {
-  tab = open_on_phone("/?grade=honey&seed=1")
+  tab = open_on_phone("/?grade=honey&seed=1", has_touch: true)
   tab.tap(clue(0))
   scroll_to_end(tab)
   tab
@@ -68,4 +68,65 @@ test "at the end of the page, a drag selects the two cells that it was aimed at"
   tab = open_below_a_clue()
   slide(tab, middle_of(tab, cell(26)), middle_of(tab, cell(27)))
   expect outlined(tab, "selected") == [26, 27]
+}
+
+// Each cell whose whole tile is between the window's top and the keypad, with its middle.
+fn cells_in_view(tab: BrowserTab) -> List<(Int, Point)> {
+  keypad = tab.bounding_box(css(".keypad"))
+  var found = List<(Int, Point)>()
+  for index, box in tab.bounding_boxes(css(".tile")) {
+    if box.y >= 0.0 and box.y + box.height <= keypad.y {
+      found.push((index, middle_of(tab, cell(index))))
+    }
+  }
+
+  found
+}
+
+test "a tap selects its cell and does nothing else, whichever note it takes away" {
+  set_time_limit(120s)
+  address = "/?grade={each("sprout", "bud", "honey")}&seed=2"
+  tab = open_on_phone(address, has_touch: true)
+  keys = each("clue", "escape right shift+right")
+  for is_highest in [true, false] {
+    if keys == "clue" {
+      tab.click(clue(0))
+    } else {
+      for key in keys.split(' ') { tab.press(key) }
+    }
+
+    scroll_to_end(tab)
+    in_view = cells_in_view(tab)
+    (index, middle) = in_view[if is_highest { 0 } else { in_view.size - 1 }]
+    slide(tab, middle, middle + Point { x: if is_highest { 0.0 } else { 3.0 } })
+    wait(1s)
+    expect outlined(tab, "selected") == [index] and tab.address() == address
+  }
+}
+
+test "a tap at a cell's edge that wobbles doesn't select the next one" {
+  tab = open_on_phone("/?grade=honey&seed=1", has_touch: true)
+  (from, to) = (middle_of(tab, cell(22)), middle_of(tab, cell(23)))
+  edge = from + (to - from) * 0.45
+  slide(tab, edge, edge + Point { x: 9.0 })
+  expect outlined(tab, "selected") == [22]
+}
+
+test "a board that's scrolled under a resting finger selects nothing more" {
+  tab = open_on_phone("/?grade=honey&seed=1", has_touch: true)
+  middle = middle_of(tab, cell(8))
+  distance = middle_of(tab, cell(27)).y - middle.y
+  put_finger(tab, middle)
+  tab.scroll_by(css("html"), 0.0, distance)
+  lift_finger_at(tab, middle + Point { x: 1.0 })
+  expect outlined(tab, "selected") == [8]
+}
+
+test "a tap on the top row doesn't land on the link above it" {
+  tab = open_on_phone("/?grade=sprout&seed=2", has_touch: true)
+  tab.tap(clue(0))
+  scroll_to_end(tab)
+  tab.tap(cell(1))
+  wait(1s)
+  expect tab.address() == "/?grade=sprout&seed=2" and outlined(tab, "selected") == [1]
 }
