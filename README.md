@@ -13,6 +13,8 @@ It's a web page with no server, written in Stet. Stet's pages are experimental, 
 
 Select a cell, and choose a number. **Pencil** notes what a cell might be. A **group** notes that a number must lie somewhere in several cells: drag through them and choose the number, or press a clue and mark one of its promises. **Hint** says where to look, then why, and then fills it in if you ask. "How to play" lists the keys.
 
+A tap selects only the cell that you touch. It becomes a drag once it has moved more than 10 pixels on the screen. If a press takes a note away, the page keeps its length until just after you let go, so the board doesn't slide under your finger.
+
 With the Group tool, the arrows move the cursor alone. Shift and an arrow pick the cell that it leaves and the one that it reaches, and never unpick a cell or pick a clue. Once plain arrows have taken the cursor outside a finished group, even if they bring it back, the next cell that's swept starts a new group. The cells of an unfinished group stay picked.
 
 Each grade has a guided lesson and 999,999 seeds, and adds a technique to those before it. A puzzle's address, such as `?grade=bud&seed=12`, gives everyone the same board. Your work is saved in the browser, and tabs share it. If a tab has missed another's work on its puzzle, a move there is dropped, and that work is shown instead.
@@ -118,6 +120,7 @@ These are only tested:
 - That a save which doesn't fit is refused, and that whatever the page saves opens again.
 - That Combine shows the crowd that the rules above choose. crowds.tests compares it with trying every crowd, on 3,000 scribbled sheets.
 - That Combine answers within a second with every promise of a Honey puzzle marked. test/speed.py times it in Chromium all through a game, and as the cells are penciled down. On five seeds with 57 to 72 groups, its slowest answer took under a tenth of a second. There's no limit on groups, and with several hundred the page can pause for longer.
+- That a tap selects its cell and does nothing else, wherever the page is scrolled. Touch was emulated in Chromium at 390 by 800, and not tried on a real phone.
 - That each step of each lesson, and Combine's note, is clear of the keypad, in Chromium at 390 by 800.
 - All that the page draws and says, including the highlights and the wording of hints, and its selection, undo and saving, with one tab or several.
 
@@ -129,7 +132,7 @@ These are only tested:
 | Reasoning | options, deduction, grades, search, puzzle, reasoning, penciled, hints, promises, crowds |
 | Making puzzles | filling, generator, sketch, lessons, level |
 | What to show | geometry, selection, spotlight, explanation, report, wording, names |
-| State | game, controls, advice, progress, keys |
+| State | game, controls, advice, progress, keys, steady |
 | The board's views | honeycomb, tiles, bands, threads, marks, badges |
 | The other views | app, shelf, keypad, coach, groups, teaching, rules_dialog |
 

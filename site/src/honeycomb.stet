@@ -7,18 +7,33 @@ import ./game
 import ./geometry { Point, cell_caught_at, frame_of }
 import ./keys
 import ./marks { Marks }
+import ./steady
 import ./threads { Beads, Threads }
 import ./tiles { Outlines, Tiles }
 
+// How many pixels a pointer may wobble on the screen, and still be a tap.
+const tap_reach = 10.0
+
+// A pointer that has gone down on a cell, and where that was in the window.
+data Press { pointer: Int, start: Point }
+
+fn in_window(event: PointerEvent) -> Point { Point { x: event.client_x, y: event.client_y } }
+
 pub view Honeycomb() {
-  // The pointer that's drawing a selection, so that a second finger can't join in.
-  var dragger: Int? = none
+  // The press that's drawing a selection, so that a second finger can't join in.
+  var press: Press? = none
   live frame = frame_of(game.board)
 
   fn drag(event: PointerEvent) {
-    if @dragger != some(event.id) { return }
+    Press { pointer, start } = @press else return
+    if pointer != event.id or (in_window(event) - start).length() <= tap_reach { return }
     point = @frame.point_at(Point { x: event.x, y: event.y }, event.width, event.height)
     if cell_caught_at(game.board, point) is some(cell) { controls.drag_over(cell) }
+  }
+
+  fn let_go() {
+    @press = none
+    steady.release()
   }
 
   <svg
@@ -32,12 +47,15 @@ pub view Honeycomb() {
     aria-activedescendant={controls.selection.cursor.map(spot => spot.id())}
     tabindex="0"
     on.keydown.space.prevent={keys.press_space_on_board(event)}
-    on.pointerdown={if event.target_is_self { controls.deselect() }}
+    on.pointerdown={
+      steady.hold()
+      if event.target_is_self { controls.deselect() }
+    }
     on.pointermove={drag(event)}
-    on.pointerup={@dragger = none}
-    on.pointercancel={@dragger = none}
+    on.pointerup={let_go()}
+    on.pointercancel={let_go()}
   >
-    <Tiles on.grab={@dragger = value}/>
+    <Tiles on.grab={@press = Press { pointer: value.id, start: in_window(value) }}/>
     <g class="drawing" aria-hidden="true">
       <Bands/>
       <Outlines/>

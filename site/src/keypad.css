@@ -51,7 +51,7 @@ button { display: flex; align-items: center; justify-content: center; cursor: po
     z-index: 1;
     order: 1;
     gap: 0.3rem;
-    margin-inline: -0.6rem;
+    margin: auto -0.6rem 0;
     padding: 0.4rem 0.6rem 0.1rem;
     border-top: 1px solid var(--tile-edge);
     background: var(--paper);

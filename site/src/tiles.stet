@@ -10,8 +10,8 @@ const tile_shape = hexagon(54.0)
 const outline_shape = hexagon(52.0)
 const inner_shape = hexagon(45.0)
 
-// `on.grab` is sent the id of a pointer that has gone down on a cell.
-pub view Tiles(on.grab: Int) {
+// `on.grab` is sent the event when a pointer goes down on a cell.
+pub view Tiles(on.grab: PointerEvent) {
   for index, cell in game.board.cells key index {
     <path
       id={Spot.cell(index).id()}
@@ -29,7 +29,7 @@ pub view Tiles(on.grab: Int) {
       on.pointerdown={
         if event.button != 0 { return }
         controls.pick(:cell(index), event.shift or event.ctrl or event.meta)
-        on.grab(event.id)
+        on.grab(event)
       }
     />
   }
