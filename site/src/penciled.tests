@@ -117,6 +117,42 @@ test "a number that's penciled back into a cell is a home again" {
   expect_tight_fit_in_cells_5_and_8(tab)
 }
 
+fn follow_hints(tab: BrowserTab, count: Int) {
+  for _ in 0..count {
+    ask_twice(tab)
+    tab.click("Fill it in")
+  }
+}
+
+// Two steps have narrowed cell 11, though the marks of the first were erased before the second.
+fn open_with_two_steps_in_cell_11() -> BrowserTab {
+  tab = open_tab("/?grade=bloom&seed=20")
+  follow_hints(tab, 3)
+  write(tab, 21, 1)
+  follow_hints(tab, 2)
+  write(tab, 4, 0)
+  for index in [8, 11, 12] { erase(tab, index) }
+
+  follow_hints(tab, 3)
+  expect pencil_marks(tab, 0) == "03" and pencil_marks(tab, 11) == "03"
+  write(tab, 8, 5)
+  write(tab, 1, 1)
+  tab
+}
+
+test "a step still counts when a cell's marks are crossed off down to one" {
+  set_time_limit(120s)
+  tab = open_with_two_steps_in_cell_11()
+  pencil(tab, 11, 0)
+  for _ in 0..2 {
+    ask_twice(tab)
+    expect coach_says(tab)[0] == "Only home"
+    expect coach_says(tab)[2] == "So the outlined cell must be 1."
+    expect outlined(tab, "target") == [12] and tab.texts(css(".cross[data-cell='11']")) == ["1"]
+    tab.reload()
+  }
+}
+
 test "a slip comes before a hint that builds on marks" {
   tab = open_with_pair_by_hand()
   write_five_numbers(tab)
