@@ -1,4 +1,6 @@
+import random
 import ./board { Board }
+import ./deduction { Strike }
 import ./generator { Seed, grow }
 import ./grades { Grade, Technique, technique_of }
 import ./lessons { lesson }
@@ -122,6 +124,41 @@ test "hints keep to the marks that hints made, and give the easiest step that th
   grade = each(Grade.all)
   seed = each(0..=30)
   expect_hints_keep_to_their_marks(Level { grade, seed: Seed.of(seed) }.puzzle())
+}
+
+// Follows the hints to the end, and crosses off the marks that each pencils, down to the answers.
+fn expect_steps_to_outlast_crossing_off(puzzle: Puzzle, edit sheet: Sheet) {
+  var taken_out = List<Strike>()
+  while hint_for(puzzle, sheet) is some(hint) {
+    :deduction(found) = hint else panic("there's no slip")
+    for strike in taken_out {
+      Strike { cell, number } = strike
+      expect not found.step.promises.any(it => it.number == number and it.homes.has(cell))
+      expect not found.findings.any(it => it.cell == cell and it.numbers.has(number))
+    }
+
+    before = copy sheet
+    hint.carry_out(before, edit sheet)
+    expect sheet != before
+    taken_out.extend(found.step.strikes)
+    for finding in found.findings {
+      sheet.entries[finding.cell].pencil = NumberSet {}.including(puzzle.solution[finding.cell])
+    }
+  }
+}
+
+// Each game starts with other numbers written, and its steps are still saved once it's erased.
+test "what a hint penciled out stays out, whatever was penciled and erased there before" {
+  set_time_limit(120s)
+  puzzle = grow(each(Grade.bud, Grade.bloom, Grade.honey), each(1..=30))
+  var rng = random.new(1), sheet = Sheet.blank(puzzle.board)
+  for _ in 0..10 {
+    sheet.entries = puzzle.solution.map(answer => Entry {
+      ink: if rng.below(4) == 0 { some(answer) } else { none },
+    })
+
+    expect_steps_to_outlast_crossing_off(puzzle, edit sheet)
+  }
 }
 
 test "a hint says nothing about a cell that a larger number could fill" {

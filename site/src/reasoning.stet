@@ -167,13 +167,11 @@ pub fn penciled_options(board: Board, sheet: Sheet) -> Options {
   claim is_within(result, opening_options(board)) and are_in_view(result, board, sheet)
   claim keeps_completions(board, sheet.written(board), result)
 
-  // What a step that still holds took out of a cell stays out, while the cell's marks leave it out
-  // and offer a choice of others.
+  // What a step that still holds took out of a cell stays out, while the cell's marks leave it out.
   claim every step in sheet.steps {
     not step.is_justified(board, result) or every strike in step.strikes {
-      marks = sheet.entries[strike.cell].pencil
-      left = result[strike.cell]
-      marks.has(strike.number) or not left.has(strike.number) or not have_two_in_common(marks, left)
+      not is_ruled_out(sheet.entries[strike.cell], strike.number)
+        or not result[strike.cell].has(strike.number)
     }
   }
 
@@ -205,14 +203,6 @@ pub fn penciled_options(board: Board, sheet: Sheet) -> Options {
   }
 
   options
-}
-
-spec fn have_two_in_common(a: NumberSet, b: NumberSet) -> Bool {
-  any low: Number {
-    any high: Number {
-      low < high and a.has(low) and b.has(low) and a.has(high) and b.has(high)
-    }
-  }
 }
 
 // Takes each of the steps that still holds. One doesn't if a number that it rested on has gone.
