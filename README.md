@@ -60,13 +60,14 @@ A hint starts from the steps that you've *penciled in*, whether by a hint, by Co
 
 A number that such a step took out of a cell stays out. No thread of it runs through the cell, no conclusion offers it there, and a hint that uses a promise of it crosses it out as "ruled out by an earlier step". Hint gives the easiest technique that's left, so a promise that's down to one cell is an Only home.
 
-That lasts while the cell's own marks leave the number out, whatever becomes of the step's other cells. The steps are saved with your work, so it outlasts a reload, and other tabs share it. Erase or undo the marks, and hints stop building on them.
+That lasts while the cell's own marks leave the number out, however many others you cross off, and whatever becomes of the step's other cells. The steps are saved with your work, so it outlasts a reload, and other tabs share it. Erase or undo the marks, and hints stop building on them.
 
 Hints still assume nothing that the clues and your numbers don't prove, so:
 
 - A mark that no step accounts for is never a reason, even if it's right. Nor is a fit that rests on such a mark, or on a group that no clue promises.
 - If you take out a number that a step rested on, the step doesn't count until that number is back.
 - A step that leaves a cell one number counts once that number is written. A lone pencil mark doesn't do, and lone marks by themselves never count as a harder grade's step. A Shared home doesn't count if some of its promises make a smaller step.
+- Two steps may together leave a cell one number, and both still count. A hint gives that number as an Only home, once a promise has no other.
 - Work that was saved before hints read marks has no record of its steps. Those that it still shows in full count, and one that's partly filled in may not.
 
 ### Decisions
@@ -97,7 +98,7 @@ The rules about hints are for a hint as it's first given. One that stays open do
 - **A deduction leans only on what you can see.** It treats a number as ruled out of an empty cell only if a clue forbids it there, or your pencil marks leave it out. It's found to be stale once that stops being so, or a written number changes (hints.stet, reasoning.stet). That those marks came from a step, and not from a guess, is only tested.
 - **A number that a penciled step took out of a cell stays out of later conclusions.** Only part of this is proved (reasoning.stet, hints.stet):
   - Filling in a hint saves the step that it pencils, and forgets no other.
-  - Reasoning from the saved steps keeps the number out, while the step's reasons still show on the board, and the cell's marks leave the number out and offer two that are still possible. With just one mark left, it can come back (see REVIEWS.md).
+  - Reasoning from the saved steps keeps the number out, while the step's reasons still show on the board, and the cell's marks leave the number out.
   - The rest is only tested: that Hint reasons from all the saved steps, recognizes those made by hand or by Combine, keeps threads out of those cells, and chooses the easiest technique.
 - **Filling in a deduction makes no slip, and always makes progress,** so hints can't go round in circles. No hint touches a cell that it isn't about, or pencils in a number that your marks had ruled out (hints.stet).
 - **Only a real mistake is called a slip,** and no deduction is given while there is one. A slip's hint outlines just the cells of the mistake (hints.stet, explanation.stet).
@@ -114,7 +115,7 @@ These are only tested:
 - That a line or a ring is drawn over its area.
 - Which technique a step is counted as. teaching.tests solves puzzles by the page's descriptions of the techniques, with code of its own.
 - That the generator ends, that a seed always gives the same puzzle (pins.tests has the lessons and 200 seeds of each grade), and that the puzzle needs its grade's new technique. The page pauses while it generates. In Chromium, a Honey seed usually took about a third of a second, and the slowest of the first 400 took a second and a half. Of 20,000 seeds of each grade, those that needed the most attempts took about as long.
-- That if you only follow hints, none threads or offers a number that an earlier one penciled out, none leaves a lone mark, and each is the easiest step that the marks leave. hints.tests follows the lessons and seeds 1 to 30 of each grade. penciled.tests has steps that are made by hand and by Combine, lucky marks, and old saves.
+- That if you only follow hints, none threads or offers a number that an earlier one penciled out, none leaves a lone mark, and each is the easiest step that the marks leave. hints.tests follows the lessons and seeds 1 to 30 of each grade. It also plays games that erase marks and cross them off. penciled.tests has steps that are made by hand and by Combine, lucky marks, and old saves.
 - That Hint answers within a second in Honey. test/speed.py times it in Chromium all through a game, and as every cell is penciled down. On five seeds, its slowest answer took under a tenth of a second.
 - That taking out a slip removes it, and that the page checks for a stale hint after each change.
 - That a save which doesn't fit is refused, and that whatever the page saves opens again.
@@ -129,7 +130,7 @@ These are only tested:
 | | |
 |-|-|
 | The rules | numbers, hex, board, sheet, trouble |
-| Reasoning | options, deduction, grades, search, puzzle, reasoning, penciled, hints, promises, crowds |
+| Reasoning | options, deduction, grades, search, puzzle, reasoning, settled, penciled, hints, promises, crowds |
 | Making puzzles | filling, generator, sketch, lessons, level |
 | What to show | geometry, selection, spotlight, explanation, report, wording, names |
 | State | game, controls, advice, progress, keys, steady |

@@ -145,6 +145,8 @@ fn expect_steps_to_outlast_crossing_off(puzzle: Puzzle, edit sheet: Sheet) {
       sheet.entries[finding.cell].pencil = NumberSet {}.including(puzzle.solution[finding.cell])
     }
   }
+
+  expect is_solved(puzzle, sheet)
 }
 
 // Each game starts with other numbers written, and its steps are still saved once it's erased.

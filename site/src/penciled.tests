@@ -153,6 +153,21 @@ test "a step still counts when a cell's marks are crossed off down to one" {
   }
 }
 
+test "a cell that two steps leave one number gets an only home, with no other thread" {
+  set_time_limit(120s)
+  tab = open_with_two_steps_in_cell_11()
+  pencil(tab, 11, 0)
+  loop {
+    ask_twice(tab)
+    expect not beads(tab, 0).has(11) and not beads(tab, 1).has(11)
+    if outlined(tab, "target").has(11) { break }
+    tab.click("Fill it in")
+  }
+
+  expect coach_says(tab)[0] == "Only home" and beads(tab, 3) == [11]
+  expect coach_says(tab)[2] == "So the outlined cell must be 3."
+}
+
 test "a slip comes before a hint that builds on marks" {
   tab = open_with_pair_by_hand()
   write_five_numbers(tab)

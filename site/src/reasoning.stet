@@ -5,8 +5,9 @@ import ./deduction { Step, Strike, steps_are_sound }
 import ./grades { Grade }
 import ./numbers { Number, NumberSet }
 import ./options { Options, admits, is_within, opening_options }
-import ./puzzle { never_run_out }
+import ./puzzle { is_down_to, never_run_out }
 import ./search { find_step }
+import ./settled { fill_home, leave_a_choice, only_home, settled_boards_are_full }
 import ./sheet { Entry, Sheet, Written, is_ruled_out }
 import ./trouble { agrees }
 
@@ -36,7 +37,7 @@ spec fn is_last_number(board: Board, finding: Finding) -> Bool {
 }
 
 // Whether each finding has just those of its cell's options that the step doesn't strike.
-spec fn are_left_by(findings: [Finding], step: Step, options: Options) -> Bool {
+pub spec fn are_left_by(findings: [Finding], step: Step, options: Options) -> Bool {
   every finding in findings {
     0 <= finding.cell < options.size and every number: Number {
       finding.numbers.has(number)
@@ -85,9 +86,19 @@ pub fn next_deduction(board: Board, grade: Grade, spares: [Step], sheet: Sheet) 
   claim if result is some(found) { are_news(found.findings, sheet.written(board), sheet) }
   claim if result is some(found) { are_in_view(found.options, board, sheet) }
 
-  // It brings back nothing that the sheet's steps penciled out. A last number needs only clues.
+  // It brings back nothing that the sheet's steps penciled out, except to rule it out once more in
+  // a cell that they've left one number. A last number needs only clues.
   claim if result is some(found) and not found.step.promises.is_empty() {
-    if penciled_options(board, sheet) returns start { is_within(found.options, start) }
+    if penciled_options(board, sheet) returns start {
+      every cell, numbers in found.options {
+        every number: Number {
+          not numbers.has(number)
+            or start[cell].has(number)
+            or (start[cell].single() is not none
+              and found.step.strikes.has(Strike { cell, number }))
+        }
+      }
+    }
   }
 
   // This holds on any board, even one whose larger numbers could go many ways. What's concluded is
@@ -106,8 +117,6 @@ pub fn next_deduction(board: Board, grade: Grade, spares: [Step], sheet: Sheet) 
   }
 
   written = sheet.written(board)
-
-  // Once is enough, since a step that leaves an empty cell one number is never passed over.
   if last_number(board, written, options_beside(board, written)) is some(found) { return found }
   var options = penciled_options(board, sheet)
   spec start = options
@@ -117,10 +126,30 @@ pub fn next_deduction(board: Board, grade: Grade, spares: [Step], sheet: Sheet) 
       and keeps_completions(board, written, options)
     invariant are_in_view(options, board, sheet)
     invariant every cell, numbers in options {
-      written[cell] is not none or numbers.single() is none
+      written[cell] is not none or numbers.single() is none or numbers == start[cell]
     }
 
-    step = try next_step(board, grade, spares, options)
+    if only_home(board, written, options) is some(promise)
+        and options[promise.homes[0]].single() is not none {
+      return fill_home(board, promise, options)
+    }
+
+    step = next_step(board, grade, spares, options) else {
+      prove every filling: List<Number> {
+        if completes(board, written, filling) and never_run_out(board, spares, filling) {
+          not written.has(none)
+        }
+      } by {
+        if completes(board, written, filling) and never_run_out(board, spares, filling) {
+          prove is_down_to(options, filling) and admits(options, filling)
+          prove every cell, numbers in options { numbers.is_only(filling[cell]) }
+          settled_boards_are_full(board, spares, written, options, filling)
+        }
+      }
+
+      return none
+    }
+
     before = options
     findings = follow(board, written, step, edit options)
     if not findings.all(finding => finding.is_shown(sheet)) {
@@ -175,20 +204,12 @@ pub fn penciled_options(board: Board, sheet: Sheet) -> Options {
     }
   }
 
-  // It never leaves a cell one number, unless the clues do.
-  claim every cell, numbers in result {
-    numbers.single() is none or numbers == options_beside(board, sheet.written(board))[cell]
-  }
-
   written = sheet.written(board)
   bare = options_beside(board, written)
   reached = options_after(board, written, sheet.steps, bare)
   options = List.filled_by(bare.size, cell => {
     marked = Finding { cell, numbers: bare[cell] }.marks_after(sheet)
-    left = NumberSet.matching(number => reached[cell].has(number) or marked.has(number))
-
-    // A cell that's down to one number needs it written, and a hint has to be able to say why.
-    if left.single() is none { left } else { bare[cell] }
+    NumberSet.matching(number => reached[cell].has(number) or marked.has(number))
   })
 
   // A step that holds with these options held with the narrower ones too, so it was taken.
@@ -229,12 +250,15 @@ spec fn are_open_where_empty(board: Board, written: Written, options: Options) -
 }
 
 fn last_number(board: Board, written: Written, options: Options) -> Deduction? {
-  proved require are_open_where_empty(board, written, options)
+  proved require written.size == board.cells.size, are_open_where_empty(board, written, options)
+  proved require every at, cell in board.cells { cell.given is none or written[at] is not none }
   claim if result is some(found) {
     found.options == options
       and found.findings.size == 1
       and is_last_number(board, found.findings[0])
   }
+
+  claim if result is none { leave_a_choice(board, written) }
 
   for cell, numbers in options {
     if written[cell] is none and numbers.single() is not none {
