@@ -84,3 +84,32 @@ pub fn position(tab: BrowserTab, target: Str) -> Point {
   [x, y] = figures(tab, target, "transform") else panic("it isn't a translation")
   Point { x, y }
 }
+
+pub fn ask_twice(tab: BrowserTab) {
+  for _ in 0..2 { tab.click("Hint") }
+}
+
+pub fn erase(tab: BrowserTab, index: Int) {
+  tab.click(cell(index))
+  tab.click("Erase")
+}
+
+// The rest are about the Bud lesson, whose first step pencils 1 and 2 in cells 5 and 6.
+pub fn write_five_numbers(tab: BrowserTab) {
+  for (index, number) in [(0, 0), (3, 0), (4, 0), (1, 1), (2, 1)] { write(tab, index, number) }
+}
+
+pub fn expect_only_home_in_cell_8(tab: BrowserTab) {
+  expect coach_says(tab) == [
+    "Only home",
+    "The lit clue needs a 0. What’s crossed out was ruled out by an earlier step. The 0 has just one home left.",
+    "So the outlined cell must be 0.",
+  ]
+  expect outlined(tab, "target") == [8] and beads(tab, 0) == [8]
+  expect tab.texts(css(".cross[data-cell='5']")) == ["0"]
+}
+
+pub fn expect_tight_fit_in_cells_5_and_8(tab: BrowserTab) {
+  expect coach_says(tab)[0] == "Tight fit" and outlined(tab, "target") == [5, 8]
+  expect coach_says(tab)[2] == "So each outlined cell must be 0 or 2."
+}

@@ -1,7 +1,10 @@
 import test_tabs { BrowserTab, css, open_blank_tab, open_tab }
 import ./deduction { Strike }
 import ./generator { grow }
-import ./helpers { beads, cell, coach_says, draw, outlined, pencil, pencil_marks, write }
+import ./helpers {
+  ask_twice, beads, coach_says, draw, erase, expect_only_home_in_cell_8,
+  expect_tight_fit_in_cells_5_and_8, outlined, pencil, pencil_marks, write, write_five_numbers,
+}
 import ./hints { Hint, hint_for }
 import ./lessons { lesson }
 import ./numbers { Number, NumberSet }
@@ -18,34 +21,6 @@ fn open_with_pair_by_hand() -> BrowserTab {
   for (index, number) in [(5, 1), (5, 2), (6, 1), (6, 2)] { pencil(tab, index, number) }
 
   tab
-}
-
-fn write_five_numbers(tab: BrowserTab) {
-  for (index, number) in [(0, 0), (3, 0), (4, 0), (1, 1), (2, 1)] { write(tab, index, number) }
-}
-
-fn ask_twice(tab: BrowserTab) {
-  for _ in 0..2 { tab.click("Hint") }
-}
-
-fn erase(tab: BrowserTab, index: Int) {
-  tab.click(cell(index))
-  tab.click("Erase")
-}
-
-fn expect_only_home_in_cell_8(tab: BrowserTab) {
-  expect coach_says(tab) == [
-    "Only home",
-    "The lit clue needs a 0. What’s crossed out was ruled out by an earlier step. The 0 has just one home left.",
-    "So the outlined cell must be 0.",
-  ]
-  expect outlined(tab, "target") == [8] and beads(tab, 0) == [8]
-  expect tab.texts(css(".cross[data-cell='5']")) == ["0"]
-}
-
-fn expect_tight_fit_in_cells_5_and_8(tab: BrowserTab) {
-  expect coach_says(tab)[0] == "Tight fit" and outlined(tab, "target") == [5, 8]
-  expect coach_says(tab)[2] == "So each outlined cell must be 0 or 2."
 }
 
 test "a hint builds on a step that was penciled by hand, until its marks are erased" {
