@@ -1,6 +1,6 @@
 import test_tabs { BrowserTab, open_tab }
 import ./helpers {
-  ask_twice, coach_says, digits, erase, expect_only_home_in_cell_8,
+  ask_twice, coach_says, digits, draw, erase, expect_only_home_in_cell_8,
   expect_tight_fit_in_cells_5_and_8, outlined, pencil, pencil_marks, write_five_numbers,
 }
 
@@ -60,4 +60,31 @@ test "half-made marks in a hint's own cell are a start on it, and not a slip" {
   expect coach_says(tab)[0] == "Crossed pair"
   tab.click("Fill it in")
   expect pencil_marks(tab, 5) == "12" and pencil_marks(tab, 6) == "12"
+}
+
+// The answers in cells 0, 5, 6 and 10 are 0, 2, 1 and 2.
+test "Hint points out any slip that isn't a start on the open hint, however much of that shows" {
+  tab = open_tab(bud_lesson)
+  presses = each(0..=2)
+  if presses > 0 { tab.click("Close the hint") }
+  for _ in 0..presses { tab.click("Hint") }
+
+  (marks, group, slip) = each(
+    ([(0, 1)].list(), List<Int>(), [0].list()),
+    ([(5, 0)].list(), List<Int>(), [5].list()),
+    ([(5, 1), (5, 0)].list(), List<Int>(), [5].list()),
+    ([(5, 1), (10, 0)].list(), List<Int>(), [10].list()),
+    ([(6, 2)].list(), [5, 6].list(), [5, 6].list()),
+  )
+  for (index, number) in marks { pencil(tab, index, number) }
+
+  if not group.is_empty() { draw(tab, group, 0) }
+  expect coach_says(tab)[0] == "Crossed pair"
+  tab.click("Hint")
+  expect coach_says(tab)[0] == "A slip"
+
+  // Only a guide gives the answer away at once.
+  expect outlined(tab, "target").is_empty() == (presses > 0)
+  tab.click("Hint")
+  expect outlined(tab, "target") == slip
 }

@@ -1,10 +1,11 @@
 // What to tell a player who asks for help.
 import ./numbers { Number }
+import ./options { Options }
 import ./penciled { with_shown_steps }
 import ./puzzle { Puzzle }
 import ./reasoning {
   Deduction, are_in_order, are_in_view, are_news, are_true_of, is_filled_in, is_reasoned,
-  next_deduction,
+  next_deduction, penciled_options,
 }
 import ./sheet { Entry, Group, Sheet, is_kept_by, is_ruled_out }
 
@@ -215,6 +216,22 @@ spec fn is_narrower(narrow: Sheet, wide: Sheet) -> Bool {
     }
 }
 
+// What each cell could hold, after all the steps that are penciled on this sheet.
+fn options_left(puzzle: Puzzle, sheet: Sheet) -> Options {
+  penciled_options(puzzle.board, with_shown_steps(puzzle.board, puzzle.grade, sheet))
+}
+
+// Whether every number that it threads through a cell, or offers there, is one of these options.
+spec fn keeps_within(found: Deduction, options: Options) -> Bool {
+  (every promise in found.step.promises {
+    every cell in promise.homes { options.get(cell) is some(left) and left.has(promise.number) }
+  })
+    and every finding in found.findings {
+      options.get(finding.cell) is some(left)
+        and every number: Number { left.has(number) or not finding.numbers.has(number) }
+    }
+}
+
 // Whether a hint that was given for one sheet has nothing more to say about a later one. A
 // deduction stays while its pencil marks are being made, one key at a time.
 pub fn Hint.is_spent(self, puzzle: Puzzle, asked_on: Sheet, sheet: Sheet) -> Bool {
@@ -223,6 +240,11 @@ pub fn Hint.is_spent(self, puzzle: Puzzle, asked_on: Sheet, sheet: Sheet) -> Boo
   claim if self is :deduction(found) and not result {
     asked_on.written(puzzle.board) == sheet.written(puzzle.board)
       and are_in_view(found.options, puzzle.board, sheet)
+  }
+
+  // Nor does it stay to thread or offer a number that a penciled step has taken out of a cell.
+  claim if self is :deduction(found) and not result {
+    if options_left(puzzle, sheet) returns left { keeps_within(found, left) }
   }
 
   // A slip only stays up while it's still a mistake, and a deduction stays while it's of use.

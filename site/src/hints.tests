@@ -6,7 +6,6 @@ import ./grades { Grade, Technique, technique_of }
 import ./lessons { lesson }
 import ./level { Level }
 import ./numbers { Number, NumberSet }
-import ./options { Options }
 import ./search { find_step }
 import ./sketch { board_from }
 
@@ -124,6 +123,23 @@ test "hints keep to the marks that hints made, and give the easiest step that th
   grade = each(Grade.all)
   seed = each(0..=30)
   expect_hints_keep_to_their_marks(Level { grade, seed: Seed.of(seed) }.puzzle())
+}
+
+test "a hint that's open as marks appear stays just if it keeps to them" {
+  set_time_limit(120s)
+  puzzle = grow(each(Grade.leaf, Grade.bud, Grade.bloom, Grade.honey), each(1..=10))
+  for turn in turns_of(puzzle) {
+    erased = Sheet { ..turn.sheet, entries: turn.sheet.entries.map(it => Entry { ink: it.ink }) }
+    some(:deduction(found)) = hint_for(puzzle, erased) else panic("there's no slip")
+    marked = options_as_marked(puzzle.board, turn.sheet)
+    is_outdated = found.step.promises.any(
+      it => it.homes.any(cell => not marked[cell].has(it.number))
+    ) or found.findings.any(it => it.numbers.list().any(number => not marked[it.cell].has(number)))
+    is_done = found.findings.all(
+      it => it.numbers.single() is none and it.numbers == turn.sheet.entries[it.cell].pencil
+    )
+    expect Hint.deduction(found).is_spent(puzzle, erased, turn.sheet) == (is_outdated or is_done)
+  }
 }
 
 // Follows the hints to the end, and crosses off the marks that each pencils, down to the answers.
