@@ -62,6 +62,10 @@ A number that such a step took out of a cell stays out. No thread of it runs thr
 
 That lasts while the cell's own marks leave the number out, however many others you cross off, and whatever becomes of the step's other cells. The steps are saved with your work, so it outlasts a reload, and other tabs share it. Erase or undo the marks, and hints stop building on them.
 
+A hint that's open keeps up with you. If it threads or offers a number that a step has since taken out, it closes, or a guide moves on. That goes for a step that Undo, Redo or another tab brings, too. Any other stays, even if an easier one has appeared.
+
+Pressing Hint or "Show me" points out a slip that you've made while a hint was open. Marks in one of that hint's own cells are a start on it, and no slip, if they're all among the numbers that it leaves there. Now and then such marks also show a whole other step, which outdates the hint like any other. Once the hint has gone, marks that leave out the answer are a slip again.
+
 Hints still assume nothing that the clues and your numbers don't prove, so:
 
 - A mark that no step accounts for is never a reason, even if it's right. Nor is a fit that rests on such a mark, or on a group that no clue promises.
@@ -89,7 +93,7 @@ The owner decided these:
 
 These are proved of the code that works out the answers, for calls that return. How the page uses and draws those answers is only tested. The files are in site/src.
 
-The rules about hints are for a hint as it's first given. One that stays open doesn't take in the steps that you pencil meanwhile (see REVIEWS.md). A *deduction* is any hint that isn't about a slip.
+The rules about hints are for a hint as it's first given, unless they say that it's open. A *deduction* is any hint that isn't about a slip.
 
 - **A clue means what the brief says:** every smaller number is in its area, its own isn't, and larger ones don't matter. Its area is just its line or ring (board.stet).
 - **Hints never assume anything about larger numbers.** Even on a board with many solutions, a deduction is true of every one that has the numbers written so far. So are its crosses and threads (reasoning.stet, deduction.stet, explanation.stet).
@@ -100,8 +104,9 @@ The rules about hints are for a hint as it's first given. One that stays open do
   - Filling in a hint saves the step that it pencils, and forgets no other.
   - Reasoning from the saved steps keeps the number out, while the step's reasons still show on the board, and the cell's marks leave the number out.
   - The rest is only tested: that Hint reasons from all the saved steps, recognizes those made by hand or by Combine, keeps threads out of those cells, and chooses the easiest technique.
+- **An open deduction is found to be stale if it threads or offers a number that a penciled step keeps out** (hints.stet). Recognizing those steps is only tested, as above.
 - **Filling in a deduction makes no slip, and always makes progress,** so hints can't go round in circles. No hint touches a cell that it isn't about, or pencils in a number that your marks had ruled out (hints.stet).
-- **Only a real mistake is called a slip,** and no deduction is given while there is one. A slip's hint outlines just the cells of the mistake (hints.stet, explanation.stet).
+- **Only a real mistake is called a slip,** and no deduction is given while there is one. While a deduction is open, a slip is found if there's any but a start on it. A slip's hint outlines just the cells of the mistake (hints.stet, explanation.stet).
 - **A promised number with no home is always reported,** with its clue and blocking cells to highlight. The number is crossed out in the empty ones, and each cross has a circled clue that forbids it. A forbidden number is reported too. Nothing is reported while the board can still be solved (trouble.stet, spotlight.stet).
 - **Combine is right whenever your work is.** What it concludes is true of every way to fill the board that keeps your numbers, pencil marks and groups, and has no forbidden number. It shows a clash only if there's no such way. Filling in a fit changes only the cells that it narrows (crowds.stet). That it finds a crowd whenever there is one, which one it shows, and what it writes in those cells, are only tested.
 - **A promise's homes and a group's open cells are just those that the rules above give** (trouble.stet, sheet.stet).
@@ -117,7 +122,7 @@ These are only tested:
 - That the generator ends, that a seed always gives the same puzzle (pins.tests has the lessons and 200 seeds of each grade), and that the puzzle needs its grade's new technique. The page pauses while it generates. In Chromium, a Honey seed usually took about a third of a second, and the slowest of the first 400 took a second and a half. Of 20,000 seeds of each grade, those that needed the most attempts took about as long.
 - That if you only follow hints, none threads or offers a number that an earlier one penciled out, none leaves a lone mark, and each is the easiest step that the marks leave. hints.tests follows the lessons and seeds 1 to 30 of each grade. It also plays games that erase marks and cross them off. penciled.tests has steps that are made by hand and by Combine, lucky marks, and old saves.
 - That Hint answers within a second in Honey. test/speed.py times it in Chromium all through a game, and as every cell is penciled down. On five seeds, its slowest answer took under a tenth of a second.
-- That taking out a slip removes it, and that the page checks for a stale hint after each change.
+- That taking out a slip removes it, and that the page checks for a stale hint after each change, and for a slip at each press of Hint.
 - That a save which doesn't fit is refused, and that whatever the page saves opens again.
 - That Combine shows the crowd that the rules above choose. crowds.tests compares it with trying every crowd, on 3,000 scribbled sheets.
 - That Combine answers within a second with every promise of a Honey puzzle marked. test/speed.py times it in Chromium all through a game, and as the cells are penciled down. On five seeds with 57 to 72 groups, its slowest answer took under a tenth of a second. There's no limit on groups, and with several hundred the page can pause for longer.

@@ -2,7 +2,7 @@
 import ./crowds { Combination }
 import ./explanation { explain }
 import ./game
-import ./hints { Hint, hint_for }
+import ./hints { Hint, hint_for, slip_beside }
 import ./promises { draw_promises }
 import ./report { report_on }
 import ./spotlight { Spotlight }
@@ -45,10 +45,14 @@ fn give(take next: Hint?, how_much: Help) {
   close_report()
 }
 
-// The Hint button gives a nudge, and then the answer, but never changes the sheet.
+// The Hint button gives a nudge, and then the answer, but never changes the sheet. A slip that's
+// been made since the hint was given takes its place.
 pub fn ask() {
   if @hint is none {
     give(hint_for(game.puzzle, game.sheet), :nudge)
+  } else if @hint is some(:deduction(found))
+      and slip_beside(found, game.puzzle, game.sheet) is some(slip) {
+    give(slip, if @help == :guide { :guide } else { :nudge })
   } else if @help == :nudge {
     @help = :answer
   }

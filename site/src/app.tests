@@ -80,6 +80,7 @@ test "the rules say what hints do with pencil marks" {
   tab.click("How to play")
   expect tab.is_visible("Hints and your pencil marks")
   expect tab.has_text(css(".rules"), "the numbers that it took out stay out")
+  expect tab.has_text(css(".rules"), "once you pencil a step that outdates it")
 }
 
 test "the largest board and the keypad fit on a phone together" {

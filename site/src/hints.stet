@@ -42,7 +42,7 @@ pub fn hint_for(puzzle: Puzzle, sheet: Sheet) -> Hint? {
   }
 
   if is_solved(puzzle, sheet) { return none }
-  if first_slip(puzzle, sheet) is some(slip) { return slip }
+  if first_slip(puzzle, sheet, []) is some(slip) { return slip }
   noted = with_shown_steps(puzzle.board, puzzle.grade, sheet)
   :deduction(try next_deduction(puzzle.board, puzzle.grade, puzzle.steps, noted))
 }
@@ -67,6 +67,15 @@ spec fn is_wrong_pencil(puzzle: Puzzle, sheet: Sheet, cell: Int) -> Bool {
     and any mark: Number { entry.pencil.has(mark) }
 }
 
+spec fn is_slip(hint: Hint, puzzle: Puzzle, sheet: Sheet) -> Bool {
+  match hint {
+    :wrong_number(cell) => is_wrong_number(puzzle, sheet, cell)
+    :wrong_pencil(cell) => is_wrong_pencil(puzzle, sheet, cell)
+    :wrong_group(group) => sheet.groups.has(group) and not is_kept_by(group, puzzle.solution)
+    :deduction(_) => false
+  }
+}
+
 spec fn has_no_slip(puzzle: Puzzle, sheet: Sheet) -> Bool {
   (every group in sheet.groups { is_kept_by(group, puzzle.solution) })
     and every cell in 0..sheet.entries.size {
@@ -80,13 +89,59 @@ pub fn is_solved(puzzle: Puzzle, sheet: Sheet) -> Bool {
   sheet.written(puzzle.board) == puzzle.solution.map(number => some(number))
 }
 
-fn first_slip(puzzle: Puzzle, sheet: Sheet) -> Hint? {
+// A slip on a sheet that this deduction is open on. Some of the numbers that it leaves in a cell
+// are a start on it, even if the answer isn't among them yet.
+pub fn slip_beside(found: Deduction, puzzle: Puzzle, sheet: Sheet) -> Hint? {
+  require sheet.fits(puzzle.board)
+
+  // It finds a slip if there's any but such a start, and calls nothing else one.
+  claim if result is some(slip) { is_slip(slip, puzzle, sheet) }
+  claim if result is some(:wrong_pencil(cell)) { not is_begun(found, sheet, cell) }
+  claim if result is none {
+    (every group in sheet.groups { is_kept_by(group, puzzle.solution) })
+      and every cell in 0..sheet.entries.size {
+        not is_wrong_number(puzzle, sheet, cell)
+          and (not is_wrong_pencil(puzzle, sheet, cell) or is_begun(found, sheet, cell))
+      }
+  }
+
+  begun = found.findings.filter(finding => {
+    sheet.entries[finding.cell].pencil.list().all(mark => finding.numbers.has(mark))
+  })
+
+  cells = begun.map(finding => finding.cell)
+  prove every cell in 0..sheet.entries.size { cells.has(cell) == is_begun(found, sheet, cell) }
+  first_slip(puzzle, sheet, cells)
+}
+
+// Whether the deduction is about this cell, and leaves it every number that's marked there.
+spec fn is_begun(found: Deduction, sheet: Sheet, cell: Int) -> Bool {
+  sheet.entries.get(cell) is some(entry) and any finding in found.findings {
+    finding.cell == cell
+      and every mark: Number { finding.numbers.has(mark) or not entry.pencil.has(mark) }
+  }
+}
+
+// It passes over the pencil marks in the cells that are `unfinished`.
+fn first_slip(puzzle: Puzzle, sheet: Sheet, unfinished: [Int]) -> Hint? {
+  require sheet.fits(puzzle.board)
+  claim if result is some(slip) { is_slip(slip, puzzle, sheet) }
+  claim if result is some(:wrong_pencil(cell)) { not unfinished.has(cell) }
+  claim if result is none {
+    (every group in sheet.groups { is_kept_by(group, puzzle.solution) })
+      and every cell in 0..sheet.entries.size {
+        not is_wrong_number(puzzle, sheet, cell)
+          and (not is_wrong_pencil(puzzle, sheet, cell) or unfinished.has(cell))
+      }
+  }
+
   written = sheet.written(puzzle.board)
   for cell, answer in puzzle.solution {
     if (written[cell] else answer) != answer { return :wrong_number(cell) }
   }
 
   for cell, answer in puzzle.solution {
+    if unfinished.has(cell) { continue }
     marks = sheet.entries[cell].pencil
     if written[cell] is none and not marks.list().is_empty() and not marks.has(answer) {
       return :wrong_pencil(cell)
@@ -221,6 +276,14 @@ fn options_left(puzzle: Puzzle, sheet: Sheet) -> Options {
   penciled_options(puzzle.board, with_shown_steps(puzzle.board, puzzle.grade, sheet))
 }
 
+fn is_outdated(found: Deduction, left: Options) -> Bool {
+  require found.findings.all(finding => 0 <= finding.cell < left.size)
+  claim result == not keeps_within(found, left)
+
+  found.step.promises.any(it => it.homes.any(cell => not left[cell].has(it.number)))
+    or found.findings.any(it => it.numbers.list().any(number => not left[it.cell].has(number)))
+}
+
 // Whether every number that it threads through a cell, or offers there, is one of these options.
 spec fn keeps_within(found: Deduction, options: Options) -> Bool {
   (every promise in found.step.promises {
@@ -255,12 +318,14 @@ pub fn Hint.is_spent(self, puzzle: Puzzle, asked_on: Sheet, sheet: Sheet) -> Boo
     :deduction(found) => not (result
       and asked_on.written(puzzle.board) == sheet.written(puzzle.board)
       and are_in_view(found.options, puzzle.board, sheet)
-      and are_news(found.findings, sheet.written(puzzle.board), sheet))
+      and are_news(found.findings, sheet.written(puzzle.board), sheet)
+      and if options_left(puzzle, sheet) returns left { keeps_within(found, left) })
   }
 
   :deduction(found) = self else return hint_for(puzzle, sheet) != some(self)
   if asked_on.written(puzzle.board) != sheet.written(puzzle.board) { return true }
   if not found.is_supported_by(puzzle.board, sheet) { return true }
+  if is_outdated(found, options_left(puzzle, sheet)) { return true }
   found.findings.all(finding => {
     marks = sheet.entries[finding.cell].pencil
     finding.is_shown(sheet)

@@ -142,6 +142,22 @@ test "a hint that's open as marks appear stays just if it keeps to them" {
   }
 }
 
+test "a lesson's step stays while its marks are half made, whichever come first" {
+  puzzle = lesson(each(Grade.leaf, Grade.bud, Grade.bloom, Grade.honey))
+  for turn in turns_of(puzzle) {
+    marks = turn.hint.findings.flat_map(it => it.numbers.list().map(number => (it.cell, number)))
+    for made in 0..(1 << marks.size) - 1 {
+      var sheet = copy turn.sheet
+      for at, mark in marks {
+        if (made >> at) & 1 == 1 { sheet.toggle_pencil(puzzle.board, [mark.0], mark.1) }
+      }
+
+      expect not Hint.deduction(turn.hint).is_spent(puzzle, turn.sheet, sheet)
+      expect slip_beside(turn.hint, puzzle, sheet) is none
+    }
+  }
+}
+
 // Follows the hints to the end, and crosses off the marks that each pencils, down to the answers.
 fn expect_steps_to_outlast_crossing_off(puzzle: Puzzle, edit sheet: Sheet) {
   var taken_out = List<Strike>()

@@ -99,7 +99,10 @@ view HintRules() {
     "A hint points out any slip first, and otherwise starts from your pencil marks. Once a step is penciled in, by a hint, by Combine or by hand, the numbers that it took out stay out, and Hint gives the easiest technique that’s left. Where it matters, they’re crossed out as “ruled out by an earlier step”."
   </p>
   <p>
-    "That lasts while the cell’s marks leave the number out. Erase or undo them, and hints stop building on them. A guess is never used as a reason, and a cell that’s down to one number needs it written."
+    "That lasts while the cell’s marks leave the number out. Erase or undo them, and hints stop building on them, until new marks leave it out again. A mark that no step accounts for is never a reason, even if it’s right, and a cell that’s down to one number needs it written."
+  </p>
+  <p>
+    "An open hint closes, or a lesson’s guide moves on, once you pencil a step that outdates it. Press Hint again to check for a new slip. Half-made marks in the hint’s own cells count as a start on it."
   </p>
 }
 
