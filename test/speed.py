@@ -3,7 +3,10 @@
 
 A page test can't, since its clock is simulated. Seeds may be given as arguments.
 """
-import functools, http.server, json, os, shutil, signal, subprocess, sys, tempfile, threading
+import signal, sys
+
+sys.dont_write_bytecode = True
+from chromium import open_site
 
 LIMIT_MS = 1000
 SEEDS = sys.argv[1:] or ["2"]
@@ -70,63 +73,14 @@ PLAY = """(async () => {
   return { groups, slowest, titles: [...titles].sort() };
 })()"""
 
-
-class Quiet(http.server.SimpleHTTPRequestHandler):
-    def log_message(self, *_):
-        pass
-
-
-class Chromium:
-    """Speaks the DevTools protocol, over the pipes that Chromium has as descriptors 3 and 4."""
-
-    def __init__(self, path, profile):
-        self.process = subprocess.Popen(
-            ["sh", "-c", 'exec "$@" 3<&0 4>&1 >/dev/null 2>&1', "sh", path, "--headless",
-             "--no-sandbox", "--remote-debugging-pipe", f"--user-data-dir={profile}"],
-            stdin=subprocess.PIPE, stdout=subprocess.PIPE)
-        self.calls = 0
-
-    def call(self, method, session=None, **params):
-        self.calls += 1
-        message = {"id": self.calls, "method": method, "params": params}
-        if session:
-            message["sessionId"] = session
-        self.process.stdin.write(json.dumps(message).encode() + b"\0")
-        self.process.stdin.flush()
-        while True:
-            reply = json.loads(b"".join(iter(self.read_byte, b"\0")))
-            if reply.get("id") == self.calls:
-                return reply["result"]
-
-    def read_byte(self):
-        return self.process.stdout.read(1) or sys.exit("Chromium has gone")
-
-    def play(self, address):
-        target = self.call("Target.createTarget", url="about:blank")["targetId"]
-        session = self.call("Target.attachToTarget", targetId=target, flatten=True)["sessionId"]
-        self.call("Page.navigate", session, url=address)
-        reply = self.call(
-            "Runtime.evaluate", session, expression=PLAY, awaitPromise=True, returnByValue=True)
-        self.call("Target.closeTarget", targetId=target)
-        assert "exceptionDetails" not in reply, reply
-        return reply["result"]["value"]
-
-
 signal.alarm(300 * len(SEEDS))  # Chromium ends when its pipe closes.
-path = os.environ.get("CHROME_PATH") or shutil.which("chromium") or sys.exit("no Chromium")
-handler = functools.partial(Quiet, directory=os.environ["SITE"])
-server = http.server.ThreadingHTTPServer(("127.0.0.1", 0), handler)
-threading.Thread(target=server.serve_forever, daemon=True).start()
-with tempfile.TemporaryDirectory(ignore_cleanup_errors=True) as profile:
-    chromium = Chromium(path, profile)
-    try:
-        for seed in SEEDS:
-            played = chromium.play(f"http://127.0.0.1:{server.server_port}/?grade=honey&seed={seed}")
-            print(f"Honey {seed}: {played['groups']} groups, slowest in ms {played['slowest']}")
-            assert played["groups"] >= 20 and max(played["slowest"].values()) < LIMIT_MS, played
+with open_site() as browser:
+    for seed in SEEDS:
+        window = browser.open(f"?grade=honey&seed={seed}")
+        played = window.run(PLAY)
+        window.close()
+        print(f"Honey {seed}: {played['groups']} groups, slowest in ms {played['slowest']}")
+        assert played["groups"] >= 20 and max(played["slowest"].values()) < LIMIT_MS, played
 
-            # The promises and the marks are true, so they never clash.
-            assert "Your groups clash" not in played["titles"], played
-    finally:
-        chromium.process.terminate()
-        chromium.process.wait()
+        # The promises and the marks are true, so they never clash.
+        assert "Your groups clash" not in played["titles"], played

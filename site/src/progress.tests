@@ -68,14 +68,46 @@ test "two tabs share a puzzle, and Undo in one can't erase the other's work" {
   expect coach_says(first)[0] == "Only home" and elsewhere.address() == "/?grade=bud"
 }
 
-// Plays in another tab, whose saves this one doesn't hear.
-fn play_behind_its_back(tab: BrowserTab, address: Str, play: fn(BrowserTab)) {
+fn all_stored(tab: BrowserTab) -> Map<Text, Text?> {
+  Map.of(tab.stored_keys(:local), key => (copy key, tab.stored(:local, key)))
+}
+
+// Plays in another tab, which sees the storage as it was at `seen`. That's all that a browser shows
+// a tab until it's no longer busy. Whatever that tab writes then arrives in this one.
+fn play_from(
+  seen: Map<Text, Text?>,
+  tab: BrowserTab,
+  address: Str,
+  play: fn(BrowserTab),
+  is_heard: Bool = true,
+) {
   other = open_blank_tab(browser: "other")
-  other.store(:local, storage_key, tab.stored(:local, storage_key))
+  for key in other.stored_keys(:local) { other.store(:local, key, none) }
+
+  for key, text in seen { other.store(:local, key, text) }
+
   other.visit(address)
   play(other)
-  tab.store(:local, storage_key, other.stored(:local, storage_key), is_heard: false)
+  for key, text in all_stored(other) {
+    if seen.get(key) != some(text) { tab.store(:local, key, text, is_heard: is_heard) }
+  }
+
   other.close()
+}
+
+// Plays in another tab, whose saves this one doesn't hear.
+fn play_behind_its_back(tab: BrowserTab, address: Str, play: fn(BrowserTab)) {
+  play_from(all_stored(tab), tab, address, play, is_heard: false)
+}
+
+test "a move stays if it's made while another tab is opening a different puzzle" {
+  tab = open_tab("/?grade=bud&seed=1")
+  seen = all_stored(tab)
+  write(tab, 0, 1)
+  play_from(seen, tab, "/?grade=honey&seed=34", _ => {})
+  expect digits(tab)[0] == '1' and tab.is_enabled("Undo")
+  tab.reload()
+  expect digits(tab)[0] == '1'
 }
 
 test "a tab that was asleep doesn't erase what another did on its puzzle" {
