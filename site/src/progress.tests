@@ -164,6 +164,45 @@ fn make(tab: BrowserTab, move: Move) {
   }
 }
 
+type Moves = List<Move> where it.size <= 3
+
+test "whatever two tabs do at once on different puzzles, both keep their work" (
+  here: Moves,
+  there: Moves,
+) {
+  set_time_limit(120s)
+  tab = open_tab(sprout_lesson)
+  seen = all_stored(tab)
+  for move in here + [Move.write(2)] { make(tab, move) }
+
+  mine = (digits(tab), tab.is_enabled("Undo"))
+  var theirs = ""
+  play_from(seen, tab, "/?grade=bud", other => {
+    for move in there { make(other, move) }
+
+    theirs = digits(other)
+  })
+
+  expect (digits(tab), tab.is_enabled("Undo")) == mine
+  tab.reload()
+  expect digits(tab) == mine.0
+  tab.click("Bud")
+  expect digits(tab) == theirs
+}
+
+test "two tabs that solve different puzzles at once both keep their ticks" {
+  tab = open_tab(sprout_lesson)
+  seen = all_stored(tab)
+  solve_lesson(tab)
+  play_from(seen, tab, "/?grade=bud", other => {
+    while other.is_enabled("Hint") { other.click("Fill it in") }
+  })
+
+  expect tab.texts(css(".seeds .solved")) == ["Lesson"]
+  tab.click("Bud")
+  expect tab.address() == "/?grade=bud&seed=1"
+}
+
 fn stored_in(tab: BrowserTab) -> Saved {
   text = tab.stored(:local, storage_key) else panic("nothing is saved")
   json.try_decode<Saved>(text) else panic("it can't be read")
