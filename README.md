@@ -17,9 +17,15 @@ A tap selects only the cell that you touch. It becomes a drag once it has moved 
 
 With the Group tool, the arrows move the cursor alone. Shift and an arrow pick the cell that it leaves and the one that it reaches, and never unpick a cell or pick a clue. Once plain arrows have taken the cursor outside a finished group, even if they bring it back, the next cell that's swept starts a new group. The cells of an unfinished group stay picked.
 
-Each grade has a guided lesson and 999,999 seeds, and adds a technique to those before it. A puzzle's address, such as `?grade=bud&seed=12`, gives everyone the same board. Your work is saved in the browser, and tabs share it. If a tab has missed another's work on its puzzle, a move there is dropped, and that work is shown instead.
+Each grade has a guided lesson and 999,999 seeds, and adds a technique to those before it. A puzzle's address, such as `?grade=bud&seed=12`, gives everyone the same board.
 
-A puzzle opens clean if its save doesn't fit the board, and other puzzles keep their work. That covers a number or a pencil mark that the board doesn't use, a group whose cells are out of order or repeated, and a group that's there twice. If the saved text can't be read at all, as when it's been edited to have a 7 written in a cell, every puzzle opens clean.
+Your work is saved in the browser, and tabs share it. Each puzzle is saved by itself, so nothing that another tab does with a different puzzle can take your work away. If a tab has missed another's work on its puzzle, a move there is dropped, and that work is shown instead. The browser leaves one instant uncovered, since it has no lock on its storage: if two tabs make moves on the *same* puzzle before either has seen the other's, the later one wins. That takes moves a few milliseconds apart, or one made in a tab that's still busy, as it is while it makes its puzzle.
+
+If the browser refuses a save, a warning shows and play goes on. Each later move tries again, as does the warning's button.
+
+A puzzle opens clean if its save doesn't fit the board, and other puzzles keep their work. That covers a number or a pencil mark that the board doesn't use, a group whose cells are out of order or repeated, a group that's there twice, and text that can't be read at all, as when it's been edited to have a 7 written in a cell.
+
+Earlier versions kept all the puzzles in one save. That's still read, for each puzzle that you haven't played since, and is never changed. One unreadable entry in it opens all of those puzzles clean.
 
 | Grade | Cells | Numbers | What it adds |
 |-|-|-|-|
@@ -123,6 +129,7 @@ These are only tested:
 - That if you only follow hints, none threads or offers a number that an earlier one penciled out, none leaves a lone mark, and each is the easiest step that the marks leave. hints.tests follows the lessons and seeds 1 to 30 of each grade. It also plays games that erase marks and cross them off. penciled.tests has steps that are made by hand and by Combine, lucky marks, and old saves.
 - That Hint answers within a second in Honey. test/speed.py times it in Chromium all through a game, and as every cell is penciled down. On five seeds, its slowest answer took under a tenth of a second.
 - That taking out a slip removes it, and that the page checks for a stale hint after each change, and for a slip at each press of Hint.
+- That tabs on different puzzles keep each other's work, even if they save at once. test/windows.py makes a move in Chromium while a second window is opening Honey 34.
 - That a save which doesn't fit is refused, and that whatever the page saves opens again.
 - That Combine shows the crowd that the rules above choose. crowds.tests compares it with trying every crowd, on 3,000 scribbled sheets.
 - That Combine answers within a second with every promise of a Honey puzzle marked. test/speed.py times it in Chromium all through a game, and as the cells are penciled down. On five seeds with 57 to 72 groups, its slowest answer took under a tenth of a second. There's no limit on groups, and with several hundred the page can pause for longer.
@@ -138,7 +145,7 @@ These are only tested:
 | Reasoning | options, deduction, grades, search, puzzle, reasoning, settled, penciled, hints, promises, crowds |
 | Making puzzles | filling, generator, sketch, lessons, level |
 | What to show | geometry, selection, spotlight, explanation, report, wording, names |
-| State | game, controls, advice, progress, keys, steady |
+| State | game, controls, advice, progress, locker, keys, steady |
 | The board's views | honeycomb, tiles, bands, threads, marks, badges |
 | The other views | app, shelf, keypad, coach, groups, teaching, rules_dialog |
 

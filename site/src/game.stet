@@ -14,7 +14,7 @@ import ./trouble
 
 live requested = Level.from_address(router.query("grade"), router.query("seed"))
 
-pub var level = @requested else progress.last_level else first_level
+pub var level = @requested else progress.last_level() else first_level
 pub var puzzle = @level.puzzle()
 pub var sheet = progress.sheet_for(@level, @puzzle)
 pub var history = History<Sheet>.new()

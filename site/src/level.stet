@@ -1,4 +1,5 @@
 // Which puzzle is being played, and its address.
+import json { Json }
 import ./generator { Seed, grow }
 import ./grades { Grade }
 import ./lessons { lesson }
@@ -6,6 +7,7 @@ import ./puzzle { Puzzle }
 
 // With no seed, it's the grade's lesson.
 pub data Level { grade: Grade, seed: Seed? = none }
+pub Level is Json { is_saved = true }
 
 pub const first_level = Level { grade: :sprout }
 

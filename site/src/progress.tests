@@ -1,4 +1,4 @@
-import test_tabs { BrowserTab, css, open_blank_tab, open_tab }
+import test_tabs { BrowserTab, css, open_blank_tab, open_tab, wait }
 import ./helpers { beads, clue, coach_says, digits, outlined, pencil_marks, write }
 import ./numbers { NumberSet }
 import ./sheet { Entry, Group }
@@ -6,7 +6,8 @@ import ./sheet { Entry, Group }
 with test_tabs
 
 const sprout_lesson = "/?grade=sprout"
-const storage_key = "smallest-missing-number"
+const old_key = "smallest-missing-number"
+const lesson_key = "smallest-missing-number/sheet/sprout-0"
 
 fn solve_lesson(tab: BrowserTab) {
   for index, number in [0, 0, 0, 1, 2, 1, 1, 0, 2, 2, 2] { write(tab, index, number) }
@@ -203,15 +204,10 @@ test "two tabs that solve different puzzles at once both keep their ticks" {
   expect tab.address() == "/?grade=bud&seed=1"
 }
 
-fn stored_in(tab: BrowserTab) -> Saved {
-  text = tab.stored(:local, storage_key) else panic("nothing is saved")
-  json.try_decode<Saved>(text) else panic("it can't be read")
-}
-
 // What a reload would show of the first lesson.
 fn saved_digits(tab: BrowserTab) -> Text {
-  saved = stored_in(tab)
-  sheet = saved.sheets.get("sprout-0") else return "..........."
+  text = tab.stored(:local, lesson_key) else return "..........."
+  sheet = json.try_decode<Sheet>(text) else panic("it can't be read")
   sheet.entries.map(entry => entry.ink.map(number => "{number}") else ".").join("")
 }
 
@@ -244,7 +240,13 @@ test "a move only replaces work that the player could see, and what it shows is 
 
 test "saved work that's damaged, or doesn't fit, gives a clean board" {
   tab = open_blank_tab()
-  tab.store(:local, storage_key, each("[1,", `{"sheets":{"sprout-0":{"entries":[{"ink":1}]}}}`))
+  (key, text) = each(
+    (old_key, "[1,"),
+    (old_key, `{"sheets":{"sprout-0":{"entries":[{"ink":1}]}}}`),
+    (lesson_key, "[1,"),
+    (lesson_key, `{"entries":[{"ink":1}]}`),
+  )
+  tab.store(:local, key, text)
   tab.visit(sprout_lesson)
   write(tab, 1, 0)
   expect digits(tab) == ".0........."
@@ -268,9 +270,10 @@ test "a save that the page couldn't have written opens clean, and other puzzles 
   )
   tab = open_tab("/?grade=bud")
   write(tab, 0, 0)
-  var saved = stored_in(tab)
+  var saved = Saved {}
   saved.sheets["sprout-0"] = impossible
-  tab.store(:local, storage_key, json.encode(saved))
+  (key, text) = each((old_key, json.encode(saved)), (lesson_key, json.encode(impossible)))
+  tab.store(:local, key, text)
   tab.visit(sprout_lesson)
   expect pencil_marks(tab, 0) == "" and tab.count(css(".chip")) == 0
   write(tab, 1, 0)
@@ -278,6 +281,51 @@ test "a save that the page couldn't have written opens clean, and other puzzles 
   expect digits(tab) == ".0........."
   tab.click("Bud")
   expect digits(tab) == "0......2..."
+}
+
+test "work that was saved under the one old key opens, and what's done to it afterwards stays" {
+  sheet = `{"entries":[{"ink":0},{},{},{"pencil":{"bits":2}},{},{},{},{},{},{},{}]}`
+  tab = open_blank_tab()
+  rest = `},"solved":["leaf-0"],"last":{"grade":"bud"}}`
+  tab.store(:local, old_key, `{"sheets":{"sprout-0":` + sheet + `,"bud-0":` + sheet + rest)
+  tab.visit("/")
+  expect tab.address() == "/?grade=bud" and digits(tab) == "0......2..."
+  tab.click("Start over")
+  tab.click("Leaf")
+  expect tab.address() == "/?grade=leaf&seed=1" and tab.texts(css(".seeds .solved")) == ["Lesson"]
+  tab.click("Sprout")
+  write(tab, 1, 0)
+  tab.visit("/")
+  expect digits(tab) == "00........." and pencil_marks(tab, 3) == "1"
+  tab.click("Bud")
+  expect digits(tab) == ".......2..."
+}
+
+const unsaved_warning = "Your changes couldn't be saved on this device."
+
+test "a warning shows while work can't be saved, and all of it is saved once there's room" {
+  tab = open_tab(sprout_lesson)
+  tab.set_storage_full(true)
+  write(tab, 0, 0)
+  tab.click("Bud")
+  tab.click("Try again")
+  wait(1m)
+  expect tab.is_visible(unsaved_warning)
+  tab.set_storage_full(false)
+  if each(true, false) { tab.click("Try again") } else { write(tab, 0, 0) }
+  wait(1s)
+  expect not tab.is_visible(unsaved_warning) and saved_digits(tab) == "0.........."
+}
+
+test "work that couldn't be saved doesn't later replace another tab's on that puzzle" {
+  tab = open_tab(sprout_lesson)
+  tab.set_storage_full(true)
+  write(tab, 0, 0)
+  tab.click("Bud")
+  tab.set_storage_full(false)
+  play_behind_its_back(tab, sprout_lesson, other => write(other, 1, 0))
+  write(tab, 0, 0)
+  expect saved_digits(tab) == ".0........."
 }
 
 test "the puzzle can still be played when nothing can be saved" {

@@ -1,4 +1,5 @@
 // All that the player has put on a board: numbers, pencil marks and groups.
+import json { Json }
 import ./board { Board }
 import ./deduction { Step }
 import ./numbers { Number, NumberSet }
@@ -51,6 +52,7 @@ pub fn stitches(groups: [Group]) -> List<Int> {
 // `steps` are those that have been penciled in. They're kept because the marks alone can't
 // show a step once some of its cells are filled. Hints check each one again before they use it.
 pub data Sheet { entries: List<Entry>, groups: List<Group> = [], steps: List<Step> = [] }
+pub Sheet is Json { is_saved = true }
 
 // The number that shows in each cell, whether it was given or written.
 pub type Written = List<Number?>
