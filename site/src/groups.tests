@@ -1,5 +1,7 @@
 import test_tabs { BrowserTab, css, open_tab, role }
-import ./helpers { beads, cell, clue, coach_says, digits, draw, listed, outlined, pencil, write }
+import ./helpers {
+  beads, cell, cells_with, clue, coach_says, digits, draw, listed, outlined, pencil, write,
+}
 
 with test_tabs
 
@@ -203,6 +205,27 @@ test "a chip doesn't fade a hint's threads" {
   draw(tab, [5, 6], 1)
   tab.hover(chip(1))
   expect tab.count(css(".thread")) == 2 and faded(tab).is_empty()
+}
+
+// The cells where beads of this number are faded, or else at full strength.
+fn beads_drawn(tab: BrowserTab, number: Int, are_faded: Bool) -> List<Int> {
+  strength = if are_faded { ".faded" } else { ":not(.faded)" }
+  cells_with(tab, ".bead{strength}[data-number='{number}']")
+}
+
+test "under a lesson's guide a group shows faded, beside the hint's own threads" {
+  tab = open_tab("/?grade=bud")
+  draw(tab, [0, 1], 1)
+  for _ in 0..2 {
+    expect coach_says(tab)[0] == "Crossed pair"
+    expect beads_drawn(tab, 1, true) == [0, 1] and tab.count(css(".thread.faded")) == 1
+    expect beads_drawn(tab, 1, false) == [5, 6] and beads_drawn(tab, 2, false) == [5, 6]
+    expect tab.count(css(".thread:not(.faded)")) == 2
+    tab.reload()
+  }
+
+  tab.click("Close the hint")
+  expect beads(tab, 1) == [0, 1] and tab.count(css(".thread")) == 1 and faded(tab).is_empty()
 }
 
 test "two groups of one number that meet are told apart" {

@@ -50,7 +50,7 @@ pub fn pencil_marks(tab: BrowserTab, index: Int) -> Text {
 // The cells that have an outline of this kind.
 pub fn outlined(tab: BrowserTab, kind: Str) -> List<Int> { cells_with(tab, ".outline.{kind}") }
 
-fn cells_with(tab: BrowserTab, selector: Str) -> List<Int> {
+pub fn cells_with(tab: BrowserTab, selector: Str) -> List<Int> {
   List
     .filled_by(tab.count(css(".tile")), index => index)
     .filter(index => tab.count(css("{selector}[data-cell='{index}']")) > 0)
