@@ -1,4 +1,5 @@
 import test_tabs { BrowserTab, css, open_tab, role }
+import ./grades { Grade }
 import ./helpers {
   beads, cell, cells_with, clue, coach_says, digits, draw, listed, outlined, pencil, write,
 }
@@ -226,6 +227,43 @@ test "under a lesson's guide a group shows faded, beside the hint's own threads"
 
   tab.click("Close the hint")
   expect beads(tab, 1) == [0, 1] and tab.count(css(".thread")) == 1 and faded(tab).is_empty()
+}
+
+// It's compared with a tab that has the same groups and no guide, and one that has no groups.
+test "at each step of a lesson every group shows, and only the hint's threads at full strength" {
+  set_time_limit(120s)
+  address = "/?grade={each(Grade.all).name}"
+  (tab, unguided, bare) = (open_tab(address), open_tab(address), open_tab(address, browser: "bare"))
+  unguided.click("Close the hint")
+  for index in 0..tab.count(css(".clue")) {
+    for number in 0..3 {
+      tab.click(clue(index))
+      if tab.count(css(".coach .chip:not(.drawn)[data-number='{number}']")) > 0 {
+        tab.click("Mark the {number}")
+      }
+    }
+  }
+
+  expect unguided.count(css(".bead")) > 0
+  while tab.is_enabled("Hint") {
+    for number in 0..3 {
+      (mine, hinted) = (beads(unguided, number), beads(bare, number))
+      expect beads_drawn(tab, number, false) == hinted
+      expect beads(tab, number) == Set.of(mine + hinted).keys().sorted()
+    }
+
+    for each_tab in [tab, bare] { each_tab.click("Fill it in") }
+  }
+}
+
+test "a hint that isn't a guide hides the groups while it shows its threads" {
+  tab = open_tab("/?grade=bud")
+  tab.click("Close the hint")
+  draw(tab, [0, 1], 1)
+  tab.click("Hint")
+  expect beads_drawn(tab, 1, false) == [0, 1]
+  tab.click("Hint")
+  expect beads(tab, 1) == [5, 6] and faded(tab).is_empty()
 }
 
 test "two groups of one number that meet are told apart" {
