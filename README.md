@@ -45,6 +45,8 @@ A group whose number is written in one of its cells "is placed", and leaves the 
 
 Pointing at a chip, or focusing it, fades your other groups on the board. If one chip is pointed at and another has the focus, the pointer wins.
 
+A hint's threads take the place of your groups. But while a lesson's guide is on, your groups show too, faded, even at a step that has no threads. One that has the same beads as a hint's thread is drawn just once, as the hint's.
+
 ### Combine
 
 While you have groups, the **Combine** button beside them, or the C key, looks at *crowds*. A crowd is one to six unplaced groups, and its cells are those open to any of them. A cell is *shared* if it's open to two of them that have the same number.

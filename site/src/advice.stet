@@ -21,6 +21,7 @@ var asked_on = game.sheet
 
 pub var combination: Combination? = none
 
+pub live is_guiding = @help == :guide and @hint is not none
 pub live report = @combination.map(found => report_on(found))
 pub live explanation = @hint.map(shown => explain(game.board, game.written, shown))
 

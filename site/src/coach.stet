@@ -12,7 +12,7 @@ pub view Coach() {
   // Another note, a larger font or a scroll can hide part of a lesson's step. The board is brought
   // in last, so that it's the one that shows if there's no room for both.
   task show_guided_step {
-    run while advice.help == :guide and advice.hint is not none
+    run while advice.is_guiding
     restart on advice.hint
 
     if not Window.matches_media(advice.keypad_in_front) { return }

@@ -256,6 +256,15 @@ test "at each step of a lesson every group shows, and only the hint's threads at
   }
 }
 
+test "under a guide, pointing at a chip fades the other groups further" {
+  tab = open_tab("/?grade=bud")
+  for number in [0, 1] { draw(tab, [0, 1], number) }
+
+  expect tab.texts(css(".bead.legible")) == ["0", "0", "1", "1"]
+  tab.hover(chip(1))
+  expect tab.texts(css(".bead.legible")) == ["1", "1"] and faded(tab) == [0, 1]
+}
+
 test "a hint that isn't a guide hides the groups while it shows its threads" {
   tab = open_tab("/?grade=bud")
   tab.click("Close the hint")

@@ -69,7 +69,7 @@ view GroupRules() {
     <li>
       "A group’s cell is "
       <b>"open"</b>
-      " if it’s empty, no clue forbids the number there, and its pencil marks, if any, include that number. Beads, threads and chips use only open cells. If your marks close them all, the group is penciled out until you restore one. Point at a chip, or focus it, to fade your other groups."
+      " if it’s empty, no clue forbids the number there, and its pencil marks, if any, include that number. Beads, threads and chips use only open cells. If your marks close them all, the group is penciled out until you restore one. Point at a chip, or focus it, to fade your other groups. A hint’s threads hide your groups, but under a lesson’s guide they still show, faded."
     </li>
     <li>
       <b>"Combine"</b>

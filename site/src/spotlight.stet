@@ -12,7 +12,7 @@ pub data Spotlight {
   cells: List<Int> = [],
   // The numbers that are drawn crossed out, where they can't go.
   crosses: List<Strike> = [],
-  // The promises that are drawn, in place of the player's groups.
+  // The promises that are drawn as threads.
   groups: List<Group> = [],
   // Whether the clues have letters, for the words to call them by.
   is_lettered: Bool = false,

@@ -1,5 +1,6 @@
 .thread, .bead { animation: appear 0.25s; transition: opacity 0.15s; }
 .faded { opacity: 0.2; }
+.faded.legible { opacity: 0.4; }
 .broken[data-number] { --hue: var(--alarm); }
 
 path { fill: none; stroke: var(--hue); stroke-linecap: round; }

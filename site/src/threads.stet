@@ -9,27 +9,40 @@ import ./numbers { Number }
 import ./sheet { Group, stitches }
 import ./trouble { Fate, fate_of }
 
-live are_players_own = advice.light.groups.is_empty()
+// The player's groups are faded under a guide, and fainter still beside one that's singled out.
+type Strength = full | legible | faint
 
-// A hint's promises take the place of the player's groups, and one that's kept has no more to say.
-live groups = if not @are_players_own {
-  advice.light.groups
-} else if advice.combination is some(:clash(crowd) | :fit(crowd, _)) {
+// A group as it's drawn, with the cells that have its beads.
+data Strand { group: Group, cells: List<Int>, strength: Strength = :full }
+
+live hinted = advice.light.groups.map(group => Strand { group, cells: empty_cells(group) })
+
+// A group that's kept has no more to say.
+live players_groups = if advice.combination is some(:clash(crowd) | :fit(crowd, _)) {
   crowd.groups()
 } else {
   game.sheet.groups.filter(group => fate(group) is not :kept)
 }
 
-pub view Threads() {
-  live thread_stitches = stitches(@groups)
+// A hint's promises take the place of the player's groups, but a guide's only come before them.
+live strands = if @hinted.is_empty() or advice.is_guiding {
+  @hinted + @players_groups.map(group => players_strand(group)).filter(it => not is_hinted(it))
+} else {
+  @hinted
+}
 
-  for index, group in @groups key index {
-    path = thread_path(beaded_cells(group).map(cell => bead_point(game.board, cell, group.number)))
+pub view Threads() {
+  live thread_stitches = stitches(@strands.map(strand => copy strand.group))
+
+  for index, strand in @strands key index {
+    group = strand.group
+    path = thread_path(strand.cells.map(cell => bead_point(game.board, cell, group.number)))
     <g
       class="thread"
       class.dashed={@thread_stitches[index] > 0}
       class.broken={fate(group) is :homeless}
-      class.faded={is_faded(group)}
+      class.faded={strand.strength != :full}
+      class.legible={strand.strength == :legible}
       data-number={group.number}
     >
       <path class="glow" d={path}/>
@@ -49,12 +62,14 @@ fn dashes(stitch: Int) -> Text? {
 
 // These are a layer of their own, so that no thread runs over one.
 pub view Beads() {
-  for index, group in @groups key index {
-    for cell in beaded_cells(group) {
+  for index, strand in @strands key index {
+    group = strand.group
+    for cell in strand.cells {
       <g
         class="bead"
         class.broken={fate(group) is :homeless}
-        class.faded={is_faded(group)}
+        class.faded={strand.strength != :full}
+        class.legible={strand.strength == :legible}
         data-number={group.number}
         data-cell={cell}
         transform={translation(bead_point(game.board, cell, group.number))}
@@ -68,15 +83,24 @@ pub view Beads() {
 
 fn fate(group: Group) -> Fate { fate_of(game.board, game.written, group.cells, group.number) }
 
-fn is_faded(group: Group) -> Bool {
-  @are_players_own and controls.singled_out is some(other) and other != group
+// It keeps to its open cells, if it has any.
+fn players_strand(group: Group) -> Strand {
+  open = game.sheet.open_cells(game.board, group)
+  Strand {
+    group,
+    cells: if open.is_empty() { empty_cells(group) } else { open },
+    strength: if controls.singled_out is some(other) and other != group {
+      :faint
+    } else if advice.is_guiding { :legible } else { :full },
+  }
 }
 
-// The player's groups keep to their open cells. In one that has none, and in a hint's, a cell that
-// has been filled drops out, unless that would leave nothing to see.
-fn beaded_cells(group: Group) -> List<Int> {
-  open = game.sheet.open_cells(game.board, group)
-  if @are_players_own and not open.is_empty() { return open }
+fn is_hinted(strand: Strand) -> Bool {
+  @hinted.any(it => it.group.number == strand.group.number and it.cells == strand.cells)
+}
+
+// A cell that has been filled drops out, unless that would leave nothing to see.
+fn empty_cells(group: Group) -> List<Int> {
   empty = group.cells.filter(cell => game.written[cell] is none)
   if empty.is_empty() { group.cells } else { empty }
 }
