@@ -9,7 +9,6 @@ var unsaved = Map<Text, Unsaved>()
 
 task warn {
   run while not @unsaved.is_empty()
-  restart on @unsaved
 
   warning = "Your changes couldn't be saved on this device."
   while await toasts.show_with_button(warning, "Try again", kind: :error, duration: 0s) {

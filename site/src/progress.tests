@@ -317,6 +317,17 @@ test "a warning shows while work can't be saved, and all of it is saved once the
   expect not tab.is_visible(unsaved_warning) and saved_digits(tab) == "0.........."
 }
 
+test "a warning that's dismissed doesn't come back with each move" {
+  tab = open_tab(sprout_lesson)
+  tab.set_storage_full(true)
+  write(tab, 0, 0)
+  expect tab.is_visible(unsaved_warning)
+  tab.click("Dismiss")
+  write(tab, 1, 0)
+  wait(1s)
+  expect not tab.is_visible(unsaved_warning)
+}
+
 test "work that couldn't be saved doesn't later replace another tab's on that puzzle" {
   tab = open_tab(sprout_lesson)
   tab.set_storage_full(true)
