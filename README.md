@@ -25,7 +25,7 @@ If the browser refuses a save, a warning shows and play goes on. Each later move
 
 A puzzle opens clean if its save doesn't fit the board, and other puzzles keep their work. That covers a number or a pencil mark that the board doesn't use, a group whose cells are out of order or repeated, a group that's there twice, and text that can't be read at all, as when it's been edited to have a 7 written in a cell.
 
-Earlier versions kept all the puzzles in one save. That's still read, for each puzzle that you haven't played since, and is never changed. One unreadable entry in it opens all of those puzzles clean.
+Earlier versions kept all the puzzles in one save. That's still read, for each puzzle that you haven't played since, and is never changed. So going back to an earlier version would show your work as it was then.
 
 | Grade | Cells | Numbers | What it adds |
 |-|-|-|-|
@@ -68,7 +68,7 @@ A hint starts from the steps that you've *penciled in*, whether by a hint, by Co
 
 A number that such a step took out of a cell stays out. No thread of it runs through the cell, no conclusion offers it there, and a hint that uses a promise of it crosses it out as "ruled out by an earlier step". Hint gives the easiest technique that's left, so a promise that's down to one cell is an Only home.
 
-That lasts while the cell's own marks leave the number out, however many others you cross off, and whatever becomes of the step's other cells. The steps are saved with your work, so it outlasts a reload, and other tabs share it. Erase or undo the marks, and hints stop building on them.
+That lasts while the cell's own marks leave the number out, however many others you cross off, and whatever becomes of the step's other cells. The steps are saved with your work, so it outlasts a reload, and other tabs share it. Erase or undo the marks, and hints stop building on them, until new marks leave the number out again.
 
 A hint that's open keeps up with you. If it threads or offers a number that a step has since taken out, it closes, or a guide moves on. That goes for a step that Undo, Redo or another tab brings, too. Any other stays, even if an easier one has appeared.
 
@@ -89,13 +89,18 @@ The brief left these open:
 - A line runs right across the board, past any ring's clue in its way.
 - A number's *home* is an empty cell where no clue forbids it. For a clue, pencil marks never take a home away. When there's no home left, every cell of the clue is blocking, so all are outlined. The number is crossed out in the empty ones, and the clues that forbid it there are circled.
 - A hint first points out a wrong number, pencil marks that leave out the answer, or a false group. Only that looks at the solution. A deduction rests on the clues, the written numbers and the steps that you've penciled in.
-- Filling in a hint narrows the pencil marks that you had when it was given. Marks that you change while it's showing count as a start on it, so it finishes them.
+- Filling in a hint narrows the pencil marks that you had when it was given. Marks that you change in its cells while it's showing count as a start on it, so it finishes them.
 
 The owner decided these:
 
 - **A clue turns red only for a forbidden number, or a promised number with no home.** Pencil marks, and promises that merely crowd each other, don't turn it red. So a 3 that still needs a 0 and a 1, with one empty cell, isn't highlighted until that cell is filled. Nor is a number whose homes you've all penciled away.
 - **Start over doesn't ask first, since Undo takes it back.** That only lasts until you reload, open another puzzle, or play this one in another tab.
 - **A browser crash may lose the last minute of play.** Each move is saved at once, but the browser can take that long to put it on disk.
+- **A right mark that no step accounts for is no reason.** So if you reason ahead of the hints, one may thread a number through a cell whose marks leave it out.
+- **A step whose marks were erased may count again** once new marks leave its number out, even if they were a guess. The step is still true, and is checked again before it's used.
+- **One unreadable entry in a save may open every puzzle clean.** That's so of the one save that earlier versions kept, for the puzzles that you haven't played since.
+- **A double tap on "Show me" may fill the hint in,** since Undo takes that back.
+- **Forced high-contrast colors aren't supported.** In dark ones, the chosen tool's name can't be read.
 
 ## The rules it keeps
 
@@ -129,7 +134,7 @@ These are only tested:
 - Which technique a step is counted as. teaching.tests solves puzzles by the page's descriptions of the techniques, with code of its own.
 - That the generator ends, that a seed always gives the same puzzle (pins.tests has the lessons and 200 seeds of each grade), and that the puzzle needs its grade's new technique. The page pauses while it generates. In Chromium, a Honey seed usually took about a third of a second, and the slowest of the first 400 took a second and a half. Of 20,000 seeds of each grade, those that needed the most attempts took about as long.
 - That if you only follow hints, none threads or offers a number that an earlier one penciled out, none leaves a lone mark, and each is the easiest step that the marks leave. hints.tests follows the lessons and seeds 1 to 30 of each grade. It also plays games that erase marks and cross them off. penciled.tests has steps that are made by hand and by Combine, lucky marks, and old saves.
-- That Hint answers within a second in Honey. test/speed.py times it in Chromium all through a game, and as every cell is penciled down. On five seeds, its slowest answer took under a tenth of a second.
+- That Hint answers within a second in Honey. test/speed.py times it in Chromium all through a game, and as every cell is penciled down. On five seeds, its slowest answer took about a tenth of a second.
 - That taking out a slip removes it, and that the page checks for a stale hint after each change, and for a slip at each press of Hint.
 - That tabs on different puzzles keep each other's work, even if they save at once. test/windows.py makes a move in Chromium while a second window is opening Honey 34.
 - That a save which doesn't fit is refused, and that whatever the page saves opens again.
