@@ -5,7 +5,7 @@ import ./deduction { Step, Strike, steps_are_sound }
 import ./grades { Grade }
 import ./numbers { Number, NumberSet }
 import ./options { Options, admits, is_within, opening_options }
-import ./puzzle { is_down_to, never_run_out }
+import ./puzzle { never_run_out }
 import ./search { find_step }
 import ./settled { fill_home, leave_a_choice, only_home, settled_boards_are_full }
 import ./sheet { Entry, Sheet, Written, is_ruled_out }
@@ -129,6 +129,7 @@ pub fn next_deduction(board: Board, grade: Grade, spares: [Step], sheet: Sheet) 
       written[cell] is not none or numbers.single() is none or numbers == start[cell]
     }
 
+    // The search would pass over an only home in a cell that's settled.
     if only_home(board, written, options) is some(promise)
         and options[promise.homes[0]].single() is not none {
       return fill_home(board, promise, options)
@@ -141,7 +142,6 @@ pub fn next_deduction(board: Board, grade: Grade, spares: [Step], sheet: Sheet) 
         }
       } by {
         if completes(board, written, filling) and never_run_out(board, spares, filling) {
-          prove is_down_to(options, filling) and admits(options, filling)
           prove every cell, numbers in options { numbers.is_only(filling[cell]) }
           settled_boards_are_full(board, spares, written, options, filling)
         }
@@ -216,11 +216,6 @@ pub fn penciled_options(board: Board, sheet: Sheet) -> Options {
   prove is_within(reached, options)
   prove every step in sheet.steps {
     not step.is_justified(board, options) or step.is_justified(board, reached)
-  }
-
-  prove every step in sheet.steps {
-    not step.is_justified(board, options)
-      or every strike in step.strikes { not reached[strike.cell].has(strike.number) }
   }
 
   options

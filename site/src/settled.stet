@@ -99,8 +99,6 @@ pub proof fn settled_boards_are_full(
         answers_are_needed(board, spares, filling, cell, other)
       }
     }
-
-    prove opening_options(board)[cell].is_only(filling[cell])
   }
 }
 
@@ -127,6 +125,7 @@ proof fn finished_boards_are_unique(
     }
   }
 
+  // No step can strike either solution, so there can't have been a choice between them.
   prove is_down_to(both, filling)
 }
 

@@ -91,7 +91,11 @@ fn players_strand(group: Group) -> Strand {
     cells: if open.is_empty() { empty_cells(group) } else { open },
     strength: if controls.singled_out is some(other) and other != group {
       :faint
-    } else if advice.is_guiding { :legible } else { :full },
+    } else if advice.is_guiding {
+      :legible
+    } else {
+      :full
+    },
   }
 }
 
