@@ -39,6 +39,20 @@ test "any seed can be typed in, but not one that's out of range" {
   expect tab.address() == "/?grade=sprout&seed=4821"
 }
 
+test "Random seed opens a puzzle of the same grade, and not always the same one" {
+  set_time_limit(120s)
+  tab = open_tab("/?grade=honey")
+  var seeds = Set<Int>()
+  for _ in 0..3 {
+    tab.click("Random seed")
+    seed = tab.address().strip_prefix("/?grade=honey&seed=")?.to_int() else panic("it has no seed")
+    expect 1 <= seed <= 999_999 and tab.count(css(".tile")) == 32
+    seeds.add(seed)
+  }
+
+  expect seeds.size > 1
+}
+
 test "each grade lists its own techniques and those before it" {
   tab = open_tab("/?grade=sprout&seed=1")
   expect tab.texts(css("summary span")) == ["Last number", "Only home"]

@@ -2,7 +2,10 @@ import test_tabs { css, open_tab }
 import ./deduction { Step }
 import ./generator { grow }
 import ./grades { Grade }
-import ./helpers { beads, cell, coach_says, digits, outlined, painted, pencil_marks, write }
+import ./helpers {
+  ask_twice, beads, cell, coach_says, crosses, digits, outlined, painted, pencil, pencil_marks,
+  write,
+}
 import ./hints { hint_for }
 import ./puzzle { Puzzle }
 import ./sheet { Sheet }
@@ -27,6 +30,41 @@ test "the first lesson explains a last number, and moves on to an only home" {
   expect painted(tab, "hinted") == [0] and outlined(tab, "target") == [8]
   expect tab.texts(css(".cross[data-cell='5']")) == ["2"] and tab.count(css(".cross")) == 1
   expect tab.count(css("#clue-3.cited")) == 1
+}
+
+test "a last number crosses out the cell's other numbers, even once a lone mark is left there" {
+  tab = open_tab("/?grade=sprout")
+  said = coach_says(tab)
+  expect said[0] == "Last number" and crosses(tab) == [(0, "123")]
+  expect tab.count(css(".thread")) == 0
+  for label in ["Close the hint", "Pencil all"] { tab.click(label) }
+
+  expect pencil_marks(tab, 0) == "0"
+  ask_twice(tab)
+  expect coach_says(tab) == said and crosses(tab) == [(0, "123")]
+  expect tab.count(css(".thread")) == 0
+}
+
+test "a nudge letters its clues, and gives nothing else away" {
+  tab = open_tab("/?grade=bud")
+  tab.click("Close the hint")
+  tab.click("Hint")
+  expect coach_says(tab)
+    == ["Crossed pair", "Look at clue A and clue B. Where can each promised number still go?"]
+  expect tab.texts(css(".letter")) == ["A", "B"]
+  expect outlined(tab, "target").is_empty() and tab.count(css(".cross, .thread")) == 0
+}
+
+test "a hint gives both reasons when a clue makes one cross and an earlier step another" {
+  tab = open_tab("/?grade=leaf")
+  tab.click("Fill it in")
+  expect coach_says(tab) == [
+    "Only home",
+    "The lit clue needs a 2. What’s crossed out is forbidden by a circled clue, or was ruled out by an earlier step. The 2 has just one home left.",
+    "So the outlined cell must be 2.",
+  ]
+  expect outlined(tab, "target") == [4] and crosses(tab) == [(2, "2"), (3, "2")]
+  expect tab.count(css(".cited")) == 1
 }
 
 test "a crossed pair names both clues, and stays up while it's being penciled" {
@@ -130,6 +168,29 @@ test "a hint outlines the cell whose pencil marks leave out its number" {
   expect coach_says(tab)
     == ["A slip", "The outlined cell’s pencil marks leave out the number that belongs there."]
   expect outlined(tab, "target") == [index]
+}
+
+test "wrong numbers are pointed out in reading order, and then wrong marks" {
+  tab = open_tab("/?grade=sprout")
+  tab.click("Close the hint")
+  write(tab, 6, 0)
+  write(tab, 3, 3)
+  for number in [1, 3] { pencil(tab, 2, number) }
+
+  for (index, nudge) in [
+    (3, "One of your numbers isn’t in the solution."),
+    (6, "One of your numbers isn’t in the solution."),
+    (2, "Some pencil marks leave out the number that belongs there."),
+  ] {
+    expect pencil_marks(tab, 2) == "13"
+    tab.click("Hint")
+    expect tab.texts(css(".hint p")) == [nudge] and outlined(tab, "target").is_empty()
+    tab.click("Hint")
+    expect outlined(tab, "target") == [index]
+    tab.click("Take it out")
+  }
+
+  expect digits(tab) == "..........." and pencil_marks(tab, 2) == ""
 }
 
 test "a hint goes when the number that it relied on is undone" {

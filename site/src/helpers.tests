@@ -56,6 +56,12 @@ pub fn cells_with(tab: BrowserTab, selector: Str) -> List<Int> {
     .filter(index => tab.count(css("{selector}[data-cell='{index}']")) > 0)
 }
 
+// Each cell that has crosses, with the numbers that are crossed out there.
+pub fn crosses(tab: BrowserTab) -> List<(Int, Text)> {
+  cells_with(tab, ".cross")
+    .map(index => (index, tab.texts(css(".cross[data-cell='{index}']")).join("")))
+}
+
 pub fn clue(index: Int) -> Text { css("#clue-{index}") }
 
 // The clues whose areas are painted with a band of this kind.

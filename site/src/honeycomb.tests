@@ -56,6 +56,22 @@ test "at the end of the page, a tap that moves a pixel selects its cell alone" {
   expect digits(tab)[27] == '1' and listed(tab).is_empty()
 }
 
+fn page_length(tab: BrowserTab) -> F64 { tab.bounding_box(css("html")).height }
+
+test "the page keeps its length while a finger is down, and gives it up once that lifts" {
+  tab = open_on_phone("/?grade=honey&seed=1", has_touch: true)
+  short = page_length(tab)
+  tab.tap(clue(0))
+  long = page_length(tab)
+  expect long > short
+  put_finger(tab, middle_of(tab, cell(27)))
+  wait(1s)
+  expect outlined(tab, "selected") == [27] and page_length(tab) == long
+  tab.finger_up()
+  wait(1s)
+  expect page_length(tab) == short
+}
+
 test "at the end of the page, a tap with the Pencil marks its cell alone" {
   tab = open_below_a_clue()
   tab.tap("Pencil")

@@ -2,7 +2,7 @@ import test_tabs { BrowserTab, css, open_blank_tab, open_tab }
 import ./deduction { Strike }
 import ./generator { grow }
 import ./helpers {
-  ask_twice, beads, coach_says, draw, erase, expect_only_home_in_cell_8,
+  ask_twice, beads, coach_says, crosses, draw, erase, expect_only_home_in_cell_8,
   expect_tight_fit_in_cells_5_and_8, outlined, pencil, pencil_marks, write, write_five_numbers,
 }
 import ./hints { Hint, hint_for }
@@ -54,6 +54,23 @@ test "a hint builds on a step in work that was saved before steps were" {
   tab.store(:local, "smallest-missing-number", `{"sheets":{"bud-0":{"entries":[` + entries + "]}}}")
   tab.visit(bud_lesson)
   expect_only_home_in_cell_8(tab)
+}
+
+test "a saved step counts where the marks no longer show it in full" {
+  work = `{"entries":[{"ink":0},{"ink":1},{"ink":1},{"ink":0},{"ink":0},{"pencil":{"bits":6}},`
+    + `{"ink":1},{},{},{},{}],"groups":[]`
+  steps = `,"steps":[{"promises":[{"clue":3,"number":2,"homes":[5,6]},`
+    + `{"clue":5,"number":1,"homes":[5,6]}],"room":[5,6],`
+    + `"strikes":[{"cell":5,"number":0},{"cell":6,"number":0}]}]`
+  tab = open_blank_tab()
+  tab.store(:local, "smallest-missing-number/sheet/bud-0", work + steps + `}`)
+  tab.visit(bud_lesson)
+  expect_only_home_in_cell_8(tab)
+  expect crosses(tab) == [(5, "0")]
+  tab.store(:local, "smallest-missing-number/sheet/bud-0", work + `}`)
+  tab.reload()
+  expect coach_says(tab)[0] == "Only home" and outlined(tab, "target") == [5]
+  expect coach_says(tab)[2] == "So the outlined cell must be 2."
 }
 
 test "a step still counts once its other cell is filled, after a reload and in another tab" {
