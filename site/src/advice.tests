@@ -1,20 +1,16 @@
-import test_tabs { BrowserTab, open_tab }
+import test_tabs { open_tab }
 import ./helpers {
   ask_twice, coach_says, digits, draw, erase, expect_only_home_in_cell_8,
-  expect_tight_fit_in_cells_5_and_8, outlined, pencil, pencil_marks, write_five_numbers,
+  expect_tight_fit_in_cells_5_and_8, open_unguided, outlined, pencil, pencil_marks, pencil_the_pair,
+  write_five_numbers,
 }
 
 with test_tabs
 
 const bud_lesson = "/?grade=bud"
 
-fn pencil_the_pair(tab: BrowserTab) {
-  for (index, number) in [(5, 1), (5, 2), (6, 1), (6, 2)] { pencil(tab, index, number) }
-}
-
 test "an open hint closes when a step that outdates it is penciled, or comes back by Undo" {
-  tab = open_tab(bud_lesson)
-  tab.click("Close the hint")
+  tab = open_unguided(:bud)
   write_five_numbers(tab)
   tab.click("Hint")
   pencil_the_pair(tab)

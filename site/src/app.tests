@@ -2,7 +2,7 @@ import random
 import test_tabs { BrowserTab, css, open_tab, role, wait }
 import ./crowds { combine }
 import ./grades { Grade }
-import ./helpers { clue, draw, open_on_phone, write }
+import ./helpers { ask_twice, clue, draw, open_on_phone, write }
 import ./board { Board }
 import ./level { Level }
 import ./report { report_on }
@@ -108,8 +108,7 @@ test "the largest board and the keypad fit on a phone together" {
 test "on a phone, a hint is brought out from behind the keypad" {
   tab = open_tab("/?grade=honey&seed=1")
   tab.resize(390, 700)
-  tab.click("Hint")
-  tab.click("Hint")
+  ask_twice(tab)
   wait(1s)
   note = tab.bounding_box(css(".hint"))
   expect note.y + note.height <= tab.bounding_box(css(".keypad")).y

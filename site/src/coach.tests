@@ -1,25 +1,20 @@
 import test_tabs { BrowserTab, css, open_tab }
-import ./helpers { cell, clue, coach_says, outlined, painted, write }
+import ./helpers { cell, clue, coach_says, open_unguided, outlined, painted, write }
 
 with test_tabs
 
-// The first lesson. Its clues are 0: the 3 at the top, 1: the first row's 1, 2: the second row's 2,
-// 3: the ring's 2, 4: the 1 on the right, 5: the third row's 3, and 6 and 7: the two 3s at the
-// bottom.
-fn open_unguided() -> BrowserTab {
-  tab = open_tab("/?grade=sprout")
-  tab.click("Close the hint")
-  tab
-}
+// Most of these use the first lesson. Its clues are 0: the 3 at the top, 1: the first row's 1, 2:
+// the second row's 2, 3: the ring's 2, 4: the 1 on the right, 5: the third row's 3, and 6 and 7:
+// the two 3s at the bottom.
 
 test "a selected cell shows the clues that watch it" {
-  tab = open_unguided()
+  tab = open_unguided(:sprout)
   tab.click(cell(6))
   expect painted(tab, "watching") == [3, 5, 7]
 }
 
 test "a clue is read out, and claims nothing about larger numbers" {
-  tab = open_unguided()
+  tab = open_unguided(:sprout)
   tab.click(clue(3))
   expect painted(tab, "chosen") == [3]
   expect coach_says(tab)
@@ -29,13 +24,13 @@ test "a clue is read out, and claims nothing about larger numbers" {
 }
 
 test "a line's band runs from its clue to its last cell" {
-  tab = open_unguided()
+  tab = open_unguided(:sprout)
   tab.click(clue(5))
   expect tab.attribute(css(".band"), "d") == some("M-50.0 259.8 L350.0 259.8")
 }
 
 test "a clue's dots fill as its promises are kept" {
-  tab = open_unguided()
+  tab = open_unguided(:sprout)
   write(tab, 4, 1)
   write(tab, 6, 1)
   expect tab.count(css("#clue-5 .pip")) == 3 and tab.count(css("#clue-5 .pip.kept")) == 1
@@ -43,7 +38,7 @@ test "a clue's dots fill as its promises are kept" {
 }
 
 test "when a promised number has no home, the clue and the blocking cells are highlighted" {
-  tab = open_unguided()
+  tab = open_unguided(:sprout)
 
   // The top 3 needs a 2, and the ring forbids one in cells 1 and 5. That leaves cell 8.
   write(tab, 8, 0)
@@ -61,7 +56,7 @@ test "when a promised number has no home, the clue and the blocking cells are hi
 }
 
 test "a forbidden number is highlighted with its clue, and a larger one isn't" {
-  tab = open_unguided()
+  tab = open_unguided(:sprout)
   write(tab, 3, 3)
   expect painted(tab, "alarm").is_empty()
   write(tab, 0, 1)
@@ -70,14 +65,14 @@ test "a forbidden number is highlighted with its clue, and a larger one isn't" {
 }
 
 test "when one number breaks several clues, each of them is highlighted" {
-  tab = open_unguided()
+  tab = open_unguided(:sprout)
   write(tab, 2, 2)
   expect painted(tab, "alarm") == [2, 3] and outlined(tab, "blocking") == [2]
   expect coach_says(tab)[2] == "2 clues are broken in all."
 }
 
 test "a ring's band circles its clue" {
-  tab = open_unguided()
+  tab = open_unguided(:sprout)
   tab.click(clue(3))
   expect tab.attribute(clue(3), "transform") == some("translate(200.0 173.2)")
   expect tab.attribute(css(".band"), "d")
@@ -85,7 +80,7 @@ test "a ring's band circles its clue" {
 }
 
 test "each drop points along its line" {
-  tab = open_unguided()
+  tab = open_unguided(:sprout)
   turns = [1, 0, 7].map(index => tab.attribute(css("#clue-{index} .body"), "transform") else "")
   expect turns == ["rotate(0)", "rotate(120)", "rotate(240)"]
 }

@@ -3,8 +3,8 @@ import ./deduction { Step }
 import ./generator { grow }
 import ./grades { Grade }
 import ./helpers {
-  ask_twice, beads, cell, coach_says, crosses, digits, outlined, painted, pencil, pencil_marks,
-  write,
+  ask_twice, beads, cell, coach_says, crosses, digits, open_unguided, outlined, painted, pencil,
+  pencil_marks, write,
 }
 import ./hints { hint_for }
 import ./puzzle { Puzzle }
@@ -46,8 +46,7 @@ test "a last number crosses out the cell's other numbers, even once a lone mark 
 }
 
 test "a nudge letters its clues, and gives nothing else away" {
-  tab = open_tab("/?grade=bud")
-  tab.click("Close the hint")
+  tab = open_unguided(:bud)
   tab.click("Hint")
   expect coach_says(tab)
     == ["Crossed pair", "Look at clue A and clue B. Where can each promised number still go?"]
@@ -128,8 +127,7 @@ test "a hint nudges, then answers, and only changes the board when it's told to"
 }
 
 test "a hint points out a wrong number that hasn't broken a clue yet" {
-  tab = open_tab("/?grade=sprout")
-  tab.click("Close the hint")
+  tab = open_unguided(:sprout)
   write(tab, 3, 3)
   expect coach_says(tab).is_empty()
   tab.click("Hint")
@@ -142,9 +140,8 @@ test "a hint points out a wrong number that hasn't broken a clue yet" {
 
 test "a hint outlines a false group, and names its number" {
   (number, cells) = each((1, [8, 9].list()), (3, [0, 4, 10].list()))
-  tab = open_tab("/?grade=sprout")
-  for label in ["Close the hint", "Group"] { tab.click(label) }
-
+  tab = open_unguided(:sprout)
+  tab.click("Group")
   for index in cells { tab.click(cell(index)) }
 
   for key in ["{number}", "w"] { tab.press(key) }
@@ -159,20 +156,17 @@ test "a hint outlines a false group, and names its number" {
 
 test "a hint outlines the cell whose pencil marks leave out its number" {
   index = each(7, 3)
-  tab = open_tab("/?grade=sprout")
-  for label in ["Close the hint", "Pencil"] { tab.click(label) }
-
+  tab = open_unguided(:sprout)
+  tab.click("Pencil")
   write(tab, index, 2)
-  for _ in 0..2 { tab.click("Hint") }
-
+  ask_twice(tab)
   expect coach_says(tab)
     == ["A slip", "The outlined cell’s pencil marks leave out the number that belongs there."]
   expect outlined(tab, "target") == [index]
 }
 
 test "wrong numbers are pointed out in reading order, and then wrong marks" {
-  tab = open_tab("/?grade=sprout")
-  tab.click("Close the hint")
+  tab = open_unguided(:sprout)
   write(tab, 6, 0)
   write(tab, 3, 3)
   for number in [1, 3] { pencil(tab, 2, number) }
@@ -220,8 +214,7 @@ test "filling in a pair completes marks that were half made" {
 }
 
 test "filling in a pair doesn't bring back a number that the player had ruled out" {
-  tab = open_tab("/?grade=leaf")
-  tab.click("Close the hint")
+  tab = open_unguided(:leaf)
   tab.click("Pencil all")
   tab.press("p")
   write(tab, 3, 1)
@@ -232,8 +225,7 @@ test "filling in a pair doesn't bring back a number that the player had ruled ou
 }
 
 test "a hint goes once it's penciled by hand, without asking for ruled-out numbers back" {
-  tab = open_tab("/?grade=leaf")
-  tab.click("Close the hint")
+  tab = open_unguided(:leaf)
   tab.press("p")
   write(tab, 3, 0)
   tab.click("Hint")

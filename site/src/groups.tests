@@ -1,7 +1,8 @@
 import test_tabs { BrowserTab, css, open_tab, role }
 import ./grades { Grade }
 import ./helpers {
-  beads, cell, cells_with, clue, coach_says, digits, draw, listed, outlined, pencil, write,
+  ask_twice, beads, cell, cells_with, clue, coach_says, digits, draw, listed, open_unguided,
+  outlined, pencil, write,
 }
 
 with test_tabs
@@ -48,8 +49,7 @@ test "a group can be drawn with the keyboard alone" {
 }
 
 fn open_and_press(keys: Str) -> BrowserTab {
-  tab = open_tab(sprout_lesson)
-  tab.click("Close the hint")
+  tab = open_unguided(:sprout)
   for key in keys.split(' ') { tab.press(key) }
 
   tab
@@ -118,7 +118,7 @@ test "a group with no home left turns red, and can be removed" {
 }
 
 test "a group's beads, thread and chip leave out a cell where a clue forbids its number" {
-  tab = open_and_press("w")
+  tab = open_unguided(:sprout)
   draw(tab, [4, 5, 7], 2)
   expect beads(tab, 2) == [4, 7] and listed(tab) == ["2 in 2 cells"]
   thread = tab.attribute(css(".thread .line"), "d")
@@ -128,7 +128,7 @@ test "a group's beads, thread and chip leave out a cell where a clue forbids its
 }
 
 test "pencil marks close a group's cells, and restoring a mark opens one again" {
-  tab = open_and_press("w")
+  tab = open_unguided(:sprout)
   draw(tab, [4, 5, 6], 0)
   pencil(tab, 5, 1)
   expect beads(tab, 0) == [4, 6] and listed(tab) == ["0 in 2 cells"]
@@ -141,7 +141,7 @@ test "pencil marks close a group's cells, and restoring a mark opens one again" 
 }
 
 test "a group that's penciled out is drawn in its empty cells, and isn't red" {
-  tab = open_and_press("w")
+  tab = open_unguided(:sprout)
   draw(tab, [4, 5, 7], 2)
   write(tab, 7, 0)
   pencil(tab, 4, 1)
@@ -150,17 +150,16 @@ test "a group that's penciled out is drawn in its empty cells, and isn't red" {
 }
 
 test "a hint's threads take no notice of open cells" {
-  tab = open_and_press("w")
+  tab = open_unguided(:sprout)
   draw(tab, [5, 6, 7], 2)
   expect beads(tab, 2) == [7]
-  for _ in 0..2 { tab.click("Hint") }
-
+  ask_twice(tab)
   expect coach_says(tab) == ["A slip", "None of the outlined cells holds a 2."]
   expect beads(tab, 2) == [5, 6, 7]
 }
 
 fn open_with_three_groups() -> BrowserTab {
-  tab = open_and_press("w")
+  tab = open_unguided(:sprout)
   for (cells, number) in [([5, 6], 0), ([4, 5], 1), ([4, 7], 2)] { draw(tab, cells, number) }
 
   tab
@@ -232,9 +231,10 @@ test "under a lesson's guide a group shows faded, beside the hint's own threads"
 // It's compared with a tab that has the same groups and no guide, and one that has no groups.
 test "at each step of a lesson every group shows, and only the hint's threads at full strength" {
   set_time_limit(120s)
-  address = "/?grade={each(Grade.all).name}"
-  (tab, unguided, bare) = (open_tab(address), open_tab(address), open_tab(address, browser: "bare"))
-  unguided.click("Close the hint")
+  grade = each(Grade.all)
+  address = "/?grade={grade.name}"
+  (tab, unguided) = (open_tab(address), open_unguided(grade))
+  bare = open_tab(address, browser: "bare")
   for index in 0..tab.count(css(".clue")) {
     for number in 0..3 {
       tab.click(clue(index))
@@ -266,8 +266,7 @@ test "under a guide, pointing at a chip fades the other groups further" {
 }
 
 test "a hint that isn't a guide hides the groups while it shows its threads" {
-  tab = open_tab("/?grade=bud")
-  tab.click("Close the hint")
+  tab = open_unguided(:bud)
   draw(tab, [0, 1], 1)
   tab.click("Hint")
   expect beads_drawn(tab, 1, false) == [0, 1]

@@ -1,6 +1,14 @@
 // What the page tests share. Cells and clues are numbered in reading order, from 0.
-import test_tabs { BrowserTab, css, open_blank_tab }
+import test_tabs { BrowserTab, css, open_blank_tab, open_tab }
 import ./geometry { Point }
+import ./grades { Grade }
+
+// A grade's lesson, with its guide closed.
+pub fn open_unguided(grade: Grade) -> BrowserTab {
+  tab = open_tab("/?grade={grade.name}")
+  tab.click("Close the hint")
+  tab
+}
 
 pub fn open_on_phone(address: Str, has_touch: Bool = false) -> BrowserTab {
   tab = open_blank_tab()
@@ -101,6 +109,10 @@ pub fn erase(tab: BrowserTab, index: Int) {
 }
 
 // The rest are about the Bud lesson, whose first step pencils 1 and 2 in cells 5 and 6.
+pub fn pencil_the_pair(tab: BrowserTab) {
+  for (index, number) in [(5, 1), (5, 2), (6, 1), (6, 2)] { pencil(tab, index, number) }
+}
+
 pub fn write_five_numbers(tab: BrowserTab) {
   for (index, number) in [(0, 0), (3, 0), (4, 0), (1, 1), (2, 1)] { write(tab, index, number) }
 }

@@ -1,6 +1,6 @@
 import test_tabs { css, open_tab, role }
 import ./keys
-import ./helpers { cell, coach_says, digits, outlined, pencil_marks, write }
+import ./helpers { cell, coach_says, digits, open_unguided, outlined, pencil_marks, write }
 
 with test_tabs
 
@@ -52,9 +52,8 @@ test "holding H gives a nudge, and not the answer" {
 test "a held key does no more than one press, unless it moves or steps through the history" {
   shortcuts = keys.commands.filter(command => command.id is not :undo | :redo)
   key = each(shortcuts.map(command => Text(command.keys)) + ["delete", "space", "0", "1"])
-  tab = open_tab(leaf_lesson)
-  for label in ["Close the hint", "Pencil all"] { tab.click(label) }
-
+  tab = open_unguided(:leaf)
+  tab.click("Pencil all")
   write(tab, 0, 1)
   tab.press(each("w", "p", "g"))
   tab.key_down(key)

@@ -3,9 +3,10 @@ import ./deduction { Strike }
 import ./generator { grow }
 import ./helpers {
   ask_twice, beads, coach_says, crosses, draw, erase, expect_only_home_in_cell_8,
-  expect_tight_fit_in_cells_5_and_8, outlined, pencil, pencil_marks, write, write_five_numbers,
+  expect_tight_fit_in_cells_5_and_8, open_unguided, outlined, pencil, pencil_marks, pencil_the_pair,
+  write, write_five_numbers,
 }
-import ./hints { Hint, hint_for }
+import ./hints { hint_for }
 import ./lessons { lesson }
 import ./numbers { Number, NumberSet }
 import ./options { opening_options }
@@ -16,10 +17,8 @@ with test_tabs
 const bud_lesson = "/?grade=bud"
 
 fn open_with_pair_by_hand() -> BrowserTab {
-  tab = open_tab(bud_lesson)
-  tab.click("Close the hint")
-  for (index, number) in [(5, 1), (5, 2), (6, 1), (6, 2)] { pencil(tab, index, number) }
-
+  tab = open_unguided(:bud)
+  pencil_the_pair(tab)
   tab
 }
 
@@ -83,11 +82,9 @@ test "a step still counts once its other cell is filled, after a reload and in a
 }
 
 test "undoing a step's marks stops hints building on them, and Redo brings them back" {
-  tab = open_tab(bud_lesson)
-  tab.click("Close the hint")
+  tab = open_unguided(:bud)
   write_five_numbers(tab)
-  for (index, number) in [(5, 1), (5, 2), (6, 1), (6, 2)] { pencil(tab, index, number) }
-
+  pencil_the_pair(tab)
   ask_twice(tab)
   expect_only_home_in_cell_8(tab)
   for _ in 0..4 { tab.click("Undo") }
@@ -169,8 +166,7 @@ test "a slip comes before a hint that builds on marks" {
 }
 
 test "a fit that rests on a guessed group isn't used as a reason" {
-  tab = open_tab(bud_lesson)
-  tab.click("Close the hint")
+  tab = open_unguided(:bud)
   for number in [0, 1] { draw(tab, [0, 1], number) }
 
   for label in ["Combine", "Fill it in"] { tab.click(label) }

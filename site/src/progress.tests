@@ -1,5 +1,5 @@
 import test_tabs { BrowserTab, css, open_blank_tab, open_tab, wait }
-import ./helpers { beads, clue, coach_says, digits, outlined, pencil_marks, write }
+import ./helpers { beads, clue, coach_says, digits, open_unguided, outlined, pencil_marks, write }
 import ./numbers { NumberSet }
 import ./sheet { Entry, Group }
 
@@ -42,8 +42,7 @@ test "a puzzle that's started over keeps its tick" {
 }
 
 test "each puzzle keeps its numbers, pencil marks and groups, and the last one reopens" {
-  tab = open_tab(sprout_lesson)
-  tab.click("Close the hint")
+  tab = open_unguided(:sprout)
   write(tab, 0, 0)
   tab.press("p")
   write(tab, 3, 1)

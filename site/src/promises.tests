@@ -1,7 +1,7 @@
 import test_tabs { open_tab }
 import ./generator { grow }
 import ./grades { Grade }
-import ./helpers { beads, coach_says, draw, listed }
+import ./helpers { ask_twice, beads, coach_says, draw, listed }
 import ./hints { hint_for }
 import ./sketch { board_from }
 
@@ -21,7 +21,7 @@ test "a promise that's already drawn stays as it is" with test_tabs {
   for _ in 0..2 {
     tab.click("Draw the groups")
     expect coach_says(tab).is_empty() and listed(tab) == ["1 in 2 cells", "2 in 2 cells"]
-    for _ in 0..2 { tab.click("Hint") }
+    ask_twice(tab)
   }
 
   // The second press drew nothing, so there's no step of Undo for it.

@@ -1,17 +1,12 @@
 import test_tabs { BrowserTab, css, open_tab }
 import ./helpers {
-  beads, cell, coach_says, digits, draw, listed, outlined, pencil, pencil_marks, write,
+  ask_twice, beads, cell, coach_says, digits, draw, listed, open_unguided, outlined, pencil,
+  pencil_marks, write,
 }
 
 with test_tabs
 
 const nothing_new: List<Text> = ["Nothing new", "Combine finds nothing new in your groups."]
-
-fn open_unguided(grade: Str) -> BrowserTab {
-  tab = open_tab("/?grade={grade}")
-  tab.click("Close the hint")
-  tab
-}
 
 fn open_with_hints_groups(grade: Str) -> BrowserTab {
   tab = open_tab("/?grade={grade}")
@@ -72,7 +67,7 @@ test "pencil marks squeeze a group down to one cell, and then to a clash" {
 }
 
 test "a clash comes before a smaller fit, and Hint closes it" {
-  tab = open_unguided("bud")
+  tab = open_unguided(:bud)
   for number in [2, 1, 0] { draw(tab, [5, 6], number) }
 
   expect combined(tab) == [
@@ -82,8 +77,7 @@ test "a clash comes before a smaller fit, and Hint closes it" {
   ]
   expect outlined(tab, "target") == [5, 6]
   expect not tab.is_visible("Fill it in") and not is_anything_red(tab)
-  for _ in 0..2 { tab.click("Hint") }
-
+  ask_twice(tab)
   expect coach_says(tab) == ["A slip", "None of the outlined cells holds a 0."]
 }
 
@@ -103,10 +97,10 @@ test "a loop of four groups fits, and no three of them do" {
 }
 
 test "a fit with a shared cell narrows only that one" {
-  tab = open_unguided("honey")
+  tab = open_unguided(:honey)
   draw(tab, [2, 5], 1)
-  for label in ["Hint", "Hint", "Draw the groups"] { tab.click(label) }
-
+  ask_twice(tab)
+  tab.click("Draw the groups")
   for nth, cells in [[2, 5], [5, 6], [2, 6]] {
     tab.click(css(".chip:nth-child({nth + 1}) button:first-child"))
     expect outlined(tab, "selected") == cells
@@ -125,19 +119,19 @@ test "a fit with a shared cell narrows only that one" {
 }
 
 test "Combine takes false groups at their word, and Hint then finds the slip" {
-  tab = open_unguided("sprout")
+  tab = open_unguided(:sprout)
   for number in [0, 1] { draw(tab, [8, 9], number) }
 
   expect combined(tab)[2] == "If your marks are right, each outlined cell must be 0 or 1."
-  for label in ["Fill it in", "Hint", "Hint"] { tab.click(label) }
-
+  tab.click("Fill it in")
+  ask_twice(tab)
   expect coach_says(tab)
     == ["A slip", "The outlined cell’s pencil marks leave out the number that belongs there."]
   expect outlined(tab, "target") == [8]
 }
 
 test "the fewest groups come first, and then the earliest, and only their threads show" {
-  tab = open_unguided("sprout")
+  tab = open_unguided(:sprout)
   for (cells, number) in [([5, 6], 0), ([8, 9], 0), ([8, 9], 1), ([5, 6], 1)] {
     draw(tab, cells, number)
   }
@@ -151,7 +145,7 @@ test "the fewest groups come first, and then the earliest, and only their thread
 }
 
 test "two groups that one number could keep don't fit" {
-  tab = open_unguided("sprout")
+  tab = open_unguided(:sprout)
   draw(tab, [5, 6], 0)
   draw(tab, [5, 6, 7], 0)
   pencil(tab, 7, 2)
@@ -159,7 +153,7 @@ test "two groups that one number could keep don't fit" {
 }
 
 test "cells that are narrowed differently are read out in order" {
-  tab = open_unguided("sprout")
+  tab = open_unguided(:sprout)
   for (cells, number) in [([4, 7], 2), ([4, 6], 1), ([6, 7], 0)] { draw(tab, cells, number) }
 
   expect combined(tab)[2]
@@ -167,7 +161,7 @@ test "cells that are narrowed differently are read out in order" {
 }
 
 test "a group with no home is a clash, and stays as red as it was" {
-  tab = open_unguided("sprout")
+  tab = open_unguided(:sprout)
   draw(tab, [5, 6], 2)
   expect is_anything_red(tab) and combined(tab)[0] == "Your groups clash"
   expect outlined(tab, "target") == [5, 6] and tab.count(css(".thread.broken")) == 1
