@@ -6,9 +6,8 @@ import ./helpers {
   ask_twice, beads, cell, coach_says, crosses, digits, open_unguided, outlined, painted, pencil,
   pencil_marks, write,
 }
-import ./hints { hint_for }
 import ./puzzle { Puzzle }
-import ./sheet { Sheet }
+import ./turns { turns_of }
 
 with test_tabs
 
@@ -304,13 +303,8 @@ test "cells that are left with different numbers are read out in order" {
 
 // What a player is told who follows the hints from a clean board to the end.
 fn explanations_of(puzzle: Puzzle) -> List<Explanation> {
-  var sheet = Sheet.blank(puzzle.board), told = List<Explanation>()
-  while hint_for(puzzle, sheet) is some(hint) {
-    told.push(explain(puzzle.board, sheet.written(puzzle.board), hint))
-    hint.carry_out(copy sheet, edit sheet)
-  }
-
-  told
+  board = puzzle.board
+  turns_of(puzzle).map(turn => explain(board, turn.sheet.written(board), :deduction(turn.hint)))
 }
 
 test "every only home ends by naming the number that belongs in its cell" {

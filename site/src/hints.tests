@@ -8,6 +8,7 @@ import ./level { Level }
 import ./numbers { Number, NumberSet }
 import ./search { find_step }
 import ./sketch { board_from }
+import ./turns { Turn, follow_hint, play_out, turns_from, turns_of }
 
 // Each finding, as its cell and what's left there.
 fn findings(hint: Hint?) -> List<(Int, List<Number>)> {
@@ -24,64 +25,37 @@ test "following the hints solves a puzzle, whichever cells the player has filled
     sheet.toggle_ink(puzzle.board, cell, puzzle.solution[cell])
   }
 
-  while hint_for(puzzle, sheet) is some(hint) {
-    before = sheet
-    expect hint is :deduction(_)
-
-    // The search never needs the spare steps, which wouldn't be worded for this moment.
-    expect next_deduction(puzzle.board, puzzle.grade, [], sheet).map(found => Hint.deduction(found))
-      == some(hint)
-    hint.carry_out(copy sheet, edit sheet)
-    expect sheet != before
+  // The search never needs the spare steps, which wouldn't be worded for this moment.
+  for turn in turns_from(puzzle, sheet) {
+    expect next_deduction(puzzle.board, puzzle.grade, [], turn.sheet) == some(turn.hint)
   }
-
-  expect is_solved(puzzle, sheet)
 }
 
 test "a hint doesn't pencil in a number that an earlier hint ruled out" {
-  puzzle = grow(:bud, 3)
-  var sheet = Sheet.blank(puzzle.board), marks = List<List<Number>>()
-  while hint_for(puzzle, sheet) is some(hint) {
-    hint.carry_out(copy sheet, edit sheet)
-    marks.push_unique(sheet.entries[9].pencil.list())
-  }
-
-  expect marks == [[], [0, 1]] and sheet.entries[9].ink == some(1)
+  entries = turns_of(grow(:bud, 3)).map(turn => turn.after.entries[9])
+  expect Set.of(entries.map(entry => entry.pencil.list())).keys() == [[], [0, 1]]
+  expect entries.last()?.ink == some(1)
 }
 
-data Turn { sheet: Sheet, hint: Deduction }
-
-// Each hint, with the sheet that it's given for, from a clean board to the end.
-fn turns_of(puzzle: Puzzle) -> List<Turn> {
-  var sheet = Sheet.blank(puzzle.board), turns = List<Turn>()
-  while hint_for(puzzle, sheet) is some(hint) {
-    :deduction(found) = hint else panic("a hint made a slip")
-    turns.push(Turn { sheet, hint: found })
-    hint.carry_out(copy sheet, edit sheet)
-  }
-
-  turns
-}
-
-fn Turn.says(self) -> (Technique?, List<(Int, List<Number>)>) {
-  (technique_of(@hint.step), findings(Hint.deduction(@hint)))
+fn says(turn: Turn) -> (Technique?, List<(Int, List<Number>)>) {
+  (technique_of(turn.hint.step), findings(Hint.deduction(turn.hint)))
 }
 
 test "in Bud 3, the sixth hint pencils the marks that stay in cell 9" {
-  expect turns_of(grow(:bud, 3))[5].says().1.has((9, [0, 1]))
+  expect says(turns_of(grow(:bud, 3))[5]).1.has((9, [0, 1]))
 }
 
 test "a promise that penciled steps have left one cell is an only home" {
   turns = turns_of(grow(:leaf, 8))
-  expect turns[12].says().1 == [(0, [1, 2]), (8, [1, 2])]
-  expect turns[15].says() == (some(:only_home), [(14, [0])])
+  expect says(turns[12]).1 == [(0, [1, 2]), (8, [1, 2])]
+  expect says(turns[15]) == (some(:only_home), [(14, [0])])
   expect turns.size == 19
 }
 
 test "a tight fit's threads and conclusion leave out what an earlier hint penciled out" {
   turns = turns_of(grow(:bloom, 8))
-  expect turns[4].says().1.has((16, [0, 1, 2, 3]))
-  (technique, left) = turns[7].says()
+  expect says(turns[4]).1.has((16, [0, 1, 2, 3]))
+  (technique, left) = says(turns[7])
   expect technique == some(:tight_fit) and left.map(finding => finding.0) == [12, 14, 15, 16]
   expect left[3].1 == [0, 1, 3]
   fives = turns[7].hint.step.promises.filter(promise => promise.number == 5)
@@ -159,10 +133,9 @@ test "a lesson's step stays while its marks are half made, whichever come first"
 }
 
 // Follows the hints to the end, and crosses off the marks that each pencils, down to the answers.
-fn expect_steps_to_outlast_crossing_off(puzzle: Puzzle, edit sheet: Sheet) {
+fn expect_steps_to_outlast_crossing_off(puzzle: Puzzle, edit start: Sheet) {
   var taken_out = List<Strike>()
-  while hint_for(puzzle, sheet) is some(hint) {
-    :deduction(found) = hint else panic("there's no slip")
+  play_out(puzzle, edit start, (found, sheet) => {
     for strike in taken_out {
       Strike { cell, number } = strike
       expect not found.step.promises.any(it => it.number == number and it.homes.has(cell))
@@ -170,15 +143,13 @@ fn expect_steps_to_outlast_crossing_off(puzzle: Puzzle, edit sheet: Sheet) {
     }
 
     before = copy sheet
-    hint.carry_out(before, edit sheet)
+    follow_hint(found, edit sheet)
     expect sheet != before
     taken_out.extend(found.step.strikes)
     for finding in found.findings {
       sheet.entries[finding.cell].pencil = NumberSet {}.including(puzzle.solution[finding.cell])
     }
-  }
-
-  expect is_solved(puzzle, sheet)
+  })
 }
 
 // Each game starts with other numbers written, and its steps are still saved once it's erased.

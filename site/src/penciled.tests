@@ -6,11 +6,12 @@ import ./helpers {
   expect_tight_fit_in_cells_5_and_8, open_unguided, outlined, pencil, pencil_marks, pencil_the_pair,
   write, write_five_numbers,
 }
-import ./hints { hint_for }
+import ./hints { Hint, hint_for }
 import ./lessons { lesson }
 import ./numbers { Number, NumberSet }
 import ./options { opening_options }
 import ./sketch { board_from }
+import ./turns { follow_hint, play_out, turns_of }
 
 with test_tabs
 
@@ -181,13 +182,12 @@ test "a fit that rests on a guessed group isn't used as a reason" {
 test "hints that are copied by hand lead to the same hints as filling them in" {
   set_time_limit(120s)
   puzzle = grow(each(Grade.all), each(3, 8, 9, 14))
-  var filled = Sheet.blank(puzzle.board), copied = Sheet.blank(puzzle.board)
-  while hint_for(puzzle, filled) is some(hint) {
-    expect hint_for(puzzle, copied) == some(hint)
-    hint.carry_out(copy filled, edit filled)
+  var copied = Sheet.blank(puzzle.board)
+  for turn in turns_of(puzzle) {
+    expect hint_for(puzzle, copied) == some(:deduction(turn.hint))
     copied = Sheet {
       ..with_shown_steps(puzzle.board, puzzle.grade, copied),
-      entries: filled.entries,
+      entries: turn.after.entries,
     }
   }
 }
@@ -209,13 +209,11 @@ test "right marks that no step accounts for aren't used as a reason" {
 
 test "penciling every answer changes none of Sprout's hints" {
   puzzle = grow(:sprout, each(1..=10))
-  var sheet = Sheet.blank(puzzle.board)
-  while hint_for(puzzle, sheet) is some(hint) {
-    var guessed = copy sheet
+  for turn in turns_of(puzzle) {
+    var guessed = copy turn.sheet
     for cell, answer in puzzle.solution { guessed.entries[cell].pencil = marks([answer]) }
 
-    expect hint_for(puzzle, guessed) == some(hint)
-    hint.carry_out(copy sheet, edit sheet)
+    expect hint_for(puzzle, guessed) == some(:deduction(turn.hint))
   }
 }
 
@@ -255,14 +253,13 @@ test "a step lapses while a number that it rested on is taken out" {
 
 test "saved steps count in any order, and penciling one again doesn't save it twice" {
   puzzle = grow(:bloom, 8)
-  var sheet = Sheet.blank(puzzle.board)
-  while hint_for(puzzle, sheet) is some(hint) {
-    expect hint_for(puzzle, Sheet { ..sheet, steps: sheet.steps.reversed() }) == some(hint)
-    asked_on = copy sheet
-    hint.carry_out(asked_on, edit sheet)
-    once = copy sheet
-    hint.carry_out(asked_on, edit sheet)
-    expect sheet == once
+  for turn in turns_of(puzzle) {
+    hint = Hint.deduction(turn.hint)
+    reversed = Sheet { ..turn.sheet, steps: turn.sheet.steps.reversed() }
+    expect hint_for(puzzle, reversed) == some(hint)
+    var twice = copy turn.after
+    hint.carry_out(turn.sheet, edit twice)
+    expect twice == turn.after
   }
 }
 
@@ -281,14 +278,13 @@ test "hints keep to the marks that Combine made from promises" {
   set_time_limit(120s)
   puzzle = grow(each(Grade.leaf, Grade.bloom, Grade.honey), each(1..=8))
   board = puzzle.board
-  var sheet = Sheet.blank(board)
+  var start = Sheet.blank(board)
   for promise in open_promises(board, opening_options(board)) {
-    sheet.groups.push_unique(Group { number: promise.number, cells: promise.homes })
+    start.groups.push_unique(Group { number: promise.number, cells: promise.homes })
   }
 
-  sheet.groups.retain(group => group.cells.size > 1)
-  while hint_for(puzzle, sheet) is some(hint) {
-    :deduction(found) = hint else panic("a fit made a slip")
+  start.groups.retain(group => group.cells.size > 1)
+  play_out(puzzle, edit start, (found, sheet) => {
     written = sheet.written(board)
     for cell, entry in sheet.entries {
       if written[cell] is none and entry.pencil != NumberSet {} and found.step.promises.size > 0 {
@@ -300,7 +296,7 @@ test "hints keep to the marks that Combine made from promises" {
     if crowds.combine(board, sheet) is :fit(_, findings) {
       crowds.fill_in(findings, edit sheet)
     } else {
-      hint.carry_out(copy sheet, edit sheet)
+      follow_hint(found, edit sheet)
     }
-  }
+  })
 }

@@ -2,8 +2,8 @@ import test_tabs { open_tab }
 import ./generator { grow }
 import ./grades { Grade }
 import ./helpers { ask_twice, beads, coach_says, draw, listed }
-import ./hints { hint_for }
 import ./sketch { board_from }
+import ./turns { turns_of }
 
 test "a hint's groups are drawn in the order that it names them, as one step of Undo"
     with test_tabs {
@@ -62,11 +62,7 @@ test "a promise is drawn over all its homes, unless it has just one, is kept or 
 // A hint names its clues in order, and under each clue its numbers.
 test "every hint lists its promises in the order that it names them" {
   set_time_limit(120s)
-  puzzle = grow(each(Grade.all), each(1..=3))
-  var sheet = Sheet.blank(puzzle.board)
-  while hint_for(puzzle, sheet) is some(hint) {
-    :deduction(found) = hint else panic("a hint made a slip")
-    expect found.step.promises == found.step.promises.sorted_by(promise => promise.clue)
-    hint.carry_out(copy sheet, edit sheet)
+  for turn in turns_of(grow(each(Grade.all), each(1..=3))) {
+    expect turn.hint.step.promises == turn.hint.step.promises.sorted_by(promise => promise.clue)
   }
 }

@@ -1,0 +1,38 @@
+// What the tests share that play whole puzzles, with no page.
+import ./hints { Hint, hint_for, is_solved }
+import ./puzzle { Puzzle }
+import ./reasoning { Deduction }
+import ./sheet { Sheet }
+
+// Asks for hints until the puzzle is solved, and has `respond` make a move after each.
+pub fn play_out(puzzle: Puzzle, edit sheet: Sheet, respond: fn(Deduction, edit Sheet)) {
+  while hint_for(puzzle, sheet) is some(hint) {
+    :deduction(found) = hint else panic("a move made a slip")
+    before = copy sheet
+    respond(found, edit sheet)
+    expect sheet != before
+  }
+
+  expect is_solved(puzzle, sheet)
+}
+
+pub fn follow_hint(found: Deduction, edit sheet: Sheet) {
+  Hint.deduction(found).carry_out(copy sheet, edit sheet)
+}
+
+// A hint, with the sheet that it's given for and the one that filling it in leaves.
+pub data Turn { sheet: Sheet, hint: Deduction, after: Sheet }
+
+// The turns of a player who only follows the hints, from this sheet to the end.
+pub fn turns_from(puzzle: Puzzle, take start: Sheet) -> List<Turn> {
+  var turns = List<Turn>()
+  play_out(puzzle, edit start, (hint, sheet) => {
+    before = copy sheet
+    follow_hint(hint, edit sheet)
+    turns.push(Turn { sheet: before, hint, after: sheet })
+  })
+
+  turns
+}
+
+pub fn turns_of(puzzle: Puzzle) -> List<Turn> { turns_from(puzzle, Sheet.blank(puzzle.board)) }
