@@ -142,8 +142,7 @@ fn first_slip(puzzle: Puzzle, sheet: Sheet, unfinished: [Int]) -> Hint? {
 
   for cell, answer in puzzle.solution {
     if unfinished.has(cell) { continue }
-    marks = sheet.entries[cell].pencil
-    if written[cell] is none and not marks.list().is_empty() and not marks.has(answer) {
+    if written[cell] is none and not sheet.entries[cell].allows(answer) {
       return :wrong_pencil(cell)
     }
   }
@@ -328,7 +327,7 @@ pub fn Hint.is_spent(self, puzzle: Puzzle, asked_on: Sheet, sheet: Sheet) -> Boo
   if is_outdated(found, options_left(puzzle, sheet)) { return true }
   found.findings.all(finding => {
     marks = sheet.entries[finding.cell].pencil
-    finding.is_shown(sheet)
-      and finding.marks_after(asked_on).list().all(number => marks.has(number))
+    wanted = asked_on.entries[finding.cell].narrow(finding.numbers)
+    finding.is_shown(sheet) and wanted.list().all(number => marks.has(number))
   })
 }

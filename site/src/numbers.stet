@@ -41,6 +41,12 @@ pub fn NumberSet.matching(is_wanted: pure fn(Number) -> Bool) -> NumberSet {
 
 pub fn NumberSet.has(self, number: Number) -> Bool { (@bits >> number) & 1 == 1 }
 
+pub fn NumberSet.is_empty(self) -> Bool {
+  claim result == (every number: Number { not @has(number) })
+
+  @bits & 0b111111 == 0
+}
+
 pub fn NumberSet.including(self, number: Number) -> NumberSet {
   claim every other: Number { result.has(other) == (@has(other) or other == number) }
 

@@ -27,9 +27,8 @@ pub fn with_shown_steps(board: Board, grade: Grade, sheet: Sheet) -> Sheet {
 // The smallest step that narrows these options, and that the marks show in full.
 fn shown_step(board: Board, grade: Grade, sheet: Sheet, options: Options) -> Step? {
   // This runs on every move, and most have no marks to account for.
-  are_accounted_for = options.size.all_below(cell => {
-    Finding { cell, numbers: options[cell] }.marks_after(sheet) == options[cell]
-  })
+  are_accounted_for =
+    options.size.all_below(cell => { sheet.entries[cell].narrow(options[cell]) == options[cell] })
 
   if are_accounted_for { return none }
   promises = open_promises(board, options)

@@ -208,7 +208,7 @@ pub fn penciled_options(board: Board, sheet: Sheet) -> Options {
   bare = options_beside(board, written)
   reached = options_after(board, written, sheet.steps, bare)
   options = List.filled_by(bare.size, cell => {
-    marked = Finding { cell, numbers: bare[cell] }.marks_after(sheet)
+    marked = sheet.entries[cell].narrow(bare[cell])
     NumberSet.matching(number => reached[cell].has(number) or marked.has(number))
   })
 
@@ -325,8 +325,7 @@ pub fn Deduction.is_supported_by(self, board: Board, sheet: Sheet) -> Bool {
 
   written = sheet.written(board)
   for cell, opening in opening_options(board) {
-    marks = sheet.entries[cell].pencil
-    showing = opening.list().filter(number => marks.list().is_empty() or marks.has(number))
+    showing = sheet.entries[cell].narrow(opening).list()
     if written[cell] is none and not showing.all(number => @options[cell].has(number)) {
       return false
     }
@@ -349,18 +348,6 @@ pub fn Finding.is_shown(self, sheet: Sheet) -> Bool {
   not marks.is_empty() and marks.all(mark => @numbers.has(mark))
 }
 
-// Its numbers, without any that the pencil marks on this sheet have ruled out.
-pub fn Finding.marks_after(self, sheet: Sheet) -> NumberSet {
-  require 0 <= @cell < sheet.entries.size
-  claim every number: Number {
-    result.has(number) == (@numbers.has(number) and not is_ruled_out(sheet.entries[@cell], number))
-  }
-
-  marks = sheet.entries[@cell].pencil
-  if marks.list().is_empty() { return @numbers }
-  NumberSet.matching(number => @numbers.has(number) and marks.has(number))
-}
-
 // Whether the finding's cell went from `before` to having its number, or else its pencil marks.
 pub spec fn is_filled_in(finding: Finding, asked_on: Sheet, before: Sheet, after: Sheet) -> Bool {
   asked = asked_on.entries.get(finding.cell) else return false
@@ -377,6 +364,6 @@ pub fn Finding.show(self, asked_on: Sheet, edit sheet: Sheet) {
   if @numbers.single() is some(number) {
     entry.ink = number
   } else {
-    entry.pencil = @marks_after(asked_on)
+    entry.pencil = asked_on.entries[@cell].narrow(@numbers)
   }
 }

@@ -13,6 +13,22 @@ pub spec fn is_ruled_out(entry: Entry, number: Number) -> Bool {
   not entry.pencil.has(number) and any mark: Number { entry.pencil.has(mark) }
 }
 
+// Whether its pencil marks, if any, include this number.
+pub fn Entry.allows(self, number: Number) -> Bool {
+  claim result == not is_ruled_out(self, number)
+
+  @pencil.is_empty() or @pencil.has(number)
+}
+
+// Those of these numbers that it allows.
+pub fn Entry.narrow(self, numbers: NumberSet) -> NumberSet {
+  claim every number: Number {
+    result.has(number) == (numbers.has(number) and not is_ruled_out(self, number))
+  }
+
+  NumberSet.matching(number => numbers.has(number) and @allows(number))
+}
+
 // The second kind of mark, which says that `number` lies somewhere in these cells.
 pub data Group { number: Number, cells: List<Int> }
 
@@ -100,10 +116,9 @@ pub fn Sheet.open_cells(self, board: Board, group: Group) -> List<Int> {
   }
 
   group.cells.filter(cell => {
-    marks = @entries[cell].pencil
     @number_in(board, cell) is none
       and not board.is_forbidden(cell, group.number)
-      and (marks.list().is_empty() or marks.has(group.number))
+      and @entries[cell].allows(group.number)
   })
 }
 
