@@ -109,7 +109,7 @@ These are proved of the code that works out the answers, for calls that return. 
 The rules about hints are for a hint as it's first given, unless they say that it's open. A *deduction* is any hint that isn't about a slip.
 
 - **A clue means what the brief says:** every smaller number is in its area, its own isn't, and larger ones don't matter. Its area is just its line or ring (board.stet).
-- **Hints never assume anything about larger numbers.** Even on a board with many solutions, a deduction is true of every one that has the numbers written so far. So are its crosses and threads (reasoning.stet, deduction.stet, explanation.stet).
+- **Hints never assume anything about larger numbers.** Even on a board with many solutions, a deduction is true of every one that has the numbers written so far. So are its crosses and threads (reasoning.stet, step.stet, explanation.stet).
 - **Every puzzle has exactly one solution, and its grade's techniques finish it,** in whatever order you work (puzzle.stet). The generator isn't proved, but proved code solves each board that it proposes, and throws away any that fails.
 - **There's a hint until the puzzle is solved.** A deduction uses one of the grade's techniques, follows from its reasons, and tells you something new. In a Last number, clues forbid all the cell's other numbers (hints.stet, reasoning.stet).
 - **A deduction leans only on what you can see.** It treats a number as ruled out of an empty cell only if a clue forbids it there, or your pencil marks leave it out. It's found to be stale once that stops being so, or a written number changes (hints.stet, reasoning.stet). That those marks came from a step, and not from a guess, is only tested.
@@ -149,7 +149,7 @@ These are only tested:
 | | |
 |-|-|
 | The rules | numbers, hex, board, sheet, trouble |
-| Reasoning | options, deduction, grades, search, puzzle, reasoning, settled, penciled, hints, promises, crowds |
+| Reasoning | options, step, grades, search, puzzle, reasoning, settled, penciled, hints, promises, crowds |
 | Making puzzles | filling, generator, sketch, lessons, level |
 | What to show | geometry, selection, spotlight, explanation, report, wording, names |
 | State | game, controls, advice, progress, locker, keys, steady |

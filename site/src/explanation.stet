@@ -1,6 +1,5 @@
 // Puts a hint into words, and says what the board should light up for it.
 import ./board { Board }
-import ./deduction { Promise, Strike, promises_are_kept }
 import ./grades { Technique, technique_of }
 import ./hints { Hint }
 import ./numbers { Number, NumberSet }
@@ -8,6 +7,7 @@ import ./options { admits }
 import ./reasoning { Deduction, Finding, completes, is_reasoned }
 import ./sheet { Group, Written, is_kept_by }
 import ./spotlight { Spotlight }
+import ./step { Promise, Strike, promises_are_kept }
 import ./wording { listed, some_of }
 
 // A hint comes in two parts. The nudge says where to look, and the answer says what's there.

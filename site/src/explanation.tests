@@ -1,5 +1,4 @@
 import test_tabs { css, open_tab }
-import ./deduction { Step }
 import ./generator { grow }
 import ./grades { Grade }
 import ./helpers {
@@ -7,6 +6,7 @@ import ./helpers {
   pencil_marks, write,
 }
 import ./puzzle { Puzzle }
+import ./step { Step }
 import ./turns { turns_of }
 
 with test_tabs

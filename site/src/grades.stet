@@ -1,5 +1,5 @@
 // The techniques, and the grades that list them.
-import ./deduction { Step }
+import ./step { Step }
 
 // They're in order, from the easiest.
 pub table Technique | title: Str {

@@ -1,5 +1,5 @@
-import ./deduction { Promise }
 import ./numbers { Number }
+import ./step { Promise }
 
 // Each promise is written as its clue, its number and its homes.
 fn named(promises: [(Int, Number, List<Int>)]) -> Technique? {

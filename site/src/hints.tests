@@ -1,6 +1,5 @@
 import random
 import ./board { Board }
-import ./deduction { Strike }
 import ./generator { Seed, grow }
 import ./grades { Grade, Technique, technique_of }
 import ./lessons { lesson }
@@ -8,6 +7,7 @@ import ./level { Level }
 import ./numbers { Number, NumberSet }
 import ./search { find_step }
 import ./sketch { board_from }
+import ./step { Strike }
 import ./turns { Turn, follow_hint, play_out, turns_from, turns_of }
 
 // Each finding, as its cell and what's left there.

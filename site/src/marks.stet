@@ -1,8 +1,8 @@
 // The numbers and the pencil marks in the cells.
-import ./deduction { Strike }
 import ./advice
 import ./game
 import ./geometry { center, corner, translation }
+import ./step { Strike }
 
 pub view Marks() {
   for index, cell in game.board.cells key index {

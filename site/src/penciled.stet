@@ -2,12 +2,12 @@
 // and a hint checks each step before it builds on it.
 import ./board { Board }
 import ./crowds { find_fit }
-import ./deduction { Promise, Step }
 import ./grades { Grade, technique_of }
 import ./options { Options }
 import ./reasoning { Finding, penciled_options }
 import ./search { open_promises, step_of }
 import ./sheet { Group, Sheet }
+import ./step { Promise, Step }
 
 // The same sheet, whose steps now include all that its marks show.
 pub fn with_shown_steps(board: Board, grade: Grade, sheet: Sheet) -> Sheet {

@@ -1,5 +1,4 @@
 import test_tabs { BrowserTab, css, open_blank_tab, open_tab }
-import ./deduction { Strike }
 import ./generator { grow }
 import ./helpers {
   ask_twice, beads, coach_says, crosses, draw, erase, expect_only_home_in_cell_8,
@@ -11,6 +10,7 @@ import ./lessons { lesson }
 import ./numbers { Number, NumberSet }
 import ./options { opening_options }
 import ./sketch { board_from }
+import ./step { Strike }
 import ./turns { follow_hint, play_out, turns_of }
 
 with test_tabs

@@ -1,9 +1,9 @@
 // Draws a hint's promises as groups of the player's own.
 import ./board { Board }
-import ./deduction { Promise }
 import ./numbers { Number }
 import ./reasoning { completes }
 import ./sheet { Group, Sheet, Written, is_kept_by }
+import ./step { Promise }
 import ./trouble { fate_of }
 
 pub fn draw_promises(board: Board, promises: [Promise], edit sheet: Sheet) {

@@ -1,10 +1,10 @@
 // A board that has been worked through to its end, which is the only kind that the page shows.
 import ./board { Board }
-import ./deduction { Step, steps_are_sound }
 import ./grades { Grade }
 import ./numbers { Number }
 import ./options { Options, admits, is_within, opening_options }
 import ./search { find_step }
+import ./step { Step, steps_are_sound }
 
 pub type Puzzle {
   pub readonly board: Board,

@@ -1,7 +1,6 @@
 // Works out the next thing that a player could conclude. Nothing here sees the solution, so a hint
 // can only follow from the clues and the numbers on the board.
 import ./board { Board }
-import ./deduction { Step, Strike, steps_are_sound }
 import ./grades { Grade }
 import ./numbers { Number, NumberSet }
 import ./options { Options, admits, is_within, opening_options }
@@ -9,6 +8,7 @@ import ./puzzle { never_run_out }
 import ./search { find_step }
 import ./settled { fill_home, leave_a_choice, only_home, settled_boards_are_full }
 import ./sheet { Entry, Sheet, Written, is_ruled_out }
+import ./step { Step, Strike, steps_are_sound }
 import ./trouble { agrees }
 
 // All that a cell can still hold.

@@ -1,9 +1,9 @@
 // Looks for the easiest step that a grade allows. It only proposes, and its callers check.
 import ./board { Board }
-import ./deduction { Promise, Step, Strike }
 import ./grades { Grade, Technique, max_crossed, technique_of }
 import ./numbers { Number, max_numbers }
 import ./options { Options }
+import ./step { Promise, Step, Strike }
 
 pub fn find_step(board: Board, options: Options, grade: Grade) -> Step? {
   promises = open_promises(board, options)

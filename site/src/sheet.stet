@@ -1,9 +1,9 @@
 // All that the player has put on a board: numbers, pencil marks and groups.
 import json { Json }
 import ./board { Board }
-import ./deduction { Step }
 import ./numbers { Number, NumberSet }
 import ./options { opening_options }
+import ./step { Step }
 
 // Pencil marks stay under a number, and show again if it's erased.
 pub data Entry { ink: Number? = none, pencil: NumberSet = NumberSet {} }

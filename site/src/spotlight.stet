@@ -1,8 +1,8 @@
 // What the board highlights, apart from the selection.
 import ./board { Board }
-import ./deduction { Strike }
 import ./numbers { Number }
 import ./sheet { Group, Written }
+import ./step { Strike }
 import ./trouble { Trouble, agrees, has_no_home, troubles }
 
 pub data Spotlight {
