@@ -1,7 +1,7 @@
 // What the player's groups add up to. Nothing here sees the solution, or what the clues promise.
 import ./board { Board }
+import ./finding { Finding, are_true_of }
 import ./numbers { Number, NumberSet }
-import ./reasoning { Finding, are_true_of }
 import ./sheet { Group, Sheet, is_kept_by, is_ruled_out }
 import ./trouble { agrees, fate_of }
 

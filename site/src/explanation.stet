@@ -1,10 +1,12 @@
 // Puts a hint into words, and says what the board should light up for it.
 import ./board { Board }
+import ./completions { completes }
+import ./deduction { Deduction, is_reasoned }
+import ./finding { Finding }
 import ./grades { Technique, technique_of }
 import ./hints { Hint }
 import ./numbers { Number, NumberSet }
 import ./options { admits }
-import ./reasoning { Deduction, Finding, completes, is_reasoned }
 import ./sheet { Group, Written, is_kept_by }
 import ./spotlight { Spotlight }
 import ./step { Promise, Strike, promises_are_kept }

@@ -1,12 +1,11 @@
 // What to tell a player who asks for help.
+import ./deduction { Deduction, is_reasoned }
+import ./finding { are_in_order, are_news, are_true_of, is_filled_in }
 import ./numbers { Number }
 import ./options { Options }
 import ./penciled { with_shown_steps }
 import ./puzzle { Puzzle }
-import ./reasoning {
-  Deduction, are_in_order, are_in_view, are_news, are_true_of, is_filled_in, is_reasoned,
-  next_deduction, penciled_options,
-}
+import ./reasoning { are_in_view, is_supported_by, next_deduction, penciled_options }
 import ./sheet { Entry, Group, Sheet, is_kept_by, is_ruled_out }
 
 // A slip comes before any deduction, since reasoning on from it would lead nowhere.
@@ -323,7 +322,7 @@ pub fn Hint.is_spent(self, puzzle: Puzzle, asked_on: Sheet, sheet: Sheet) -> Boo
 
   :deduction(found) = self else return hint_for(puzzle, sheet) != some(self)
   if asked_on.written(puzzle.board) != sheet.written(puzzle.board) { return true }
-  if not found.is_supported_by(puzzle.board, sheet) { return true }
+  if not is_supported_by(found, puzzle.board, sheet) { return true }
   if is_outdated(found, options_left(puzzle, sheet)) { return true }
   found.findings.all(finding => {
     marks = sheet.entries[finding.cell].pencil

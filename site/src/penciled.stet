@@ -2,9 +2,10 @@
 // and a hint checks each step before it builds on it.
 import ./board { Board }
 import ./crowds { find_fit }
+import ./finding { Finding }
 import ./grades { Grade, technique_of }
 import ./options { Options }
-import ./reasoning { Finding, penciled_options }
+import ./reasoning { penciled_options }
 import ./search { open_promises, step_of }
 import ./sheet { Group, Sheet }
 import ./step { Promise, Step }

@@ -1,7 +1,7 @@
 // Draws a hint's promises as groups of the player's own.
 import ./board { Board }
+import ./completions { completes }
 import ./numbers { Number }
-import ./reasoning { completes }
 import ./sheet { Group, Sheet, Written, is_kept_by }
 import ./step { Promise }
 import ./trouble { fate_of }

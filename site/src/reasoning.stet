@@ -1,67 +1,17 @@
 // Works out the next thing that a player could conclude. Nothing here sees the solution, so a hint
 // can only follow from the clues and the numbers on the board.
 import ./board { Board }
+import ./completions { are_open_where_empty, completes, keeps_completions, options_beside }
+import ./deduction { Deduction, are_left_by, is_last_number, is_reasoned }
+import ./finding { Finding, are_in_order, are_news, are_true_of }
 import ./grades { Grade }
 import ./numbers { Number, NumberSet }
 import ./options { Options, admits, is_within, opening_options }
 import ./puzzle { never_run_out }
 import ./search { find_step }
 import ./settled { fill_home, leave_a_choice, only_home, settled_boards_are_full }
-import ./sheet { Entry, Sheet, Written, is_ruled_out }
+import ./sheet { Sheet, Written, is_ruled_out }
 import ./step { Step, Strike, steps_are_sound }
-import ./trouble { agrees }
-
-// All that a cell can still hold.
-pub data Finding { cell: Int, numbers: NumberSet }
-
-// `options` has what each cell could hold just before the step.
-pub data Deduction { options: Options, step: Step, findings: List<Finding> }
-
-// Whether it starts from options that leave out no solution, and its argument gives its findings.
-pub spec fn is_reasoned(found: Deduction, board: Board, written: Written) -> Bool {
-  keeps_completions(board, written, found.options)
-    and if found.step.promises.is_empty() {
-      found.findings.size == 1 and is_last_number(board, found.findings[0])
-    } else {
-      found.step.advances(board, found.options)
-        and are_left_by(found.findings, found.step, found.options)
-    }
-}
-
-// Whether it has one number, and the clues forbid all of the board's others there.
-spec fn is_last_number(board: Board, finding: Finding) -> Bool {
-  finding.numbers.single() is not none and every number: Number {
-    finding.numbers.has(number)
-      == (number < board.number_count and not board.is_forbidden(finding.cell, number))
-  }
-}
-
-// Whether each finding has just those of its cell's options that the step doesn't strike.
-pub spec fn are_left_by(findings: [Finding], step: Step, options: Options) -> Bool {
-  every finding in findings {
-    0 <= finding.cell < options.size and every number: Number {
-      finding.numbers.has(number)
-        == (options[finding.cell].has(number)
-          and not step.strikes.has(Strike { cell: finding.cell, number }))
-    }
-  }
-}
-
-// Whether they're about empty cells, in reading order, and the sheet doesn't show one of them yet.
-pub spec fn are_news(findings: [Finding], written: Written, sheet: Sheet) -> Bool {
-  written.size == sheet.entries.size
-    and (every finding in findings {
-      0 <= finding.cell < written.size and written[finding.cell] is none
-    })
-    and are_in_order(findings)
-    and any finding in findings { not finding.is_shown(sheet) }
-}
-
-pub spec fn are_in_order(findings: [Finding]) -> Bool {
-  every later, finding in findings {
-    every earlier in findings[..later] { earlier.cell < finding.cell }
-  }
-}
 
 // Whether the player can see all that's been ruled out of the empty cells: either a clue forbids
 // it, or pencil marks leave it out.
@@ -158,37 +108,6 @@ pub fn next_deduction(board: Board, grade: Grade, spares: [Step], sheet: Sheet) 
   }
 }
 
-// Whether the filling is a solution that has all the numbers that are written.
-pub spec fn completes(board: Board, written: Written, filling: [Number]) -> Bool {
-  board.is_solved_by(filling) and agrees(written, filling)
-}
-
-spec fn keeps_completions(board: Board, written: Written, options: Options) -> Bool {
-  every filling: List<Number> {
-    not completes(board, written, filling) or admits(options, filling)
-  }
-}
-
-pub spec fn are_true_of(findings: [Finding], filling: [Number]) -> Bool {
-  every finding in findings {
-    filling.get(finding.cell) is some(number) and finding.numbers.has(number)
-  }
-}
-
-fn options_beside(board: Board, written: Written) -> Options {
-  require written.size == board.cells.size
-  proved require every at, cell in board.cells { cell.given is none or written[at] is not none }
-  claim is_within(result, opening_options(board)) and keeps_completions(board, written, result)
-  claim are_open_where_empty(board, written, result)
-
-  opening = opening_options(board)
-  List.filled_by(opening.size, cell => {
-    NumberSet.matching(
-      number => opening[cell].has(number) and (written[cell] else number) == number
-    )
-  })
-}
-
 // What each cell could hold, without the numbers that the sheet's steps took out of it and its
 // marks still leave out.
 pub fn penciled_options(board: Board, sheet: Sheet) -> Options {
@@ -235,13 +154,20 @@ fn options_after(board: Board, written: Written, steps: [Step], bare: Options) -
   options
 }
 
-// Whether each empty cell has lost only what its clues forbid.
-spec fn are_open_where_empty(board: Board, written: Written, options: Options) -> Bool {
-  options.size == written.size and every cell, numbers in options {
-    written[cell] is not none or every number: Number {
-      numbers.has(number) == (number < board.number_count and not board.is_forbidden(cell, number))
+// Whether the sheet still has the pencil marks of the steps that this deduction passed over.
+pub fn is_supported_by(found: Deduction, board: Board, sheet: Sheet) -> Bool {
+  require sheet.entries.size == board.cells.size, found.options.size == board.cells.size
+  claim result == are_in_view(found.options, board, sheet)
+
+  written = sheet.written(board)
+  for cell, opening in opening_options(board) {
+    showing = sheet.entries[cell].narrow(opening).list()
+    if written[cell] is none and not showing.all(number => found.options[cell].has(number)) {
+      return false
     }
   }
+
+  true
 }
 
 fn last_number(board: Board, written: Written, options: Options) -> Deduction? {
@@ -316,54 +242,4 @@ fn follow(board: Board, written: Written, step: Step, edit options: Options) -> 
   }
 
   findings
-}
-
-// Whether the sheet still has the pencil marks of the steps that this one passed over.
-pub fn Deduction.is_supported_by(self, board: Board, sheet: Sheet) -> Bool {
-  require sheet.entries.size == board.cells.size, @options.size == board.cells.size
-  claim result == are_in_view(@options, board, sheet)
-
-  written = sheet.written(board)
-  for cell, opening in opening_options(board) {
-    showing = sheet.entries[cell].narrow(opening).list()
-    if written[cell] is none and not showing.all(number => @options[cell].has(number)) {
-      return false
-    }
-  }
-
-  true
-}
-
-// A cell that's down to one number needs it written, and any other needs pencil marks.
-pub fn Finding.is_shown(self, sheet: Sheet) -> Bool {
-  claim if result and @numbers.single() is none {
-    every number: Number {
-      @numbers.has(number) or is_ruled_out(sheet.entries[@cell], number)
-    }
-  }
-
-  entry = sheet.entries[@cell]
-  if @numbers.single() is some(number) { return entry.ink == some(number) }
-  marks = entry.pencil.list()
-  not marks.is_empty() and marks.all(mark => @numbers.has(mark))
-}
-
-// Whether the finding's cell went from `before` to having its number, or else its pencil marks.
-pub spec fn is_filled_in(finding: Finding, asked_on: Sheet, before: Sheet, after: Sheet) -> Bool {
-  asked = asked_on.entries.get(finding.cell) else return false
-  was = before.entries.get(finding.cell) else return false
-  entry = after.entries.get(finding.cell) else return false
-  if finding.numbers.single() is some(number) { return entry == Entry { ..was, ink: number } }
-  entry.ink == was.ink and every number: Number {
-    entry.pencil.has(number) == (finding.numbers.has(number) and not is_ruled_out(asked, number))
-  }
-}
-
-pub fn Finding.show(self, asked_on: Sheet, edit sheet: Sheet) {
-  edit entry = sheet.entries[@cell]
-  if @numbers.single() is some(number) {
-    entry.ink = number
-  } else {
-    entry.pencil = asked_on.entries[@cell].narrow(@numbers)
-  }
 }

@@ -1,10 +1,12 @@
 // Hints for a *settled* cell: one that's still empty, though penciled steps have together left it
 // one number. The search passes over it, since there's nothing more to rule out there.
 import ./board { Board, Clue }
+import ./completions { completes }
+import ./deduction { Deduction, are_left_by }
+import ./finding { Finding }
 import ./numbers { Number, NumberSet }
 import ./options { Options, admits, is_within, opening_options }
 import ./puzzle { is_down_to, never_run_out }
-import ./reasoning { Deduction, Finding, are_left_by, completes }
 import ./sheet { Written }
 import ./step { Promise, Step, Strike, steps_are_sound }
 

@@ -1,7 +1,7 @@
 // What the tests share that play whole puzzles, with no page.
+import ./deduction { Deduction }
 import ./hints { Hint, hint_for, is_solved }
 import ./puzzle { Puzzle }
-import ./reasoning { Deduction }
 import ./sheet { Sheet }
 
 // Asks for hints until the puzzle is solved, and has `respond` make a move after each.
