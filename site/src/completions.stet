@@ -4,6 +4,7 @@ import ./board { Board }
 import ./numbers { Number, NumberSet }
 import ./options { Options, admits, is_within, opening_options }
 import ./sheet { Written }
+import ./step { Step, steps_are_sound }
 import ./trouble { agrees }
 
 pub spec fn completes(board: Board, written: Written, filling: [Number]) -> Bool {
@@ -37,5 +38,19 @@ pub spec fn are_open_where_empty(board: Board, written: Written, options: Option
     written[cell] is not none or every number: Number {
       numbers.has(number) == (number < board.number_count and not board.is_forbidden(cell, number))
     }
+  }
+}
+
+// Takes out what the step strikes, which loses no completion.
+pub fn narrow_by(step: Step, board: Board, written: Written, edit options: Options) {
+  proved require step.is_justified(board, options), keeps_completions(board, written, options)
+  claim is_within(options, old options) and keeps_completions(board, written, options)
+
+  spec before = options
+  step.apply(edit options)
+  prove every filling: List<Number> {
+    if completes(board, written, filling) { admits(options, filling) }
+  } by {
+    steps_are_sound(board, before, step, filling)
   }
 }

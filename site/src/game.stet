@@ -69,7 +69,7 @@ pub fn redo() {
 }
 
 pub fn change(make_change: fn(edit Sheet)) {
-  // This is the last chance to see a step in full, if the change fills or erases one of its cells.
+  // The change may fill or erase one of a step's cells, so save it first (see penciled.stet).
   before = with_shown_steps(@board, @puzzle.grade, @sheet)
   var changed = before
   make_change(edit changed)

@@ -1,11 +1,12 @@
 // What to tell a player who asks for help.
+import ./board { Board }
 import ./deduction { Deduction, is_reasoned }
 import ./finding { are_in_order, are_news, are_true_of, is_filled_in }
 import ./numbers { Number }
-import ./options { Options }
-import ./penciled { with_shown_steps }
+import ./options { Options, opening_options }
+import ./penciled { are_in_view, options_left, with_shown_steps }
 import ./puzzle { Puzzle }
-import ./reasoning { are_in_view, is_supported_by, next_deduction, penciled_options }
+import ./reasoning { next_deduction }
 import ./sheet { Entry, Group, Sheet, is_kept_by, is_ruled_out }
 
 // A slip comes before any deduction, since reasoning on from it would lead nowhere.
@@ -269,9 +270,20 @@ spec fn is_narrower(narrow: Sheet, wide: Sheet) -> Bool {
     }
 }
 
-// What each cell could hold, after all the steps that are penciled on this sheet.
-fn options_left(puzzle: Puzzle, sheet: Sheet) -> Options {
-  penciled_options(puzzle.board, with_shown_steps(puzzle.board, puzzle.grade, sheet))
+// Whether the sheet still has the pencil marks of the steps that this deduction passed over.
+fn is_supported_by(found: Deduction, board: Board, sheet: Sheet) -> Bool {
+  require sheet.entries.size == board.cells.size, found.options.size == board.cells.size
+  claim result == are_in_view(found.options, board, sheet)
+
+  written = sheet.written(board)
+  for cell, opening in opening_options(board) {
+    showing = sheet.entries[cell].narrow(opening).list()
+    if written[cell] is none and not showing.all(number => found.options[cell].has(number)) {
+      return false
+    }
+  }
+
+  true
 }
 
 fn is_outdated(found: Deduction, left: Options) -> Bool {
@@ -305,7 +317,7 @@ pub fn Hint.is_spent(self, puzzle: Puzzle, asked_on: Sheet, sheet: Sheet) -> Boo
 
   // Nor does it stay to thread or offer a number that a penciled step has taken out of a cell.
   claim if self is :deduction(found) and not result {
-    if options_left(puzzle, sheet) returns left { keeps_within(found, left) }
+    if options_left(puzzle.board, puzzle.grade, sheet) returns left { keeps_within(found, left) }
   }
 
   // A slip only stays up while it's still a mistake, and a deduction stays while it's of use.
@@ -317,13 +329,15 @@ pub fn Hint.is_spent(self, puzzle: Puzzle, asked_on: Sheet, sheet: Sheet) -> Boo
       and asked_on.written(puzzle.board) == sheet.written(puzzle.board)
       and are_in_view(found.options, puzzle.board, sheet)
       and are_news(found.findings, sheet.written(puzzle.board), sheet)
-      and if options_left(puzzle, sheet) returns left { keeps_within(found, left) })
+      and if options_left(puzzle.board, puzzle.grade, sheet) returns left {
+        keeps_within(found, left)
+      })
   }
 
   :deduction(found) = self else return hint_for(puzzle, sheet) != some(self)
   if asked_on.written(puzzle.board) != sheet.written(puzzle.board) { return true }
   if not is_supported_by(found, puzzle.board, sheet) { return true }
-  if is_outdated(found, options_left(puzzle, sheet)) { return true }
+  if is_outdated(found, options_left(puzzle.board, puzzle.grade, sheet)) { return true }
   found.findings.all(finding => {
     marks = sheet.entries[finding.cell].pencil
     wanted = asked_on.entries[finding.cell].narrow(finding.numbers)

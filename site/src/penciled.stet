@@ -1,16 +1,93 @@
-// Recognizes the steps that the player has penciled in, by hand or with Combine. It only proposes,
-// and a hint checks each step before it builds on it.
+// The steps that the player has penciled in, and the options that they leave for hints.
+//
+// A mark may be a guess, so it only counts where a step accounts for it. Marks can't show a step
+// once one of its cells is filled or erased, so steps are saved in `Sheet.steps`, in two ways:
+//
+// - `carry_out` saves the step of a hint that it pencils in.
+// - `game.change` calls `with_shown_steps` just *before* each move, which saves those that were
+//   penciled by hand or by Combine while the marks still show them in full.
+//
+// So a step that the last move finished isn't saved yet, and nor is one in work from an early
+// version. That's why `hint_for` and `options_left` call `with_shown_steps` again, on a copy.
+//
+// No saved step is trusted. `penciled_options` replays those that still hold, and takes a number
+// out of a cell only if the cell's marks leave it out too.
 import ./board { Board }
+import ./completions { keeps_completions, narrow_by, options_beside }
 import ./crowds { find_fit }
 import ./finding { Finding }
 import ./grades { Grade, technique_of }
-import ./options { Options }
-import ./reasoning { penciled_options }
+import ./numbers { Number, NumberSet }
+import ./options { Options, is_within, opening_options }
 import ./search { open_promises, step_of }
-import ./sheet { Group, Sheet }
+import ./sheet { Group, Sheet, Written, is_ruled_out }
 import ./step { Promise, Step }
 
-// The same sheet, whose steps now include all that its marks show.
+// What each cell could hold, after all the steps that are penciled on this sheet, saved or not.
+pub fn options_left(board: Board, grade: Grade, sheet: Sheet) -> Options {
+  penciled_options(board, with_shown_steps(board, grade, sheet))
+}
+
+// What each cell could hold, without the numbers that the sheet's saved steps took out of it and
+// its marks still leave out.
+pub fn penciled_options(board: Board, sheet: Sheet) -> Options {
+  require sheet.entries.size == board.cells.size
+  claim is_within(result, opening_options(board)) and are_in_view(result, board, sheet)
+  claim keeps_completions(board, sheet.written(board), result)
+
+  // What a step that still holds took out of a cell stays out, while the cell's marks leave it out.
+  claim every step in sheet.steps {
+    not step.is_justified(board, result) or every strike in step.strikes {
+      not is_ruled_out(sheet.entries[strike.cell], strike.number)
+        or not result[strike.cell].has(strike.number)
+    }
+  }
+
+  written = sheet.written(board)
+  bare = options_beside(board, written)
+  reached = options_after(board, written, sheet.steps, bare)
+  options = List.filled_by(bare.size, cell => {
+    marked = sheet.entries[cell].narrow(bare[cell])
+    NumberSet.matching(number => reached[cell].has(number) or marked.has(number))
+  })
+
+  // A step that holds with these options held with the narrower ones too, so it was taken.
+  prove is_within(reached, options)
+  prove every step in sheet.steps {
+    not step.is_justified(board, options) or step.is_justified(board, reached)
+  }
+
+  options
+}
+
+// Takes each of the steps that still holds. One doesn't if a number that it rested on has gone.
+fn options_after(board: Board, written: Written, steps: [Step], bare: Options) -> Options {
+  proved require keeps_completions(board, written, bare)
+  claim is_within(result, bare) and keeps_completions(board, written, result)
+  claim not steps.any(step => step.advances(board, result))
+
+  var options = bare
+  while steps.first_where(step => step.advances(board, options)) is some(step) {
+    narrow_by(step, board, written, edit options)
+  }
+
+  options
+}
+
+// Whether the player can see all that's been ruled out of the empty cells: either a clue forbids
+// it, or pencil marks leave it out.
+pub spec fn are_in_view(options: Options, board: Board, sheet: Sheet) -> Bool {
+  options.size == sheet.entries.size and every cell, entry in sheet.entries {
+    sheet.written(board)[cell] is not none or every number: Number {
+      options[cell].has(number)
+        or number >= board.number_count
+        or board.is_forbidden(cell, number)
+        or is_ruled_out(entry, number)
+    }
+  }
+}
+
+// The same sheet, whose steps now include all that its marks show. It only proposes them.
 pub fn with_shown_steps(board: Board, grade: Grade, sheet: Sheet) -> Sheet {
   require sheet.entries.size == board.cells.size
   claim result.entries == sheet.entries and result.groups == sheet.groups

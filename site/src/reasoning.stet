@@ -1,30 +1,20 @@
 // Works out the next thing that a player could conclude. Nothing here sees the solution, so a hint
 // can only follow from the clues and the numbers on the board.
 import ./board { Board }
-import ./completions { are_open_where_empty, completes, keeps_completions, options_beside }
+import ./completions {
+  are_open_where_empty, completes, keeps_completions, narrow_by, options_beside,
+}
 import ./deduction { Deduction, are_left_by, is_last_number, is_reasoned }
 import ./finding { Finding, are_in_order, are_news, are_true_of }
 import ./grades { Grade }
-import ./numbers { Number, NumberSet }
+import ./numbers { Number }
 import ./options { Options, admits, is_within, opening_options }
+import ./penciled { are_in_view, penciled_options }
 import ./puzzle { never_run_out }
 import ./search { find_step }
 import ./settled { fill_home, leave_a_choice, only_home, settled_boards_are_full }
-import ./sheet { Sheet, Written, is_ruled_out }
-import ./step { Step, Strike, steps_are_sound }
-
-// Whether the player can see all that's been ruled out of the empty cells: either a clue forbids
-// it, or pencil marks leave it out.
-pub spec fn are_in_view(options: Options, board: Board, sheet: Sheet) -> Bool {
-  options.size == sheet.entries.size and every cell, entry in sheet.entries {
-    sheet.written(board)[cell] is not none or every number: Number {
-      options[cell].has(number)
-        or number >= board.number_count
-        or board.is_forbidden(cell, number)
-        or is_ruled_out(entry, number)
-    }
-  }
-}
+import ./sheet { Sheet, Written }
+import ./step { Step, Strike }
 
 // The easiest step that the sheet doesn't show yet. Pencil marks aren't taken on trust: they only
 // count where a step accounts for them. `spares` are tried if the search finds nothing.
@@ -108,68 +98,6 @@ pub fn next_deduction(board: Board, grade: Grade, spares: [Step], sheet: Sheet) 
   }
 }
 
-// What each cell could hold, without the numbers that the sheet's steps took out of it and its
-// marks still leave out.
-pub fn penciled_options(board: Board, sheet: Sheet) -> Options {
-  require sheet.entries.size == board.cells.size
-  claim is_within(result, opening_options(board)) and are_in_view(result, board, sheet)
-  claim keeps_completions(board, sheet.written(board), result)
-
-  // What a step that still holds took out of a cell stays out, while the cell's marks leave it out.
-  claim every step in sheet.steps {
-    not step.is_justified(board, result) or every strike in step.strikes {
-      not is_ruled_out(sheet.entries[strike.cell], strike.number)
-        or not result[strike.cell].has(strike.number)
-    }
-  }
-
-  written = sheet.written(board)
-  bare = options_beside(board, written)
-  reached = options_after(board, written, sheet.steps, bare)
-  options = List.filled_by(bare.size, cell => {
-    marked = sheet.entries[cell].narrow(bare[cell])
-    NumberSet.matching(number => reached[cell].has(number) or marked.has(number))
-  })
-
-  // A step that holds with these options held with the narrower ones too, so it was taken.
-  prove is_within(reached, options)
-  prove every step in sheet.steps {
-    not step.is_justified(board, options) or step.is_justified(board, reached)
-  }
-
-  options
-}
-
-// Takes each of the steps that still holds. One doesn't if a number that it rested on has gone.
-fn options_after(board: Board, written: Written, steps: [Step], bare: Options) -> Options {
-  proved require keeps_completions(board, written, bare)
-  claim is_within(result, bare) and keeps_completions(board, written, result)
-  claim not steps.any(step => step.advances(board, result))
-
-  var options = bare
-  while steps.first_where(step => step.advances(board, options)) is some(step) {
-    _ = follow(board, written, step, edit options)
-  }
-
-  options
-}
-
-// Whether the sheet still has the pencil marks of the steps that this deduction passed over.
-pub fn is_supported_by(found: Deduction, board: Board, sheet: Sheet) -> Bool {
-  require sheet.entries.size == board.cells.size, found.options.size == board.cells.size
-  claim result == are_in_view(found.options, board, sheet)
-
-  written = sheet.written(board)
-  for cell, opening in opening_options(board) {
-    showing = sheet.entries[cell].narrow(opening).list()
-    if written[cell] is none and not showing.all(number => found.options[cell].has(number)) {
-      return false
-    }
-  }
-
-  true
-}
-
 fn last_number(board: Board, written: Written, options: Options) -> Deduction? {
   proved require written.size == board.cells.size, are_open_where_empty(board, written, options)
   proved require every at, cell in board.cells { cell.given is none or written[at] is not none }
@@ -225,12 +153,7 @@ fn follow(board: Board, written: Written, step: Step, edit options: Options) -> 
   }
 
   before = options
-  step.apply(edit options)
-  prove every filling: List<Number> {
-    if completes(board, written, filling) { admits(options, filling) }
-  } by {
-    steps_are_sound(board, before, step, filling)
-  }
+  narrow_by(step, board, written, edit options)
 
   // Where each cell keeps one promise, all of them are worth marking, even any that lost nothing.
   is_full = not step.room.any(cell => step.is_shared(cell))

@@ -47,7 +47,10 @@ spec fn has_no_only_home(board: Board, written: Written, options: Options) -> Bo
   }
 }
 
-// The only home for a cell that's down to its number, as if nothing had been penciled there.
+// The only home for a settled cell. A deduction's step has to rule something out, and nothing is
+// left to rule out there. So this one starts from all that the clues allow in the cell, and strikes
+// the others again. That's sound, since the promise forces the number without the steps that
+// settled the cell, and it means that the hint doesn't rest on the cell's own marks.
 pub fn fill_home(board: Board, promise: Promise, options: Options) -> Deduction {
   spec home = promise.homes[0]
   proved require promise.homes.size == 1, promise.is_made(board, options)

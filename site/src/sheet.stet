@@ -65,8 +65,7 @@ pub fn stitches(groups: [Group]) -> List<Int> {
   chosen
 }
 
-// `steps` are those that have been penciled in. They're kept because the marks alone can't
-// show a step once some of its cells are filled. Hints check each one again before they use it.
+// `steps` are those that have been penciled in. penciled.stet tells how they're saved and used.
 pub data Sheet { entries: List<Entry>, groups: List<Group> = [], steps: List<Step> = [] }
 pub Sheet is Json { is_saved = true }
 
