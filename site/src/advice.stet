@@ -32,7 +32,7 @@ pub live light = match @explanation {
 }
 
 pub live offers_groups =
-  @help != :nudge and @hint is some(:deduction(found)) and found.step.promises.size >= 2
+  @help != :nudge and @hint is some(:deduction(found)) and found.promises().size >= 2
 
 // A lesson starts with its guide on.
 fn opening_hint() -> Hint? {
@@ -70,7 +70,7 @@ pub fn follow() {
 
 pub fn draw_groups() {
   some(:deduction(found)) = @hint else return
-  game.change(it => draw_promises(game.board, found.step.promises, edit it))
+  game.change(it => draw_promises(game.board, found.promises(), edit it))
   close()
 }
 

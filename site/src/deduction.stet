@@ -2,23 +2,45 @@
 import ./board { Board }
 import ./completions { keeps_completions }
 import ./finding { Finding }
+import ./grades { Grade, Technique, technique_of }
 import ./numbers { Number }
 import ./options { Options }
 import ./sheet { Written }
-import ./step { Step, Strike }
+import ./step { Promise, Step, Strike }
 
-// `options` has what each cell could hold just before the step.
-pub data Deduction { options: Options, step: Step, findings: List<Finding> }
+// In a last number, the clues forbid all of a cell's numbers but one. Every other technique is a
+// step, which argues from promises.
+pub type Reason = last_number | step(Step)
 
-// Whether it starts from options that leave out no solution, and its argument gives its findings.
+// `options` has what each cell could hold just before it.
+pub data Deduction { options: Options, reason: Reason, findings: List<Finding> }
+
+pub fn Deduction.technique(self) -> Technique? {
+  match @reason {
+    :last_number => :last_number
+    :step(step) => technique_of(step)
+  }
+}
+
+// The promises that it draws as threads.
+pub fn Deduction.promises(self) -> [Promise] {
+  match @reason {
+    :last_number => []
+    :step(step) => step.promises
+  }
+}
+
+pub spec fn keeps_to_grade(found: Deduction, grade: Grade) -> Bool {
+  found.technique() is some(technique) and grade.lists(technique)
+}
+
+// Whether it starts from options that leave out no solution, and its reason gives its findings.
 pub spec fn is_reasoned(found: Deduction, board: Board, written: Written) -> Bool {
-  keeps_completions(board, written, found.options)
-    and if found.step.promises.is_empty() {
-      found.findings.size == 1 and is_last_number(board, found.findings[0])
-    } else {
-      found.step.advances(board, found.options)
-        and are_left_by(found.findings, found.step, found.options)
-    }
+  keeps_completions(board, written, found.options) and match found.reason {
+    :last_number => found.findings.size == 1 and is_last_number(board, found.findings[0])
+    :step(step) =>
+      step.advances(board, found.options) and are_left_by(found.findings, step, found.options)
+  }
 }
 
 // Whether it has one number, and the clues forbid all of the board's others there.

@@ -3,13 +3,13 @@ import ./board { Board }
 import ./completions { completes }
 import ./deduction { Deduction, is_reasoned }
 import ./finding { Finding }
-import ./grades { Technique, technique_of }
+import ./grades { StepKind, Technique, kind_of }
 import ./hints { Hint }
 import ./numbers { Number, NumberSet }
-import ./options { admits }
+import ./options { Options, admits }
 import ./sheet { Group, Written, is_kept_by }
 import ./spotlight { Spotlight }
-import ./step { Promise, Strike, promises_are_kept }
+import ./step { Promise, Step, Strike, promises_are_kept }
 import ./wording { listed, some_of }
 
 // A hint comes in two parts. The nudge says where to look, and the answer says what's there.
@@ -44,8 +44,10 @@ pub fn explain(board: Board, written: Written, hint: Hint) -> Explanation {
       "None of the outlined cells holds a {group.number}.",
       Spotlight { cells: group.cells, groups: [group] },
     )
-    :deduction(found) if found.step.promises.is_empty() => explain_last_number(board, found)
-    :deduction(found) => explain_promises(board, written, found)
+    :deduction(found) => match found.reason {
+      :last_number => explain_last_number(board, found.findings)
+      :step(step) => explain_step(board, written, found, step)
+    }
   }
 }
 
@@ -65,8 +67,8 @@ fn slip(nudge: Str, answer: Str, light: Spotlight) -> Explanation {
   Explanation { title: "A slip", nudge, answer: [answer], light }
 }
 
-fn explain_last_number(board: Board, found: Deduction) -> Explanation {
-  cell = found.findings[0].cell
+fn explain_last_number(board: Board, findings: [Finding]) -> Explanation {
+  cell = findings[0].cell
   barred =
     NumberSet.below(board.number_count).list().filter(number => board.is_forbidden(cell, number))
   Explanation {
@@ -74,7 +76,7 @@ fn explain_last_number(board: Board, found: Deduction) -> Explanation {
     nudge: "Look for a cell where the lit clues forbid all but one number.",
     answer: [
       "The lit clues forbid {some_of(barred)} where they meet, and this board’s numbers stop at {board.number_count - 1}.",
-      conclusion(found),
+      conclusion(findings),
     ],
     light: Spotlight {
       clues: barred.flat_map(number => board.clues_forbidding(cell, number)),
@@ -84,31 +86,31 @@ fn explain_last_number(board: Board, found: Deduction) -> Explanation {
   }
 }
 
-fn explain_promises(board: Board, written: Written, found: Deduction) -> Explanation {
+fn explain_step(board: Board, written: Written, found: Deduction, step: Step) -> Explanation {
+  proved require found.reason == :step(step)
   claim if is_reasoned(found, board, written) { is_truthful(result.light, board, written) }
 
-  technique = technique_of(found.step) else panic("no grade lists this step")
-  light = promise_spotlight(board, written, found)
+  kind = kind_of(step) else panic("no grade lists this step")
+  light = promise_spotlight(board, written, step.promises, found.findings)
   prove if is_reasoned(found, board, written) { is_truthful(light, board, written) } by {
     prove every filling: List<Number> {
       if completes(board, written, filling) { is_true_of(light, filling) }
     } by {
-      promises_are_drawn_truly(board, found, light, filling)
+      promises_are_drawn_truly(board, found.options, step.promises, light, filling)
     }
   }
 
   needs = light.clues.map(clue => {
-    numbers =
-      found.step.promises.filter(promise => promise.clue == clue).map(promise => promise.number)
+    numbers = step.promises.filter(promise => promise.clue == clue).map(promise => promise.number)
     "{name_of(light, clue)} needs {some_of(numbers)}"
   })
 
   names = listed(light.clues.map(clue => name_of(light, clue)), "and")
-  reasons = "{listed(needs, "and")}. {crosses_note(board, light)}{argument(technique, found)}"
+  reasons = "{listed(needs, "and")}. {crosses_note(board, light)}{argument(kind, step)}"
   Explanation {
-    title: technique.title,
+    title: kind.technique.title,
     nudge: "Look at {names}. Where can each promised number still go?",
-    answer: [reasons[..1].upper_ascii() + reasons[1..], conclusion(found)],
+    answer: [reasons[..1].upper_ascii() + reasons[1..], conclusion(found.findings)],
     light,
   }
 }
@@ -117,12 +119,17 @@ fn name_of(light: Spotlight, clue: Int) -> Text {
   if light.letter_of(clue) is some(letter) { "clue {letter}" } else { "the lit clue" }
 }
 
-fn promise_spotlight(board: Board, written: Written, found: Deduction) -> Spotlight {
-  claim result.cells == found.findings.map(finding => finding.cell)
+fn promise_spotlight(
+  board: Board,
+  written: Written,
+  promises: [Promise],
+  findings: [Finding],
+) -> Spotlight {
+  claim result.cells == findings.map(finding => finding.cell)
   claim result.groups
-    == found.step.promises.map(promise => Group { number: promise.number, cells: promise.homes })
+    == promises.map(promise => Group { number: promise.number, cells: promise.homes })
   claim every cross in result.crosses {
-    any promise in found.step.promises {
+    any promise in promises {
       promise.number == cross.number
         and not promise.homes.has(cross.cell)
         and board.clues.get(promise.clue) is some(clue)
@@ -130,8 +137,8 @@ fn promise_spotlight(board: Board, written: Written, found: Deduction) -> Spotli
     }
   }
 
-  var light = Spotlight { cells: found.findings.map(finding => finding.cell) }
-  for promise in found.step.promises {
+  var light = Spotlight { cells: findings.map(finding => finding.cell) }
+  for promise in promises {
     light.clues.push_unique(promise.clue)
     light.groups.push(Group { number: promise.number, cells: promise.homes })
     for cell in board.clues[promise.clue].area {
@@ -147,16 +154,17 @@ fn promise_spotlight(board: Board, written: Written, found: Deduction) -> Spotli
 
 proof fn promises_are_drawn_truly(
   board: Board,
-  found: Deduction,
+  options: Options,
+  promises: [Promise],
   light: Spotlight,
   filling: [Number],
 ) {
-  require board.is_solved_by(filling), admits(found.options, filling)
-  require every promise in found.step.promises { promise.is_made(board, found.options) }
+  require board.is_solved_by(filling), admits(options, filling)
+  require every promise in promises { promise.is_made(board, options) }
   require light.groups
-    == found.step.promises.map(promise => Group { number: promise.number, cells: promise.homes })
+    == promises.map(promise => Group { number: promise.number, cells: promise.homes })
   require every cross in light.crosses {
-    any promise in found.step.promises {
+    any promise in promises {
       promise.number == cross.number
         and not promise.homes.has(cross.cell)
         and board.clues.get(promise.clue) is some(clue)
@@ -166,8 +174,8 @@ proof fn promises_are_drawn_truly(
 
   claim is_true_of(light, filling)
 
-  prove every at, promise in found.step.promises { is_kept_by(light.groups[at], filling) } by {
-    promises_are_kept(board, found.options, promise, filling)
+  prove every at, promise in promises { is_kept_by(light.groups[at], filling) } by {
+    promises_are_kept(board, options, promise, filling)
   }
 }
 
@@ -185,18 +193,17 @@ fn crosses_note(board: Board, light: Spotlight) -> Str {
   "What’s crossed out is forbidden by a circled clue, or was ruled out by an earlier step. "
 }
 
-fn argument(technique: Technique, found: Deduction) -> Text {
-  crowd = "That’s {found.step.promises.size} promises in {found.step.room.size} cells"
-  match technique {
-    :last_number => panic("a last number has no promises")
-    :only_home => "The {found.step.promises[0].number} has just one home left."
+fn argument(kind: StepKind, step: Step) -> Text {
+  crowd = "That’s {step.promises.size} promises in {step.room.size} cells"
+  match kind {
+    :only_home => "The {step.promises[0].number} has just one home left."
     :tight_fit | :crossed_pair => "{crowd}, which leaves no room for anything else."
     :squeeze => "{crowd}, and no cell can keep two. Each cell has to keep one that runs through it."
     :shared_home => "{crowd}, and a cell can only keep two where threads of one number meet. Any other number in an outlined cell would leave too few cells for them."
   }
 }
 
-fn conclusion(found: Deduction) -> Text { "So {what_must_be(found.findings)}." }
+fn conclusion(findings: [Finding]) -> Text { "So {what_must_be(findings)}." }
 
 pub fn what_must_be(findings: [Finding]) -> Text {
   choices = findings.map(finding => listed(finding.numbers.list().map(number => "{number}"), "or"))

@@ -6,7 +6,6 @@ import ./helpers {
   pencil_marks, write,
 }
 import ./puzzle { Puzzle }
-import ./step { Step }
 import ./turns { turns_of }
 
 with test_tabs
@@ -297,8 +296,8 @@ test "cells that are left with different numbers are read out in order" {
     Finding { cell: 2, numbers: NumberSet.below(2) },
     Finding { cell: 5, numbers: NumberSet.below(3) },
   ]
-  found = Deduction { options: [], step: Step { promises: [], room: [], strikes: [] }, findings }
-  expect conclusion(found) == "So in reading order, the outlined cells must be 0 or 1; 0, 1 or 2."
+  expect conclusion(findings)
+    == "So in reading order, the outlined cells must be 0 or 1; 0, 1 or 2."
 }
 
 // What a player is told who follows the hints from a clean board to the end.

@@ -34,10 +34,19 @@ pub fn Grade.harder(self) -> Grade? { Grade.all.get(Int(self) + 1) }
 // The most promises that a step may take from different clues.
 pub const max_crossed = 4
 
+// The techniques that take a step, from the easiest. A last number only reads the clues.
+pub table StepKind | technique: Technique {
+  only_home        | :only_home
+  tight_fit        | :tight_fit
+  crossed_pair     | :crossed_pair
+  squeeze          | :squeeze
+  shared_home      | :shared_home
+}
+
 // A step is named by its shape, so that a hard one can't be passed off as an easy one. It's none
 // for a step that no grade lists.
-pub fn technique_of(step: Step) -> Technique? {
-  first = step.promises.first() else return :last_number
+pub fn kind_of(step: Step) -> StepKind? {
+  first = try step.promises.first()
   count = step.promises.size
   if count == 1 { return :only_home }
   if step.promises.all(promise => promise.clue == first.clue) { return :tight_fit }
@@ -45,6 +54,8 @@ pub fn technique_of(step: Step) -> Technique? {
   if step.room.any(cell => step.is_shared(cell)) { return :shared_home }
   if count == 2 { :crossed_pair } else { :squeeze }
 }
+
+pub fn technique_of(step: Step) -> Technique? { kind_of(step)?.technique }
 
 pub fn Grade.allows(self, step: Step) -> Bool {
   technique_of(step) is some(technique) and @lists(technique)

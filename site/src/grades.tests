@@ -15,7 +15,6 @@ expect Grade.bud.techniques() == [:last_number, :only_home, :tight_fit, :crossed
 expect Grade.honey.techniques() == Technique.all
 
 test "a step is named by its shape" {
-  expect named([]) == some(:last_number)
   expect named([(0, 1, [0])]) == some(:only_home)
   expect named([(0, 0, [0, 1]), (0, 1, [0, 1])]) == some(:tight_fit)
   expect named([(0, 0, [0, 1]), (1, 1, [0, 1])]) == some(:crossed_pair)
@@ -27,3 +26,5 @@ test "no grade lists a squeeze of five promises" {
   expect named([(0, 0, [0, 1]), (1, 1, [1, 2]), (2, 2, [2, 3]), (3, 3, [3, 4]), (4, 4, [4, 0])])
     is none
 }
+
+test "no grade lists a step with no promises" { expect named([]) is none }

@@ -1,6 +1,6 @@
 // What to tell a player who asks for help.
 import ./board { Board }
-import ./deduction { Deduction, is_reasoned }
+import ./deduction { Deduction, is_reasoned, keeps_to_grade }
 import ./finding { are_in_order, are_news, are_true_of, is_filled_in }
 import ./numbers { Number }
 import ./options { Options, opening_options }
@@ -22,7 +22,7 @@ pub fn hint_for(puzzle: Puzzle, sheet: Sheet) -> Hint? {
   // There's always a hint until the puzzle is solved, and it keeps to the grade's techniques.
   claim (result is none) == is_solved(puzzle, sheet)
   claim if result is some(:deduction(found)) {
-    puzzle.grade.allows(found.step) and are_true_of(found.findings, puzzle.solution)
+    keeps_to_grade(found, puzzle.grade) and are_true_of(found.findings, puzzle.solution)
   }
 
   // A deduction's reasons hold and are in view, and it tells the player something new.
@@ -176,8 +176,8 @@ pub fn Hint.carry_out(self, asked_on: Sheet, edit sheet: Sheet) {
 
   // It keeps a step that it pencils, and forgets none.
   claim sheet.steps.starts_with((old sheet).steps)
-  claim if self is :deduction(found) {
-    sheet.steps.has(found.step)
+  claim if self is :deduction(found) and found.reason is :step(step) {
+    sheet.steps.has(step)
       or every finding in found.findings { finding.numbers.single() is not none }
   }
 
@@ -198,8 +198,8 @@ pub fn Hint.carry_out(self, asked_on: Sheet, edit sheet: Sheet) {
         finding.show(asked_on, edit sheet)
       }
 
-      if found.findings.any(finding => finding.numbers.single() is none) {
-        sheet.steps.push_unique(found.step)
+      if found.reason is :step(step) and found.findings.any(it => it.numbers.single() is none) {
+        sheet.steps.push_unique(step)
       }
     }
   }
@@ -290,13 +290,13 @@ fn is_outdated(found: Deduction, left: Options) -> Bool {
   require found.findings.all(finding => 0 <= finding.cell < left.size)
   claim result == not keeps_within(found, left)
 
-  found.step.promises.any(it => it.homes.any(cell => not left[cell].has(it.number)))
+  found.promises().any(it => it.homes.any(cell => not left[cell].has(it.number)))
     or found.findings.any(it => it.numbers.list().any(number => not left[it.cell].has(number)))
 }
 
 // Whether every number that it threads through a cell, or offers there, is one of these options.
 spec fn keeps_within(found: Deduction, options: Options) -> Bool {
-  (every promise in found.step.promises {
+  (every promise in found.promises() {
     every cell in promise.homes { options.get(cell) is some(left) and left.has(promise.number) }
   })
     and every finding in found.findings {

@@ -1,7 +1,7 @@
 import random
 import ./board { Board }
 import ./generator { Seed, grow }
-import ./grades { Grade, Technique, technique_of }
+import ./grades { Grade, Technique }
 import ./lessons { lesson }
 import ./level { Level }
 import ./numbers { Number, NumberSet }
@@ -38,7 +38,7 @@ test "a hint doesn't pencil in a number that an earlier hint ruled out" {
 }
 
 fn says(turn: Turn) -> (Technique?, List<(Int, List<Number>)>) {
-  (technique_of(turn.hint.step), findings(Hint.deduction(turn.hint)))
+  (turn.hint.technique(), findings(Hint.deduction(turn.hint)))
 }
 
 test "in Bud 3, the sixth hint pencils the marks that stay in cell 9" {
@@ -58,7 +58,7 @@ test "a tight fit's threads and conclusion leave out what an earlier hint pencil
   (technique, left) = says(turns[7])
   expect technique == some(:tight_fit) and left.map(finding => finding.0) == [12, 14, 15, 16]
   expect left[3].1 == [0, 1, 3]
-  fives = turns[7].hint.step.promises.filter(promise => promise.number == 5)
+  fives = turns[7].hint.promises().filter(promise => promise.number == 5)
   expect fives.map(promise => copy promise.homes) == [[12, 14, 15]]
 }
 
@@ -79,7 +79,7 @@ fn expect_hints_keep_to_their_marks(puzzle: Puzzle) {
   for turn in turns_of(puzzle) {
     expect turn.sheet.entries.all(entry => entry.pencil.single() is none)
     marked = options_as_marked(puzzle.board, turn.sheet)
-    for promise in turn.hint.step.promises {
+    for promise in turn.hint.promises() {
       expect promise.homes.all(cell => marked[cell].has(promise.number))
     }
 
@@ -87,8 +87,8 @@ fn expect_hints_keep_to_their_marks(puzzle: Puzzle) {
       expect finding.numbers.list().all(number => marked[finding.cell].has(number))
     }
 
-    if turn.hint.step.promises.is_empty() { continue }
-    expect find_step(puzzle.board, marked, puzzle.grade) == some(turn.hint.step)
+    :step(step) = turn.hint.reason else continue
+    expect find_step(puzzle.board, marked, puzzle.grade) == some(step)
   }
 }
 
@@ -106,9 +106,8 @@ test "a hint that's open as marks appear stays just if it keeps to them" {
     erased = Sheet { ..turn.sheet, entries: turn.sheet.entries.map(it => Entry { ink: it.ink }) }
     some(:deduction(found)) = hint_for(puzzle, erased) else panic("there's no slip")
     marked = options_as_marked(puzzle.board, turn.sheet)
-    is_outdated = found.step.promises.any(
-      it => it.homes.any(cell => not marked[cell].has(it.number))
-    ) or found.findings.any(it => it.numbers.list().any(number => not marked[it.cell].has(number)))
+    is_outdated = found.promises().any(it => it.homes.any(cell => not marked[cell].has(it.number)))
+      or found.findings.any(it => it.numbers.list().any(number => not marked[it.cell].has(number)))
     is_done = found.findings.all(
       it => it.numbers.single() is none and it.numbers == turn.sheet.entries[it.cell].pencil
     )
@@ -138,14 +137,14 @@ fn expect_steps_to_outlast_crossing_off(puzzle: Puzzle, edit start: Sheet) {
   play_out(puzzle, edit start, (found, sheet) => {
     for strike in taken_out {
       Strike { cell, number } = strike
-      expect not found.step.promises.any(it => it.number == number and it.homes.has(cell))
+      expect not found.promises().any(it => it.number == number and it.homes.has(cell))
       expect not found.findings.any(it => it.cell == cell and it.numbers.has(number))
     }
 
     before = copy sheet
     follow_hint(found, edit sheet)
     expect sheet != before
-    taken_out.extend(found.step.strikes)
+    if found.reason is :step(step) { taken_out.extend(step.strikes) }
     for finding in found.findings {
       sheet.entries[finding.cell].pencil = NumberSet {}.including(puzzle.solution[finding.cell])
     }
@@ -174,7 +173,7 @@ test "a hint says nothing about a cell that a larger number could fill" {
 test "a cell whose other numbers are all forbidden takes the last one" {
   puzzle = Puzzle.of(board_from(2, "1>  0   ."), :sprout) else panic("no puzzle")
   some(:deduction(found)) = hint_for(puzzle, Sheet.blank(puzzle.board)) else panic("no hint")
-  expect technique_of(found.step) == some(:last_number)
+  expect found.technique() == some(:last_number)
   expect findings(Hint.deduction(found)) == [(1, [0])]
 }
 

@@ -287,7 +287,7 @@ test "hints keep to the marks that Combine made from promises" {
   play_out(puzzle, edit start, (found, sheet) => {
     written = sheet.written(board)
     for cell, entry in sheet.entries {
-      if written[cell] is none and entry.pencil != NumberSet {} and found.step.promises.size > 0 {
+      if written[cell] is none and entry.pencil != NumberSet {} and found.reason is :step(_) {
         expect found.options[cell] == entry.pencil
       }
     }

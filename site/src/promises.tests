@@ -63,6 +63,6 @@ test "a promise is drawn over all its homes, unless it has just one, is kept or 
 test "every hint lists its promises in the order that it names them" {
   set_time_limit(120s)
   for turn in turns_of(grow(each(Grade.all), each(1..=3))) {
-    expect turn.hint.step.promises == turn.hint.step.promises.sorted_by(promise => promise.clue)
+    expect turn.hint.promises() == turn.hint.promises().sorted_by(promise => promise.clue)
   }
 }

@@ -4,7 +4,7 @@ import ./board { Board }
 import ./completions {
   are_open_where_empty, completes, keeps_completions, narrow_by, options_beside,
 }
-import ./deduction { Deduction, are_left_by, is_last_number, is_reasoned }
+import ./deduction { Deduction, are_left_by, is_last_number, is_reasoned, keeps_to_grade }
 import ./finding { Finding, are_in_order, are_news, are_true_of }
 import ./grades { Grade }
 import ./numbers { Number }
@@ -21,21 +21,21 @@ import ./step { Step, Strike }
 pub fn next_deduction(board: Board, grade: Grade, spares: [Step], sheet: Sheet) -> Deduction? {
   require sheet.entries.size == board.cells.size
   proved require every step in spares { grade.allows(step) }
-  claim if result is some(found) { grade.allows(found.step) }
+  claim if result is some(found) { keeps_to_grade(found, grade) }
   claim if result is some(found) { is_reasoned(found, board, sheet.written(board)) }
   claim if result is some(found) { are_news(found.findings, sheet.written(board), sheet) }
   claim if result is some(found) { are_in_view(found.options, board, sheet) }
 
   // It brings back nothing that the sheet's steps penciled out, except to rule it out once more in
   // a cell that they've left one number. A last number needs only clues.
-  claim if result is some(found) and not found.step.promises.is_empty() {
+  claim if result is some(found) and found.reason is :step(step) {
     if penciled_options(board, sheet) returns start {
       every cell, numbers in found.options {
         every number: Number {
           not numbers.has(number)
             or start[cell].has(number)
             or (start[cell].single() is not none
-              and found.step.strikes.has(Strike { cell, number }))
+              and step.strikes.has(Strike { cell, number }))
         }
       }
     }
@@ -93,7 +93,7 @@ pub fn next_deduction(board: Board, grade: Grade, spares: [Step], sheet: Sheet) 
     before = options
     findings = follow(board, written, step, edit options)
     if not findings.all(finding => finding.is_shown(sheet)) {
-      return Deduction { options: before, step, findings }
+      return Deduction { options: before, reason: :step(step), findings }
     }
   }
 }
@@ -103,6 +103,7 @@ fn last_number(board: Board, written: Written, options: Options) -> Deduction? {
   proved require every at, cell in board.cells { cell.given is none or written[at] is not none }
   claim if result is some(found) {
     found.options == options
+      and found.reason is :last_number
       and found.findings.size == 1
       and is_last_number(board, found.findings[0])
   }
@@ -111,8 +112,7 @@ fn last_number(board: Board, written: Written, options: Options) -> Deduction? {
 
   for cell, numbers in options {
     if written[cell] is none and numbers.single() is not none {
-      step = Step { promises: [], room: [cell], strikes: [] }
-      return Deduction { options, step, findings: [Finding { cell, numbers }] }
+      return Deduction { options, reason: :last_number, findings: [Finding { cell, numbers }] }
     }
   }
 

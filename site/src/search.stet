@@ -1,25 +1,25 @@
 // Looks for the easiest step that a grade allows. It only proposes, and its callers check.
 import ./board { Board }
-import ./grades { Grade, Technique, max_crossed, technique_of }
+import ./grades { Grade, StepKind, kind_of, max_crossed }
 import ./numbers { Number, max_numbers }
 import ./options { Options }
 import ./step { Promise, Step, Strike }
 
 pub fn find_step(board: Board, options: Options, grade: Grade) -> Step? {
   promises = open_promises(board, options)
-  for technique in grade.techniques() {
-    (fewest, most) = promise_counts(technique) else continue
+  for kind in StepKind.all {
+    if not grade.lists(kind.technique) { continue }
+    (fewest, most) = promise_counts(kind)
     for size in fewest..=most {
-      if find_crowd(promises, options, Goal { technique, size }) is some(step) { return step }
+      if find_crowd(promises, options, Goal { kind, size }) is some(step) { return step }
     }
   }
 
   none
 }
 
-// A last number needs no search, since it only reads what the other techniques have left.
-table promise_counts(technique: Technique) -> (Int, Int)? {
-  :last_number             => none
+// The fewest and the most promises that such a step has.
+table promise_counts(kind: StepKind) -> (Int, Int) {
   :only_home               => (1, 1)
   :tight_fit               => (2, max_numbers)
   :crossed_pair            => (2, 2)
@@ -41,7 +41,7 @@ pub fn open_promises(board: Board, options: Options) -> List<Promise> {
 }
 
 // What's being looked for: `size` promises that have only as many cells between them.
-data Goal { technique: Technique, size: Int }
+data Goal { kind: StepKind, size: Int }
 
 // The promises that have been chosen so far, by their positions, and all their homes.
 data Crowd { chosen: List<Int> = [], room: List<Int> = [] }
@@ -53,14 +53,14 @@ fn find_crowd(promises: [Promise], options: Options, goal: Goal) -> Step? {
 
 // Tries each way to add later promises to the crowd, and leaves it as it was.
 fn Crowd.grow(edit self, promises: [Promise], options: Options, goal: Goal) -> Step? {
-  if @chosen.size == goal.size { return @step(promises, options, goal.technique) }
+  if @chosen.size == goal.size { return @step(promises, options, goal.kind) }
   last = @chosen.last() else -1
   room_before = @room.size
   for next in last + 1..promises.size {
     promise = promises[next]
 
     // The promises are in the order of their clues, so there are no more from the same one.
-    if goal.technique == :tight_fit and last >= 0 and promise.clue != promises[last].clue { break }
+    if goal.kind == :tight_fit and last >= 0 and promise.clue != promises[last].clue { break }
     if promise.homes.size > goal.size { continue }
     if room_before + promise.homes.count(cell => not @room.has(cell)) > goal.size { continue }
 
@@ -76,9 +76,9 @@ fn Crowd.grow(edit self, promises: [Promise], options: Options, goal: Goal) -> S
 }
 
 // The step that this crowd makes, if it's of the right kind and rules something out.
-fn Crowd.step(self, promises: [Promise], options: Options, technique: Technique) -> Step? {
+fn Crowd.step(self, promises: [Promise], options: Options, kind: StepKind) -> Step? {
   var step = Step { promises: @chosen.map(at => promises[at]), room: @room.sorted(), strikes: [] }
-  if technique_of(step) != some(technique) { return none }
+  if kind_of(step) != some(kind) { return none }
   step.strikes = forced_strikes(step, options)
   if step.strikes.is_empty() { none } else { step }
 }

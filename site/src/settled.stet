@@ -57,9 +57,11 @@ pub fn fill_home(board: Board, promise: Promise, options: Options) -> Deduction 
   proved require is_within(options, opening_options(board))
   proved require options[home].is_only(promise.number)
   proved require opening_options(board)[home].single() is none
-  claim result.step.promises == [promise] and result.step.advances(board, result.options)
+  claim result.reason is :step(step)
+    and step.promises == [promise]
+    and step.advances(board, result.options)
+    and are_left_by(result.findings, step, result.options)
   claim result.findings == [Finding { cell: home, numbers: options[home] }]
-  claim are_left_by(result.findings, result.step, result.options)
   claim result.options.size == options.size and every cell, numbers in result.options {
     numbers == if cell == home { opening_options(board)[cell] } else { options[cell] }
   }
@@ -71,7 +73,7 @@ pub fn fill_home(board: Board, promise: Promise, options: Options) -> Deduction 
   strikes = others.map(number => Strike { cell, number })
   Deduction {
     options: before,
-    step: Step { promises: [promise], room: [cell], strikes },
+    reason: :step(Step { promises: [promise], room: [cell], strikes }),
     findings: [Finding { cell, numbers: options[cell] }],
   }
 }
