@@ -1,13 +1,16 @@
-// What the player's groups add up to. Nothing here sees the solution, or what the clues promise.
+// Looks for crowds of groups that clash or fit, whatever technique that would be. Combine gives it
+// the player's groups, and penciled.stet gives it promises, to find the steps that marks show.
+// Nothing here sees the solution. The other search, in search.stet, finds the next step to take.
 import ./board { Board }
 import ./finding { Finding, are_true_of }
 import ./numbers { Number, NumberSet }
 import ./sheet { Group, Sheet, is_kept_by, is_ruled_out }
+import ./step { Promise }
 import ./trouble { agrees, fate_of }
 
 const max_crowd = 6
 
-// A group that isn't placed, with its position in the player's list and its open cells.
+// A group that isn't placed, with its position in the list and its open cells.
 data Member { position: Int, group: Group, open: List<Int> }
 
 // `cells` are open to any of its members, and `shared` to two that have the same number.
@@ -29,7 +32,8 @@ pub type Crowd {
 
 pub type Combination = clash(Crowd) | fit(crowd: Crowd, findings: List<Finding>) | nothing_new
 
-// A clash comes before any fit, then the fewest groups, and then the earliest in the list.
+// A clash comes before any fit, then the fewest groups, and then the earliest in the list. It takes
+// no notice of what the clues promise.
 pub fn combine(board: Board, sheet: Sheet) -> Combination {
   require sheet.fits(board)
 
@@ -41,8 +45,8 @@ pub fn combine(board: Board, sheet: Sheet) -> Combination {
 
   members = unplaced(board, sheet)
   for size in 1..=max_crowd {
-    goal = Goal { size, max_cells: size - 1, max_shared: 0 }
-    if Crowd {}.grown(members, goal, _ => true) is some(crowd) {
+    limits = Limits { size, max_cells: size - 1, max_shared: 0 }
+    if Crowd {}.grown(members, limits, _ => true) is some(crowd) {
       prove every filling: List<Number> { not keeps_work(board, sheet, filling) } by {
         if keeps_work(board, sheet, filling) { members_need_room(crowd, crowd.cells, filling) }
       }
@@ -51,32 +55,29 @@ pub fn combine(board: Board, sheet: Sheet) -> Combination {
     }
   }
 
-  for size in 1..=max_crowd {
-    goal = Goal { size, max_cells: size, max_shared: 1 }
-    if Crowd {}.grown(members, goal, crowd => crowd.is_new_fit(sheet)) is some(crowd) {
-      return :fit(crowd, crowd.findings())
-    }
-  }
-
-  :nothing_new
+  fit = first_fit(members, crowd => crowd.is_news(sheet)) else return :nothing_new
+  :fit(fit, fit.findings())
 }
 
-// The positions of the fewest groups that fit, if all their cells are open. `is_wanted` is given a
-// fit's positions and findings.
-pub fn find_fit(groups: [Group], is_wanted: pure fn([Int], [Finding]) -> Bool) -> List<Int>? {
-  members = List.filled_by(groups.size, at => Member {
-    position: at,
-    group: groups[at],
-    open: groups[at].cells,
+// The fewest of these promises that make a wanted fit, with each taken as a group on its homes.
+pub fn fitting_promises(
+  promises: [Promise],
+  is_wanted: pure fn([Promise], [Finding]) -> Bool,
+) -> List<Promise>? {
+  members = List.filled_by(promises.size, position => {
+    Promise { number, homes, .. } = promises[position]
+    Member { position, group: Group { number, cells: homes }, open: homes }
   })
 
-  for size in 1..=max_crowd {
-    goal = Goal { size, max_cells: size, max_shared: 1 }
-    found = Crowd {}.grown(members, goal, crowd => {
-      crowd.cells.size == size and is_wanted(crowd.positions(), crowd.findings())
-    })
+  first_fit(members, crowd => is_wanted(crowd.among(promises), crowd.findings()))?.among(promises)
+}
 
-    if found is some(crowd) { return crowd.positions() }
+// The wanted fit that has the fewest members, and then the earliest.
+fn first_fit(members: [Member], is_wanted: pure fn(Crowd) -> Bool) -> Crowd? {
+  for size in 1..=max_crowd {
+    limits = Limits { size, max_cells: size, max_shared: 1 }
+    found = Crowd {}.grown(members, limits, crowd => crowd.cells.size == size and is_wanted(crowd))
+    if found is not none { return found }
   }
 
   none
@@ -144,7 +145,7 @@ fn unplaced(board: Board, sheet: Sheet) -> List<Member> {
 }
 
 // What's being looked for: a crowd of `size` groups, with no more than so many cells.
-data Goal { size: Int, max_cells: Int, max_shared: Int }
+data Limits { size: Int, max_cells: Int, max_shared: Int }
 
 // The earliest wanted crowd that adds some of the candidates to this one.
 //
@@ -153,24 +154,24 @@ data Goal { size: Int, max_cells: Int, max_shared: Int }
 fn Crowd.grown(
   self,
   candidates: [Member],
-  goal: Goal,
+  limits: Limits,
   is_wanted: pure fn(Crowd) -> Bool,
 ) -> Crowd? {
-  proved require @cells.size <= goal.max_cells and @shared.size <= goal.max_shared
-  claim if result is some(crowd) { is_grown_from(crowd, self, candidates, goal) }
+  proved require @cells.size <= limits.max_cells and @shared.size <= limits.max_shared
+  claim if result is some(crowd) { is_grown_from(crowd, self, candidates, limits) }
 
-  if @members.size == goal.size {
+  if @members.size == limits.size {
     return if is_wanted(self) { self } else { none }
   }
 
   // A crowd never loses a cell as it grows, so what would overfill it now is of no use further in.
-  var untried = candidates.filter(member => @has_room_for(member, goal))
+  var untried = candidates.filter(member => @has_room_for(member, limits))
   var earliest: Crowd? = none
   while untried.find_where(member => @members.is_empty() or @touches(member)) is some(at) {
-    invariant every member in untried { candidates.has(member) and @has_room_for(member, goal) }
+    invariant every member in untried { candidates.has(member) and @has_room_for(member, limits) }
 
     member = untried.remove(at)
-    found = @joined_by(member).grown(untried, goal, is_wanted) else continue
+    found = @joined_by(member).grown(untried, limits, is_wanted) else continue
     if earliest is some(other) and other.positions() < found.positions() { continue }
     earliest = found
   }
@@ -178,14 +179,17 @@ fn Crowd.grown(
   earliest
 }
 
-spec fn is_grown_from(crowd: Crowd, start: Crowd, candidates: [Member], goal: Goal) -> Bool {
-  crowd.members.size == goal.size
-    and crowd.cells.size <= goal.max_cells
-    and crowd.shared.size <= goal.max_shared
+spec fn is_grown_from(crowd: Crowd, start: Crowd, candidates: [Member], limits: Limits) -> Bool {
+  crowd.members.size == limits.size
+    and crowd.cells.size <= limits.max_cells
+    and crowd.shared.size <= limits.max_shared
     and every member in crowd.members { start.members.has(member) or candidates.has(member) }
 }
 
 fn Crowd.positions(self) -> List<Int> { @members.map(member => member.position).sorted() }
+
+// The promises that its members were made from.
+fn Crowd.among(self, promises: [Promise]) -> List<Promise> { @positions().map(at => promises[at]) }
 
 // They're in the order of the player's list.
 pub fn Crowd.groups(self) -> List<Group> {
@@ -194,9 +198,9 @@ pub fn Crowd.groups(self) -> List<Group> {
 
 fn Crowd.touches(self, member: Member) -> Bool { member.open.any(cell => @cells.has(cell)) }
 
-fn Crowd.has_room_for(self, member: Member, goal: Goal) -> Bool {
-  @cells.size + @new_cells(member).size <= goal.max_cells
-    and @shared.size + @newly_shared(member).size <= goal.max_shared
+fn Crowd.has_room_for(self, member: Member, limits: Limits) -> Bool {
+  @cells.size + @new_cells(member).size <= limits.max_cells
+    and @shared.size + @newly_shared(member).size <= limits.max_shared
 }
 
 fn Crowd.joined_by(self, member: Member) -> Crowd {
@@ -220,9 +224,10 @@ fn Crowd.wants(self, number: Number, cell: Int) -> Bool {
   @members.any(member => member.group.number == number and member.open.has(cell))
 }
 
-// An empty cell never shows a single number, so a fit that leaves one is always new.
-fn Crowd.is_new_fit(self, sheet: Sheet) -> Bool {
-  @cells.size == @members.size and not @findings().all(finding => finding.is_shown(sheet))
+// Whether a fit would change the sheet. An empty cell never shows a single number, so one that
+// leaves a single number always would.
+fn Crowd.is_news(self, sheet: Sheet) -> Bool {
+  not @findings().all(finding => finding.is_shown(sheet))
 }
 
 // What a fit narrows its cells to, in reading order.

@@ -14,13 +14,13 @@
 // out of a cell only if the cell's marks leave it out too.
 import ./board { Board }
 import ./completions { keeps_completions, narrow_by, options_beside }
-import ./crowds { find_fit }
+import ./crowds { fitting_promises }
 import ./finding { Finding }
 import ./grades { Grade, technique_of }
 import ./numbers { Number, NumberSet }
 import ./options { Options, is_within, opening_options }
 import ./search { open_promises, step_of }
-import ./sheet { Group, Sheet, Written, is_ruled_out }
+import ./sheet { Sheet, Written, is_ruled_out }
 import ./step { Promise, Step }
 
 // What each cell could hold, after all the steps that are penciled on this sheet, saved or not.
@@ -109,31 +109,25 @@ fn shown_step(board: Board, grade: Grade, sheet: Sheet, options: Options) -> Ste
     options.size.all_below(cell => { sheet.entries[cell].narrow(options[cell]) == options[cell] })
 
   if are_accounted_for { return none }
-  promises = open_promises(board, options)
-  chosen = try find_fit(groups_of(promises), (positions, findings) => {
+  shown = try fitting_promises(open_promises(board, options), (promises, findings) => {
     findings.all(finding => finding.numbers.single() is none and finding.is_shown(sheet))
       and findings.any(finding => finding.numbers != options[finding.cell])
-      and not is_luck(grade, sheet, step_of(positions.map(at => promises[at]), options), findings)
+      and not is_luck(grade, sheet, step_of(promises, options), findings)
   })
 
-  step_of(chosen.map(at => promises[at]), options)
+  step_of(shown, options)
 }
 
 // Whether marks that agree with the step are too little to show that the player took it.
 fn is_luck(grade: Grade, sheet: Sheet, step: Step, findings: [Finding]) -> Bool {
-  // A fit that's too large for any technique only comes from the player's groups.
-  if technique_of(step) is none and not step.promises.all(promise => is_drawn(promise, sheet)) {
-    return true
-  }
+  is_large_and_undrawn(step, sheet)
+    or is_harder_and_guessed(step, findings, grade, sheet)
+    or hides_smaller_step(step, findings)
+}
 
-  // Guesses at the answers would otherwise pass for steps that the player has never met.
-  are_lone = findings.all(finding => sheet.entries[finding.cell].pencil.single() is not none)
-  if are_lone and not grade.allows(step) { return true }
-
-  // One cell's marks can't show a smaller step that's hidden inside a shared home.
-  findings.size == 1
-    and find_fit(groups_of(step.promises), (_, _) => true) is some(inner)
-    and inner.size < step.promises.size
+// A fit that's too large for any technique only comes from the player's groups.
+fn is_large_and_undrawn(step: Step, sheet: Sheet) -> Bool {
+  technique_of(step) is none and not step.promises.all(promise => is_drawn(promise, sheet))
 }
 
 fn is_drawn(promise: Promise, sheet: Sheet) -> Bool {
@@ -142,6 +136,15 @@ fn is_drawn(promise: Promise, sheet: Sheet) -> Bool {
   })
 }
 
-fn groups_of(promises: [Promise]) -> List<Group> {
-  promises.map(promise => Group { number: promise.number, cells: promise.homes })
+// Lone marks may be guesses at the answers, which mustn't pass for a harder grade's step.
+fn is_harder_and_guessed(step: Step, findings: [Finding], grade: Grade, sheet: Sheet) -> Bool {
+  findings.all(finding => sheet.entries[finding.cell].pencil.single() is not none)
+    and not grade.allows(step)
+}
+
+// One cell's marks can't show a smaller step that's hidden inside a shared home.
+fn hides_smaller_step(step: Step, findings: [Finding]) -> Bool {
+  findings.size == 1
+    and fitting_promises(step.promises, (_, _) => true) is some(inner)
+    and inner.size < step.promises.size
 }

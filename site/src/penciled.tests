@@ -9,6 +9,7 @@ import ./hints { Hint, hint_for }
 import ./lessons { lesson }
 import ./numbers { Number, NumberSet }
 import ./options { opening_options }
+import ./sheet { Group }
 import ./sketch { board_from }
 import ./step { Strike }
 import ./turns { follow_hint, play_out, turns_of }

@@ -34,8 +34,7 @@ pub fn next_deduction(board: Board, grade: Grade, spares: [Step], sheet: Sheet) 
         every number: Number {
           not numbers.has(number)
             or start[cell].has(number)
-            or (start[cell].single() is not none
-              and step.strikes.has(Strike { cell, number }))
+            or (start[cell].single() is not none and step.strikes.has(Strike { cell, number }))
         }
       }
     }

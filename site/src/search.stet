@@ -1,4 +1,6 @@
-// Looks for the easiest step that a grade allows. It only proposes, and its callers check.
+// Looks for the easiest step that a grade allows, one kind at a time, for hints and the generator.
+// Every seed's puzzle depends on the order that it tries them in. It only proposes, and its callers
+// check. The other search, in crowds.stet, knows nothing of grades or techniques.
 import ./board { Board }
 import ./grades { Grade, StepKind, kind_of, max_crossed }
 import ./numbers { Number, max_numbers }
@@ -11,7 +13,8 @@ pub fn find_step(board: Board, options: Options, grade: Grade) -> Step? {
     if not grade.lists(kind.technique) { continue }
     (fewest, most) = promise_counts(kind)
     for size in fewest..=most {
-      if find_crowd(promises, options, Goal { kind, size }) is some(step) { return step }
+      var draft = Draft {}
+      if draft.grow(promises, options, Pattern { kind, size }) is some(step) { return step }
     }
   }
 
@@ -26,7 +29,7 @@ table promise_counts(kind: StepKind) -> (Int, Int) {
   :squeeze or :shared_home => (3, max_crossed)
 }
 
-// The promises that no settled cell has kept yet.
+// The promises that aren't yet kept by a cell whose one option is their number.
 pub fn open_promises(board: Board, options: Options) -> List<Promise> {
   var promises = List<Promise>()
   for index, clue in board.clues {
@@ -41,32 +44,27 @@ pub fn open_promises(board: Board, options: Options) -> List<Promise> {
 }
 
 // What's being looked for: `size` promises that have only as many cells between them.
-data Goal { kind: StepKind, size: Int }
+data Pattern { kind: StepKind, size: Int }
 
-// The promises that have been chosen so far, by their positions, and all their homes.
-data Crowd { chosen: List<Int> = [], room: List<Int> = [] }
+// A step in the making: the promises chosen so far, by their positions, and all their homes.
+data Draft { chosen: List<Int> = [], room: List<Int> = [] }
 
-fn find_crowd(promises: [Promise], options: Options, goal: Goal) -> Step? {
-  var crowd = Crowd {}
-  crowd.grow(promises, options, goal)
-}
-
-// Tries each way to add later promises to the crowd, and leaves it as it was.
-fn Crowd.grow(edit self, promises: [Promise], options: Options, goal: Goal) -> Step? {
-  if @chosen.size == goal.size { return @step(promises, options, goal.kind) }
+// Tries each way to add later promises to the draft, and leaves it as it was.
+fn Draft.grow(edit self, promises: [Promise], options: Options, pattern: Pattern) -> Step? {
+  if @chosen.size == pattern.size { return @step(promises, options, pattern.kind) }
   last = @chosen.last() else -1
   room_before = @room.size
   for next in last + 1..promises.size {
     promise = promises[next]
 
     // The promises are in the order of their clues, so there are no more from the same one.
-    if goal.kind == :tight_fit and last >= 0 and promise.clue != promises[last].clue { break }
-    if promise.homes.size > goal.size { continue }
-    if room_before + promise.homes.count(cell => not @room.has(cell)) > goal.size { continue }
+    if pattern.kind == :tight_fit and last >= 0 and promise.clue != promises[last].clue { break }
+    if promise.homes.size > pattern.size { continue }
+    if room_before + promise.homes.count(cell => not @room.has(cell)) > pattern.size { continue }
 
     for cell in promise.homes { @room.push_unique(cell) }
     @chosen.push(next)
-    found = @grow(promises, options, goal)
+    found = @grow(promises, options, pattern)
     @chosen.pop()
     @room.truncate(room_before)
     if found is not none { return found }
@@ -75,8 +73,8 @@ fn Crowd.grow(edit self, promises: [Promise], options: Options, goal: Goal) -> S
   none
 }
 
-// The step that this crowd makes, if it's of the right kind and rules something out.
-fn Crowd.step(self, promises: [Promise], options: Options, kind: StepKind) -> Step? {
+// The step that this draft makes, if it's of the right kind and rules something out.
+fn Draft.step(self, promises: [Promise], options: Options, kind: StepKind) -> Step? {
   var step = Step { promises: @chosen.map(at => promises[at]), room: @room.sorted(), strikes: [] }
   if kind_of(step) != some(kind) { return none }
   step.strikes = forced_strikes(step, options)
