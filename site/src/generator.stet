@@ -64,9 +64,9 @@ fn ring_places(places: [Hex], count: Int, edit rng: Rng) -> List<Hex> {
 // Stet promises that `rng.below` gives the same numbers in later releases, but not `rng.choice`.
 fn add_givens(edit board: Board, solution: [Number], grade: Grade, edit rng: Rng) {
   loop {
-    unsettled = unsettled_cells(board, grade)
-    if unsettled.is_empty() { return }
-    cell = unsettled[rng.below(unsettled.size)]
+    undecided = undecided_cells(board, grade)
+    if undecided.is_empty() { return }
+    cell = undecided[rng.below(undecided.size)]
     board.set_given(cell, solution[cell])
   }
 }
@@ -88,9 +88,9 @@ fn remove_spare_lines(edit board: Board, grade: Grade, edit rng: Rng) {
   }
 }
 
-fn is_finished_by(board: Board, grade: Grade) -> Bool { unsettled_cells(board, grade).is_empty() }
+fn is_finished_by(board: Board, grade: Grade) -> Bool { undecided_cells(board, grade).is_empty() }
 
-fn unsettled_cells(board: Board, grade: Grade) -> List<Int> {
+fn undecided_cells(board: Board, grade: Grade) -> List<Int> {
   options = work_through(board, grade).options
   List.filled_by(options.size, cell => cell).filter(cell => options[cell].single() is none)
 }

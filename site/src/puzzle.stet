@@ -40,16 +40,17 @@ pub spec fn is_down_to(options: Options, filling: [Number]) -> Bool {
 pub fn Puzzle.of(board: Board, grade: Grade) -> Puzzle? {
   claim if result is some(puzzle) { puzzle.board == board and puzzle.grade == grade }
 
-  Progress { steps, options } = work_through(board, grade)
-  solution = try settled_numbers(options)
+  Workings { steps, options } = work_through(board, grade)
+  solution = try last_options(options)
   if not board.is_solved_by(solution) { return none }
   Puzzle { board, grade, solution, steps }
 }
 
-pub data Progress { steps: List<Step>, options: Options }
+// The steps that were taken on a board, and the options that they left.
+pub data Workings { steps: List<Step>, options: Options }
 
 // Takes the grade's steps for as long as there are any.
-pub fn work_through(board: Board, grade: Grade) -> Progress {
+pub fn work_through(board: Board, grade: Grade) -> Workings {
   claim every step in result.steps { grade.allows(step) }
   claim keeps_solutions(board, result.options)
   claim leads_to(board, result.steps, result.options)
@@ -65,7 +66,7 @@ pub fn work_through(board: Board, grade: Grade) -> Progress {
     steps.push(step)
   }
 
-  Progress { steps, options }
+  Workings { steps, options }
 }
 
 fn take_step(board: Board, step: Step, edit options: Options) {
@@ -98,7 +99,7 @@ spec fn leads_to(board: Board, steps: [Step], reached: Options) -> Bool {
 }
 
 // Each cell's last option, if every cell is down to one.
-fn settled_numbers(options: Options) -> List<Number>? {
+fn last_options(options: Options) -> List<Number>? {
   claim if result is some(filling) { is_down_to(options, filling) }
 
   var filling = List<Number>()
