@@ -1,10 +1,13 @@
 // The hint that's showing, or else what Combine found, if there's either.
 import ./crowds { Combination }
 import ./explanation { explain }
+import ./following { carry_out }
 import ./game
-import ./hints { Hint, hint_for, slip_beside }
+import ./hints { Hint, hint_for }
 import ./promises { draw_promises }
 import ./report { report_on }
+import ./slips { slip_beside }
+import ./spent { is_spent }
 import ./spotlight { Spotlight }
 
 // The screens on which keypad.css keeps the keypad in front of the notes.
@@ -53,7 +56,7 @@ pub fn ask() {
     give(hint_for(game.puzzle, game.sheet), :nudge)
   } else if @hint is some(:deduction(found))
       and slip_beside(found, game.puzzle, game.sheet) is some(slip) {
-    give(slip, if @help == :guide { :guide } else { :nudge })
+    give(:slip(slip), if @help == :guide { :guide } else { :nudge })
   } else if @help == :nudge {
     @help = :answer
   }
@@ -64,7 +67,7 @@ pub fn ask() {
 pub fn follow() {
   shown = @hint else return
   if @help == :nudge { return ask() }
-  game.change(it => shown.carry_out(@asked_on, edit it))
+  game.change(it => carry_out(shown, @asked_on, edit it))
   move_on()
 }
 
@@ -94,7 +97,7 @@ pub fn close_report() { @combination = none }
 // Hears of every change to the sheet, so that no note can outlive what it was about.
 pub fn notice_change() {
   close_report()
-  if @hint is some(shown) and shown.is_spent(game.puzzle, @asked_on, game.sheet) { move_on() }
+  if @hint is some(shown) and is_spent(shown, game.puzzle, @asked_on, game.sheet) { move_on() }
 }
 
 fn move_on() {

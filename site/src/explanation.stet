@@ -8,6 +8,7 @@ import ./hints { Hint }
 import ./numbers { Number, NumberSet }
 import ./options { Options, admits }
 import ./sheet { Group, Written, is_kept_by }
+import ./slips { Slip }
 import ./spotlight { Spotlight }
 import ./step { Promise, Step, Strike, promises_are_kept }
 import ./wording { listed, some_of }
@@ -21,33 +22,22 @@ pub fn explain(board: Board, written: Written, hint: Hint) -> Explanation {
       and result.light.cells == found.findings.map(finding => finding.cell)
   }
 
-  // A slip outlines just the cells of the mistake, and draws nothing else but a false group.
-  claim match hint {
-    :wrong_number(cell) | :wrong_pencil(cell) => result.light == Spotlight { cells: [cell] }
-    :wrong_group(group) => result.light == Spotlight { cells: group.cells, groups: [group] }
-    :deduction(_) => true
-  }
+  claim if hint is :slip(slip) { points_at(result.light, slip) }
 
   match hint {
-    :wrong_number(cell) => slip(
-      "One of your numbers isn’t in the solution.",
-      "The {written[cell] else panic("an empty cell can't be wrong")} that’s outlined in gold is wrong.",
-      Spotlight { cells: [cell] },
-    )
-    :wrong_pencil(cell) => slip(
-      "Some pencil marks leave out the number that belongs there.",
-      "The outlined cell’s pencil marks leave out the number that belongs there.",
-      Spotlight { cells: [cell] },
-    )
-    :wrong_group(group) => slip(
-      "One of your groups isn’t true.",
-      "None of the outlined cells holds a {group.number}.",
-      Spotlight { cells: group.cells, groups: [group] },
-    )
+    :slip(slip) => explain_slip(written, slip)
     :deduction(found) => match found.reason {
       :last_number => explain_last_number(board, found.findings)
       :step(step) => explain_step(board, written, found, step)
     }
+  }
+}
+
+// Whether it outlines just the cells of the mistake, and draws nothing else but a false group.
+spec fn points_at(light: Spotlight, slip: Slip) -> Bool {
+  match slip {
+    :wrong_number(cell) | :wrong_pencil(cell) => light == Spotlight { cells: [cell] }
+    :wrong_group(group) => light == Spotlight { cells: group.cells, groups: [group] }
   }
 }
 
@@ -63,7 +53,27 @@ spec fn is_true_of(light: Spotlight, filling: [Number]) -> Bool {
     and every group in light.groups { is_kept_by(group, filling) }
 }
 
-fn slip(nudge: Str, answer: Str, light: Spotlight) -> Explanation {
+fn explain_slip(written: Written, slip: Slip) -> Explanation {
+  match slip {
+    :wrong_number(cell) => slip_note(
+      "One of your numbers isn’t in the solution.",
+      "The {written[cell] else panic("an empty cell can't be wrong")} that’s outlined in gold is wrong.",
+      Spotlight { cells: [cell] },
+    )
+    :wrong_pencil(cell) => slip_note(
+      "Some pencil marks leave out the number that belongs there.",
+      "The outlined cell’s pencil marks leave out the number that belongs there.",
+      Spotlight { cells: [cell] },
+    )
+    :wrong_group(group) => slip_note(
+      "One of your groups isn’t true.",
+      "None of the outlined cells holds a {group.number}.",
+      Spotlight { cells: group.cells, groups: [group] },
+    )
+  }
+}
+
+fn slip_note(nudge: Str, answer: Str, light: Spotlight) -> Explanation {
   Explanation { title: "A slip", nudge, answer: [answer], light }
 }
 

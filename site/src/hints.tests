@@ -1,12 +1,17 @@
 import random
 import ./board { Board }
+import ./following { carry_out }
 import ./generator { Seed, grow }
 import ./grades { Grade, Technique }
 import ./lessons { lesson }
 import ./level { Level }
 import ./numbers { Number, NumberSet }
+import ./options { Options }
 import ./search { find_step }
+import ./sheet { Entry, Group }
 import ./sketch { board_from }
+import ./slips { slip_beside }
+import ./spent { is_spent }
 import ./step { Strike }
 import ./turns { Turn, follow_hint, play_out, turns_from, turns_of }
 
@@ -111,7 +116,7 @@ test "a hint that's open as marks appear stays just if it keeps to them" {
     is_done = found.findings.all(
       it => it.numbers.single() is none and it.numbers == turn.sheet.entries[it.cell].pencil
     )
-    expect Hint.deduction(found).is_spent(puzzle, erased, turn.sheet) == (is_outdated or is_done)
+    expect is_spent(:deduction(found), puzzle, erased, turn.sheet) == (is_outdated or is_done)
   }
 }
 
@@ -125,7 +130,7 @@ test "a lesson's step stays while its marks are half made, whichever come first"
         if (made >> at) & 1 == 1 { sheet.toggle_pencil(puzzle.board, [mark.0], mark.1) }
       }
 
-      expect not Hint.deduction(turn.hint).is_spent(puzzle, turn.sheet, sheet)
+      expect not is_spent(:deduction(turn.hint), puzzle, turn.sheet, sheet)
       expect slip_beside(turn.hint, puzzle, sheet) is none
     }
   }
@@ -204,14 +209,14 @@ test "slips are pointed out and mended one at a time, and right marks are left a
   sheet.toggle_group([0, 1], 3)
   sheet.toggle_pencil(puzzle.board, [2], 3)
   sheet.toggle_ink(puzzle.board, 7, 3)
-  slips: List<Hint> = [
+  slips: List<Slip> = [
     :wrong_number(7),
     :wrong_pencil(2),
     :wrong_group(Group { number: 3, cells: [0, 1] }),
   ]
   for slip in slips {
-    expect hint_for(puzzle, sheet) == some(slip)
-    slip.carry_out(copy sheet, edit sheet)
+    expect hint_for(puzzle, sheet) == some(:slip(slip))
+    carry_out(:slip(slip), copy sheet, edit sheet)
   }
 
   expect sheet == sound

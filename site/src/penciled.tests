@@ -1,4 +1,5 @@
 import test_tabs { BrowserTab, css, open_blank_tab, open_tab }
+import ./following { carry_out }
 import ./generator { grow }
 import ./helpers {
   ask_twice, beads, coach_says, crosses, draw, erase, expect_only_home_in_cell_8,
@@ -259,7 +260,7 @@ test "saved steps count in any order, and penciling one again doesn't save it tw
     reversed = Sheet { ..turn.sheet, steps: turn.sheet.steps.reversed() }
     expect hint_for(puzzle, reversed) == some(hint)
     var twice = copy turn.after
-    hint.carry_out(turn.sheet, edit twice)
+    carry_out(hint, turn.sheet, edit twice)
     expect twice == turn.after
   }
 }

@@ -1,3 +1,4 @@
+import ./following { carry_out }
 import ./grades { Grade }
 import ./hints { hint_for }
 import ./lessons { lesson }
@@ -151,7 +152,7 @@ test "whatever a player does, the sheet still fits, and so opens again" (
       :erase(cells) => sheet.erase(cells.keys())
       :pencil_all => sheet.pencil_all(board)
       :follow_hint => if hint_for(puzzle, sheet) is some(hint) {
-        hint.carry_out(copy sheet, edit sheet)
+        carry_out(hint, copy sheet, edit sheet)
       }
     }
 

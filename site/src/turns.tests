@@ -1,6 +1,7 @@
 // What the tests share that play whole puzzles, with no page.
 import ./deduction { Deduction }
-import ./hints { Hint, hint_for, is_solved }
+import ./following { carry_out }
+import ./hints { hint_for, is_solved }
 import ./puzzle { Puzzle }
 import ./sheet { Sheet }
 
@@ -17,7 +18,7 @@ pub fn play_out(puzzle: Puzzle, edit sheet: Sheet, respond: fn(Deduction, edit S
 }
 
 pub fn follow_hint(found: Deduction, edit sheet: Sheet) {
-  Hint.deduction(found).carry_out(copy sheet, edit sheet)
+  carry_out(:deduction(found), copy sheet, edit sheet)
 }
 
 // A hint, with the sheet that it's given for and the one that filling it in leaves.
