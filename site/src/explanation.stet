@@ -136,16 +136,7 @@ fn promise_spotlight(
   findings: [Finding],
 ) -> Spotlight {
   claim result.cells == findings.map(finding => finding.cell)
-  claim result.groups
-    == promises.map(promise => Group { number: promise.number, cells: promise.homes })
-  claim every cross in result.crosses {
-    any promise in promises {
-      promise.number == cross.number
-        and not promise.homes.has(cross.cell)
-        and board.clues.get(promise.clue) is some(clue)
-        and clue.area.has(cross.cell)
-    }
-  }
+  claim draws_promises(result, board, promises)
 
   var light = Spotlight { cells: findings.map(finding => finding.cell) }
   for promise in promises {
@@ -162,6 +153,19 @@ fn promise_spotlight(
   light
 }
 
+// Whether its threads are the promises, and each cross is in a promise's area but not its homes.
+spec fn draws_promises(light: Spotlight, board: Board, promises: [Promise]) -> Bool {
+  light.groups == promises.map(promise => Group { number: promise.number, cells: promise.homes })
+    and every cross in light.crosses {
+      any promise in promises {
+        promise.number == cross.number
+          and not promise.homes.has(cross.cell)
+          and board.clues.get(promise.clue) is some(clue)
+          and clue.area.has(cross.cell)
+      }
+    }
+}
+
 proof fn promises_are_drawn_truly(
   board: Board,
   options: Options,
@@ -171,17 +175,7 @@ proof fn promises_are_drawn_truly(
 ) {
   require board.is_solved_by(filling), admits(options, filling)
   require every promise in promises { promise.is_made(board, options) }
-  require light.groups
-    == promises.map(promise => Group { number: promise.number, cells: promise.homes })
-  require every cross in light.crosses {
-    any promise in promises {
-      promise.number == cross.number
-        and not promise.homes.has(cross.cell)
-        and board.clues.get(promise.clue) is some(clue)
-        and clue.area.has(cross.cell)
-    }
-  }
-
+  require draws_promises(light, board, promises)
   claim is_true_of(light, filling)
 
   prove every at, promise in promises { is_kept_by(light.groups[at], filling) } by {
