@@ -1,41 +1,33 @@
-// What's kept in the browser between visits.
-//
-// A tab that's busy doesn't see what others save, so it would undo their work if it wrote back more
-// than its own puzzle. Each sheet and each tick therefore has a key to itself.
-import json { Json }
+// Reads and writes what's kept in the browser between visits, and hears what other tabs save.
+import json
 import storage
 import ./game
-import ./level { Level, course }
 import ./grades { Grade }
 import ./hints
+import ./level { Level, course }
 import ./locker
 import ./puzzle { Puzzle }
+import ./saves { Item, OldSave, key_prefix, tick_text }
 import ./sheet { Sheet }
 
-const prefix = "smallest-missing-number/"
-const last_key = prefix + "last"
+live old_save = storage.slot("smallest-missing-number", OldSave {}, on.outside_change: reread())
+live other_tabs = storage.watch(key_prefix, on.outside_change: reread())
 
-fn sheet_key(level: Level) -> Text { "{prefix}sheet/{level.key()}" }
-fn tick_key(level: Level) -> Text { "{prefix}solved/{level.key()}" }
+// The old save stands in for any item that hasn't been saved since, and is never written.
+fn text_of(item: Item) -> Text? {
+  locker.get(item.key()) else return @old_save.value.text_of(item)
+}
 
-// Earlier versions kept everything under one key, which is now only read. Both collections go by a
-// level's key.
-data Saved { sheets: Map<Text, Sheet> = Map(), solved: Set<Text> = Set(), last: Level? = none }
-Saved is Json
-
-live old_save = storage.slot("smallest-missing-number", Saved {}, on.outside_change: catch_up())
-live other_tabs = storage.watch(prefix, on.outside_change: catch_up())
+fn keep(item: Item, take text: Text) { locker.set(item.key(), text) }
 
 // Only the levels of the courses show their ticks.
 var ticked = read_ticks()
 
 fn read_ticks() -> List<Level> {
-  Grade.all
-    .flat_map(grade => course(grade))
-    .filter(level => locker.get(tick_key(level)) is not none)
+  Grade.all.flat_map(grade => course(grade)).filter(level => text_of(:tick(level)) is not none)
 }
 
-fn catch_up() {
+fn reread() {
   @ticked = read_ticks()
   game.catch_up()
 }
@@ -45,20 +37,15 @@ task read_on_waking {
   loop {
     await Window.wait_for(["visibilitychange", "pageshow"])
     @old_save.read_again()
-    catch_up()
+    reread()
   }
 }
 
-pub fn last_level() -> Level? {
-  text = locker.get(last_key) else return @old_save.value.last
-  json.try_decode<Level>(text)
-}
+pub fn last_level() -> Level? { json.try_decode<Level>(try text_of(:last_level)) }
 
-pub fn remember(level: Level) { locker.set(last_key, json.encode(level)) }
+pub fn remember(level: Level) { keep(:last_level, json.encode(level)) }
 
-pub fn is_solved(level: Level) -> Bool {
-  @ticked.has(level) or @old_save.value.solved.has(level.key())
-}
+pub fn is_solved(level: Level) -> Bool { @ticked.has(level) }
 
 // Where a grade's link leads: the first of its course that's still to be solved.
 pub fn next_in(grade: Grade) -> Level {
@@ -70,18 +57,15 @@ pub fn sheet_for(level: Level, puzzle: Puzzle) -> Sheet {
   Sheet.blank(puzzle.board)
 }
 
-fn saved_sheet(level: Level) -> Sheet? {
-  text = locker.get(sheet_key(level)) else return @old_save.value.sheets.get(level.key())
-  json.try_decode<Sheet>(text)
-}
+fn saved_sheet(level: Level) -> Sheet? { json.try_decode<Sheet>(try text_of(:sheet(level))) }
 
 // Returns false, and saves nothing, if another tab has saved something other than `before`.
 // A puzzle keeps its tick if it's started over.
 pub fn save(level: Level, puzzle: Puzzle, before: Sheet, after: Sheet) -> Bool {
   if sheet_for(level, puzzle) != before { return false }
-  locker.set(sheet_key(level), json.encode(after))
+  keep(:sheet(level), json.encode(after))
   if hints.is_solved(puzzle, after) {
-    locker.set(tick_key(level), "true")
+    keep(:tick(level), tick_text)
     @ticked.push_unique(level)
   }
 

@@ -269,7 +269,7 @@ test "a save that the page couldn't have written opens clean, and other puzzles 
   )
   tab = open_tab("/?grade=bud")
   write(tab, 0, 0)
-  var saved = Saved {}
+  var saved = OldSave {}
   saved.sheets["sprout-0"] = impossible
   (key, text) = each((old_key, json.encode(saved)), (lesson_key, json.encode(impossible)))
   tab.store(:local, key, text)
@@ -298,6 +298,19 @@ test "work that was saved under the one old key opens, and what's done to it aft
   expect digits(tab) == "00........." and pencil_marks(tab, 3) == "1"
   tab.click("Bud")
   expect digits(tab) == ".......2..."
+}
+
+test "what an earlier version saves in another tab shows, at once or when this tab is looked at" {
+  tab = open_tab(sprout_lesson)
+  is_heard = each(true, false)
+  if not is_heard { tab.hide() }
+  sheet = `{"entries":[{"ink":0},{},{},{},{},{},{},{},{},{},{}]}`
+  text = `{"sheets":{"sprout-0":` + sheet + `},"solved":["sprout-2"]}`
+  tab.store(:local, old_key, text, is_heard: is_heard)
+  if not is_heard { tab.show() }
+  expect digits(tab) == "0.........." and tab.texts(css(".seeds .solved")) == ["2"]
+  write(tab, 1, 0)
+  expect saved_digits(tab) == "00........." and tab.stored(:local, old_key) == some(text)
 }
 
 const unsaved_warning = "Your changes couldn't be saved on this device."
