@@ -6,12 +6,10 @@ import ./game
 import ./hints { Hint, hint_for }
 import ./promises { draw_promises }
 import ./report { report_on }
+import ./scrolling
 import ./slips { slip_beside }
 import ./spent { is_spent }
 import ./spotlight { Spotlight }
-
-// The screens on which keypad.css keeps the keypad in front of the notes.
-pub const keypad_in_front = "(max-width: 860px) and (min-height: 501px)"
 
 // How much of a hint shows. A guide shows all of it, and goes on to the next by itself.
 pub type Help = nudge | answer | guide
@@ -61,7 +59,7 @@ pub fn ask() {
     @help = :answer
   }
 
-  Window.scroll_into_view("coach")
+  scrolling.show_notes()
 }
 
 pub fn follow() {
@@ -83,8 +81,7 @@ pub fn combine() {
   if game.sheet.groups.is_empty() { return }
   close()
   @combination = crowds.combine(game.board, game.sheet)
-  Window.scroll_into_view("report")
-  if Window.matches_media(keypad_in_front) { Window.scroll_into_view("board") }
+  scrolling.show_report()
 }
 
 pub fn fill_in_fit() {

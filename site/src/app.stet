@@ -9,7 +9,7 @@ import ./honeycomb { Honeycomb }
 import ./keypad { Keypad }
 import ./keys
 import ./rules_dialog { RulesButton }
-import ./steady
+import ./scrolling
 import ./teaching { Caption, TechniqueList }
 import ./shelf { GradeLinks, SeedLinks }
 
@@ -26,7 +26,7 @@ view Page() {
       <RulesButton/>
       <GradeLinks/>
     </header>
-    <main style.min-height={if steady.height is some(height) { "{height}px" }}>
+    <main style.min-height={if scrolling.held_height is some(height) { "{height}px" }}>
       <section class="table" aria-label="Puzzle">
         <SeedLinks/>
         <Caption/>

@@ -6,21 +6,15 @@ import ./controls
 import ./game
 import ./groups { PromiseButtons }
 import ./report { Report }
+import ./scrolling
 import ./wording { explain_clue, explain_trouble, trouble_title }
 
 pub view Coach() {
-  // Another note, a larger font or a scroll can hide part of a lesson's step. The board is brought
-  // in last, so that it's the one that shows if there's no room for both.
   task show_guided_step {
     run while advice.is_guiding
     restart on advice.hint
 
-    if not Window.matches_media(advice.keypad_in_front) { return }
-
-    // A reload first puts the page back where it was.
-    _ = await Window.next_frame()
-    Window.scroll_into_view("coach")
-    Window.scroll_into_view("board")
+    await scrolling.show_guided_step()
   }
 
   <section id="coach" class="coach" aria-label="Coach" aria-live="polite" tabindex="-1">
@@ -51,7 +45,7 @@ pub view Coach() {
 view SolvedNote() {
   live next = game.level.next()
 
-  task show_itself { Window.scroll_into_view("coach") }
+  task show_itself { scrolling.show_notes() }
 
   <Note kind="solved" title="Every promise kept">
     <p>

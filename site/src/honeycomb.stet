@@ -7,7 +7,7 @@ import ./game
 import ./geometry { Point, cell_caught_at, frame_of }
 import ./keys
 import ./marks { Marks }
-import ./steady
+import ./scrolling
 import ./threads { Beads, Threads }
 import ./tiles { Outlines, Tiles }
 
@@ -33,7 +33,7 @@ pub view Honeycomb() {
 
   fn let_go() {
     @press = none
-    steady.release()
+    scrolling.release()
   }
 
   <svg
@@ -48,7 +48,7 @@ pub view Honeycomb() {
     tabindex="0"
     on.keydown.space.prevent={keys.press_space_on_board(event)}
     on.pointerdown={
-      steady.hold()
+      scrolling.hold()
       if event.target_is_self { controls.deselect() }
     }
     on.pointermove={drag(event)}
