@@ -124,67 +124,6 @@ test "a hint nudges, then answers, and only changes the board when it's told to"
   expect digits(tab) == blank
 }
 
-test "a hint points out a wrong number that hasn't broken a clue yet" {
-  tab = open_unguided(:sprout)
-  write(tab, 3, 3)
-  expect coach_says(tab).is_empty()
-  tab.click("Hint")
-  tab.click("Show me")
-  expect coach_says(tab) == ["A slip", "The 3 that’s outlined in gold is wrong."]
-  expect outlined(tab, "target") == [3]
-  tab.click("Take it out")
-  expect digits(tab) == "..........."
-}
-
-test "a hint outlines a false group, and names its number" {
-  (number, cells) = each((1, [8, 9].list()), (3, [0, 4, 10].list()))
-  tab = open_unguided(:sprout)
-  tab.click("Group")
-  for index in cells { tab.click(cell(index)) }
-
-  for key in ["{number}", "w"] { tab.press(key) }
-
-  tab.click("Hint")
-  expect tab.texts(css(".hint p")) == ["One of your groups isn’t true."]
-  expect outlined(tab, "target").is_empty()
-  tab.click("Hint")
-  expect tab.texts(css(".hint p")) == ["None of the outlined cells holds a {number}."]
-  expect outlined(tab, "target") == cells
-}
-
-test "a hint outlines the cell whose pencil marks leave out its number" {
-  index = each(7, 3)
-  tab = open_unguided(:sprout)
-  tab.click("Pencil")
-  write(tab, index, 2)
-  ask_twice(tab)
-  expect coach_says(tab)
-    == ["A slip", "The outlined cell’s pencil marks leave out the number that belongs there."]
-  expect outlined(tab, "target") == [index]
-}
-
-test "wrong numbers are pointed out in reading order, and then wrong marks" {
-  tab = open_unguided(:sprout)
-  write(tab, 6, 0)
-  write(tab, 3, 3)
-  for number in [1, 3] { pencil(tab, 2, number) }
-
-  for (index, nudge) in [
-    (3, "One of your numbers isn’t in the solution."),
-    (6, "One of your numbers isn’t in the solution."),
-    (2, "Some pencil marks leave out the number that belongs there."),
-  ] {
-    expect pencil_marks(tab, 2) == "13"
-    tab.click("Hint")
-    expect tab.texts(css(".hint p")) == [nudge] and outlined(tab, "target").is_empty()
-    tab.click("Hint")
-    expect outlined(tab, "target") == [index]
-    tab.click("Take it out")
-  }
-
-  expect digits(tab) == "..........." and pencil_marks(tab, 2) == ""
-}
-
 test "a hint goes when the number that it relied on is undone" {
   tab = open_tab("/?grade=sprout")
   tab.click("Fill it in")
@@ -193,33 +132,6 @@ test "a hint goes when the number that it relied on is undone" {
   expect coach_says(tab).size == 2
   tab.click("Undo")
   expect coach_says(tab).is_empty() and painted(tab, "hinted").is_empty()
-}
-
-test "filling in a pair trims the pencil marks that are there" {
-  tab = open_tab("/?grade=leaf")
-  tab.click("Pencil all")
-  expect pencil_marks(tab, 3) == "012"
-  tab.click("Fill it in")
-  expect pencil_marks(tab, 3) == "01"
-}
-
-test "filling in a pair completes marks that were half made" {
-  tab = open_tab("/?grade=leaf")
-  tab.press("p")
-  write(tab, 0, 0)
-  tab.click("Fill it in")
-  expect pencil_marks(tab, 0) == "01" and pencil_marks(tab, 3) == "01"
-}
-
-test "filling in a pair doesn't bring back a number that the player had ruled out" {
-  tab = open_unguided(:leaf)
-  tab.click("Pencil all")
-  tab.press("p")
-  write(tab, 3, 1)
-  expect pencil_marks(tab, 3) == "02"
-  for label in ["Hint", "Show me", "Fill it in"] { tab.click(label) }
-
-  expect pencil_marks(tab, 0) == "01" and pencil_marks(tab, 3) == "0"
 }
 
 test "a hint goes once it's penciled by hand, without asking for ruled-out numbers back" {

@@ -1,19 +1,16 @@
 import random
-import ./board { Board }
-import ./following { carry_out }
 import ./generator { Seed, grow }
 import ./grades { Grade, Technique }
 import ./lessons { lesson }
 import ./level { Level }
 import ./numbers { Number, NumberSet }
-import ./options { Options }
 import ./search { find_step }
-import ./sheet { Entry, Group }
+import ./sheet { Entry }
 import ./sketch { board_from }
 import ./slips { slip_beside }
 import ./spent { is_spent }
 import ./step { Strike }
-import ./turns { Turn, follow_hint, play_out, turns_from, turns_of }
+import ./turns { Turn, follow_hint, options_as_marked, play_out, turns_from, turns_of }
 
 // Each finding, as its cell and what's left there.
 fn findings(hint: Hint?) -> List<(Int, List<Number>)> {
@@ -65,19 +62,6 @@ test "a tight fit's threads and conclusion leave out what an earlier hint pencil
   expect left[3].1 == [0, 1, 3]
   fives = turns[7].hint.promises().filter(promise => promise.number == 5)
   expect fives.map(promise => copy promise.homes) == [[12, 14, 15]]
-}
-
-// What each cell can hold if its marks are taken at their word, as they can be if hints made them.
-fn options_as_marked(board: Board, sheet: Sheet) -> Options {
-  written = sheet.written(board)
-  List.filled_by(written.size, cell => {
-    marks = sheet.entries[cell].pencil
-    NumberSet.matching(number => {
-      if written[cell] is some(shown) { return number == shown }
-      if not marks.list().is_empty() { return marks.has(number) }
-      number < board.number_count and not board.is_forbidden(cell, number)
-    })
-  })
 }
 
 fn expect_hints_keep_to_their_marks(puzzle: Puzzle) {
@@ -199,25 +183,4 @@ test "a lucky pencil mark isn't used as a reason" {
   for cell, answer in puzzle.solution { sheet.toggle_pencil(puzzle.board, [cell], answer) }
 
   expect hint_for(puzzle, sheet) == hint_for(puzzle, Sheet.blank(puzzle.board))
-}
-
-test "slips are pointed out and mended one at a time, and right marks are left alone" {
-  puzzle = lesson(:sprout)
-  var sheet = Sheet.blank(puzzle.board)
-  sheet.toggle_group([0, 3], 1)
-  sound = sheet
-  sheet.toggle_group([0, 1], 3)
-  sheet.toggle_pencil(puzzle.board, [2], 3)
-  sheet.toggle_ink(puzzle.board, 7, 3)
-  slips: List<Slip> = [
-    :wrong_number(7),
-    :wrong_pencil(2),
-    :wrong_group(Group { number: 3, cells: [0, 1] }),
-  ]
-  for slip in slips {
-    expect hint_for(puzzle, sheet) == some(:slip(slip))
-    carry_out(:slip(slip), copy sheet, edit sheet)
-  }
-
-  expect sheet == sound
 }

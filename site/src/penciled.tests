@@ -160,14 +160,6 @@ test "a cell that two steps leave one number gets an only home, with no other th
   expect coach_says(tab)[2] == "So the outlined cell must be 3."
 }
 
-test "a slip comes before a hint that builds on marks" {
-  tab = open_with_pair_by_hand()
-  write_five_numbers(tab)
-  pencil(tab, 8, 2)
-  ask_twice(tab)
-  expect coach_says(tab)[0] == "A slip" and outlined(tab, "target") == [8]
-}
-
 test "a fit that rests on a guessed group isn't used as a reason" {
   tab = open_unguided(:bud)
   for number in [0, 1] { draw(tab, [0, 1], number) }

@@ -1,7 +1,10 @@
 // What the tests share that play whole puzzles, with no page.
+import ./board { Board }
 import ./deduction { Deduction }
 import ./following { carry_out }
 import ./hints { hint_for, is_solved }
+import ./numbers { NumberSet }
+import ./options { Options }
 import ./puzzle { Puzzle }
 import ./sheet { Sheet }
 
@@ -37,3 +40,17 @@ pub fn turns_from(puzzle: Puzzle, take start: Sheet) -> List<Turn> {
 }
 
 pub fn turns_of(puzzle: Puzzle) -> List<Turn> { turns_from(puzzle, Sheet.blank(puzzle.board)) }
+
+// A slow model of what each cell can hold, which shares no code with penciled.stet. It takes marks
+// at their word, as they can be taken if hints made them.
+pub fn options_as_marked(board: Board, sheet: Sheet) -> Options {
+  written = sheet.written(board)
+  List.filled_by(written.size, cell => {
+    marks = sheet.entries[cell].pencil
+    NumberSet.matching(number => {
+      if written[cell] is some(shown) { return number == shown }
+      if not marks.list().is_empty() { return marks.has(number) }
+      number < board.number_count and not board.is_forbidden(cell, number)
+    })
+  })
+}
