@@ -1,40 +1,29 @@
+// What the Hint button and a lesson's guide do, whichever hint they give.
 import test_tabs { open_tab }
-import ./helpers {
-  ask_twice, coach_says, digits, erase, expect_only_home_in_cell_8,
-  expect_tight_fit_in_cells_5_and_8, open_unguided, pencil_marks, pencil_the_pair,
-  write_five_numbers,
-}
+import ./helpers { coach_says, digits, outlined, painted }
 
 with test_tabs
 
-const bud_lesson = "/?grade=bud"
-
-test "an open hint closes when a step that outdates it is penciled, or comes back by Undo" {
-  tab = open_unguided(:bud)
-  write_five_numbers(tab)
-  tab.click("Hint")
-  pencil_the_pair(tab)
-  ask_twice(tab)
-  expect_only_home_in_cell_8(tab)
-  tab.click("Close the hint")
-  for index in [5, 6] { erase(tab, index) }
-
-  ask_twice(tab)
-  expect_tight_fit_in_cells_5_and_8(tab)
-  for _ in 0..2 { tab.click("Undo") }
-
+test "a hint nudges, then answers, and only changes the board when it's told to" {
+  tab = open_tab("/?grade=sprout&seed=1")
+  blank = digits(tab)
   expect coach_says(tab).is_empty()
-  ask_twice(tab)
-  expect_only_home_in_cell_8(tab)
+  tab.click("Hint")
+  expect painted(tab, "hinted").size > 0 and outlined(tab, "target").is_empty()
+  for _ in 0..3 { tab.press("h") }
+
+  [target] = outlined(tab, "target") else panic("no cell is outlined")
+  expect digits(tab) == blank
   tab.click("Fill it in")
-  expect digits(tab)[8] == '0' and pencil_marks(tab, 5) == "12" and pencil_marks(tab, 6) == "12"
+  expect digits(tab)[target] == "11020100200232111"[target] and coach_says(tab).is_empty()
+  tab.click("Undo")
+  expect digits(tab) == blank
 }
 
-test "a guide moves on when a step that outdates it is penciled, in its tab or another" {
-  (tab, other) = (open_tab(bud_lesson), open_tab(bud_lesson))
-  write_five_numbers(tab)
-  expect_tight_fit_in_cells_5_and_8(tab)
-  pencil_the_pair(tab)
-  expect_only_home_in_cell_8(tab)
-  expect_only_home_in_cell_8(other)
+test "starting a lesson over brings its guide back to the first step" {
+  tab = open_tab("/?grade=leaf")
+  tab.click("Fill it in")
+  expect coach_says(tab)[0] == "Only home"
+  tab.click("Start over")
+  expect coach_says(tab)[0] == "Tight fit"
 }

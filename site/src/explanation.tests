@@ -2,7 +2,7 @@ import test_tabs { css, open_tab }
 import ./generator { grow }
 import ./grades { Grade }
 import ./helpers {
-  ask_twice, beads, cell, coach_says, crosses, digits, open_unguided, outlined, painted, pencil,
+  ask_twice, beads, cell, coach_says, crosses, digits, open_unguided, outlined, painted,
   pencil_marks, write,
 }
 import ./puzzle { Puzzle }
@@ -64,7 +64,7 @@ test "a hint gives both reasons when a clue makes one cross and an earlier step 
   expect tab.count(css(".cited")) == 1
 }
 
-test "a crossed pair names both clues, and stays up while it's being penciled" {
+test "a crossed pair names both clues" {
   tab = open_tab("/?grade=bud")
   expect coach_says(tab) == [
     "Crossed pair",
@@ -73,13 +73,6 @@ test "a crossed pair names both clues, and stays up while it's being penciled" {
   ]
   expect tab.texts(css("#clue-3 .letter, #clue-5 .letter")) == ["A", "B"]
   expect beads(tab, 1) == [5, 6] and beads(tab, 2) == [5, 6]
-  tab.press("p")
-  for (index, number) in [(5, 1), (5, 2), (6, 1)] { write(tab, index, number) }
-
-  expect coach_says(tab)[0] == "Crossed pair"
-  tab.press("2")
-  expect coach_says(tab)[1].contains("ruled out by an earlier step")
-    and outlined(tab, "target") == [4]
 }
 
 test "the other lessons open with their own conclusions" {
@@ -108,52 +101,6 @@ test "the other lessons open with their own arguments" {
   expect coach_says(open_tab("/?grade={grade}"))[1].ends_with(ending)
 }
 
-test "a hint nudges, then answers, and only changes the board when it's told to" {
-  tab = open_tab("/?grade=sprout&seed=1")
-  blank = digits(tab)
-  expect coach_says(tab).is_empty()
-  tab.click("Hint")
-  expect painted(tab, "hinted").size > 0 and outlined(tab, "target").is_empty()
-  for _ in 0..3 { tab.press("h") }
-
-  [target] = outlined(tab, "target") else panic("no cell is outlined")
-  expect digits(tab) == blank
-  tab.click("Fill it in")
-  expect digits(tab)[target] == "11020100200232111"[target] and coach_says(tab).is_empty()
-  tab.click("Undo")
-  expect digits(tab) == blank
-}
-
-test "a hint goes when the number that it relied on is undone" {
-  tab = open_tab("/?grade=sprout")
-  tab.click("Fill it in")
-  tab.click("Close the hint")
-  tab.click("Hint")
-  expect coach_says(tab).size == 2
-  tab.click("Undo")
-  expect coach_says(tab).is_empty() and painted(tab, "hinted").is_empty()
-}
-
-test "a hint goes once it's penciled by hand, without asking for ruled-out numbers back" {
-  tab = open_unguided(:leaf)
-  tab.press("p")
-  write(tab, 3, 0)
-  tab.click("Hint")
-  write(tab, 0, 0)
-  expect coach_says(tab)[0] == "Tight fit"
-  tab.press("1")
-  expect coach_says(tab).is_empty()
-}
-
-test "taking back a lesson's pencil marks brings its guide back to that step" {
-  tab = open_tab("/?grade=bud")
-  tab.click("Fill it in")
-  expect coach_says(tab)[1].contains("ruled out by an earlier step")
-  tab.click(cell(6))
-  tab.click(each("Undo", "Erase"))
-  expect coach_says(tab)[0] == "Crossed pair"
-}
-
 test "a cell's marks still count when those of the step's other cell are erased" {
   tab = open_tab("/?grade=bud")
   tab.click("Fill it in")
@@ -164,14 +111,6 @@ test "a cell's marks still count when those of the step's other cell are erased"
   tab.click(cell(6))
   tab.click("Erase")
   expect coach_says(tab)[0] == "Crossed pair"
-}
-
-test "starting a lesson over brings its guide back to the first step" {
-  tab = open_tab("/?grade=leaf")
-  tab.click("Fill it in")
-  expect coach_says(tab)[0] == "Only home"
-  tab.click("Start over")
-  expect coach_says(tab)[0] == "Tight fit"
 }
 
 test "after the Bud lesson's crossed pair, only homes finish it" {

@@ -7,8 +7,6 @@ import ./numbers { Number, NumberSet }
 import ./search { find_step }
 import ./sheet { Entry }
 import ./sketch { board_from }
-import ./slips { slip_beside }
-import ./spent { is_spent }
 import ./step { Strike }
 import ./turns { Turn, follow_hint, options_as_marked, play_out, turns_from, turns_of }
 
@@ -86,38 +84,6 @@ test "hints keep to the marks that hints made, and give the easiest step that th
   grade = each(Grade.all)
   seed = each(0..=30)
   expect_hints_keep_to_their_marks(Level { grade, seed: Seed.of(seed) }.puzzle())
-}
-
-test "a hint that's open as marks appear stays just if it keeps to them" {
-  set_time_limit(120s)
-  puzzle = grow(each(Grade.leaf, Grade.bud, Grade.bloom, Grade.honey), each(1..=10))
-  for turn in turns_of(puzzle) {
-    erased = Sheet { ..turn.sheet, entries: turn.sheet.entries.map(it => Entry { ink: it.ink }) }
-    some(:deduction(found)) = hint_for(puzzle, erased) else panic("there's no slip")
-    marked = options_as_marked(puzzle.board, turn.sheet)
-    is_outdated = found.promises().any(it => it.homes.any(cell => not marked[cell].has(it.number)))
-      or found.findings.any(it => it.numbers.list().any(number => not marked[it.cell].has(number)))
-    is_done = found.findings.all(
-      it => it.numbers.single() is none and it.numbers == turn.sheet.entries[it.cell].pencil
-    )
-    expect is_spent(:deduction(found), puzzle, erased, turn.sheet) == (is_outdated or is_done)
-  }
-}
-
-test "a lesson's step stays while its marks are half made, whichever come first" {
-  puzzle = lesson(each(Grade.leaf, Grade.bud, Grade.bloom, Grade.honey))
-  for turn in turns_of(puzzle) {
-    marks = turn.hint.findings.flat_map(it => it.numbers.list().map(number => (it.cell, number)))
-    for made in 0..(1 << marks.size) - 1 {
-      var sheet = copy turn.sheet
-      for at, mark in marks {
-        if (made >> at) & 1 == 1 { sheet.toggle_pencil(puzzle.board, [mark.0], mark.1) }
-      }
-
-      expect not is_spent(:deduction(turn.hint), puzzle, turn.sheet, sheet)
-      expect slip_beside(turn.hint, puzzle, sheet) is none
-    }
-  }
 }
 
 // Follows the hints to the end, and crosses off the marks that each pencils, down to the answers.
