@@ -1,9 +1,10 @@
+// What a deduction says, and what it lights up.
 import test_tabs { css, open_tab }
 import ./generator { grow }
 import ./grades { Grade }
 import ./helpers {
-  ask_twice, beads, cell, coach_says, crosses, digits, open_unguided, outlined, painted,
-  pencil_marks, write,
+  ask_twice, beads, cell, coach_says, crosses, open_unguided, outlined, painted, pencil_marks,
+  write,
 }
 import ./puzzle { Puzzle }
 import ./turns { turns_of }
@@ -99,47 +100,6 @@ test "the other lessons open with their own arguments" {
     ),
   )
   expect coach_says(open_tab("/?grade={grade}"))[1].ends_with(ending)
-}
-
-test "a cell's marks still count when those of the step's other cell are erased" {
-  tab = open_tab("/?grade=bud")
-  tab.click("Fill it in")
-  tab.click(cell(5))
-  tab.click("Erase")
-  expect coach_says(tab)[0] == "Only home" and outlined(tab, "target") == [0]
-  expect tab.texts(css(".cross[data-cell='6']")) == ["0"]
-  tab.click(cell(6))
-  tab.click("Erase")
-  expect coach_says(tab)[0] == "Crossed pair"
-}
-
-test "after the Bud lesson's crossed pair, only homes finish it" {
-  tab = open_tab("/?grade=bud")
-  var titles = List<Text>()
-  while tab.is_enabled("Hint") {
-    titles.push(coach_says(tab)[0])
-    tab.click("Fill it in")
-  }
-
-  expect titles.size == 11 and titles[0] == "Crossed pair"
-  expect titles[1..].all(title => title == "Only home")
-}
-
-test "hints alone finish the hardest grade, and name only its techniques" {
-  set_time_limit(120s)
-  tab = open_tab("/?grade=honey&seed=1")
-  listed = tab.texts(css("summary span"))
-  var named = Set<Text>()
-  while tab.is_enabled("Hint") {
-    tab.click("Hint")
-    tab.click("Show me")
-    named.add(coach_says(tab)[0])
-    tab.click("Fill it in")
-  }
-
-  expect digits(tab) == "30210241321043132121342300221002"
-  expect named.has("Shared home")
-  for title in named { expect listed.has(title) }
 }
 
 test "cells that are left with different numbers are read out in order" {

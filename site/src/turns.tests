@@ -2,8 +2,8 @@
 import ./board { Board }
 import ./deduction { Deduction }
 import ./following { carry_out }
-import ./hints { hint_for, is_solved }
-import ./numbers { NumberSet }
+import ./hints { Hint, hint_for, is_solved }
+import ./numbers { Number, NumberSet }
 import ./options { Options }
 import ./puzzle { Puzzle }
 import ./sheet { Sheet }
@@ -53,4 +53,10 @@ pub fn options_as_marked(board: Board, sheet: Sheet) -> Options {
       number < board.number_count and not board.is_forbidden(cell, number)
     })
   })
+}
+
+// Each finding, as its cell and what's left there.
+pub fn findings_of(hint: Hint?) -> List<(Int, List<Number>)> {
+  some(:deduction(found)) = hint else return []
+  found.findings.map(finding => (finding.cell, finding.numbers.list()))
 }
