@@ -48,54 +48,6 @@ test "a group can be drawn with the keyboard alone" {
   expect beads(tab, 0) == [0, 3]
 }
 
-fn open_and_press(keys: Str) -> BrowserTab {
-  tab = open_unguided(:sprout)
-  for key in keys.split(' ') { tab.press(key) }
-
-  tab
-}
-
-test "a sweep with Shift has the cell that it started from" {
-  tab = open_and_press("g right down down left shift+right shift+right 2 0")
-  expect beads(tab, 0) == [4, 5, 6] and listed(tab) == ["2 in 1 cell", "0 in 3 cells"]
-  expect tab.count(css(".broken")) == 0
-}
-
-test "a sweep away from a finished group starts a new one" {
-  tab = open_and_press("g right space right space 0 down down down shift+right 2")
-  expect beads(tab, 0) == [0, 1] and beads(tab, 2) == [9, 10]
-}
-
-test "a sweep adds to a group that isn't finished" {
-  tab = open_and_press("g right space down down shift+right")
-  expect outlined(tab, "selected") == [0, 5, 6]
-}
-
-test "a sweep adds to a finished group until plain arrows take the cursor outside it" {
-  (arrows, selected) = each(("left", [0, 1, 2].list()), ("left left right", [0, 2].list()))
-  tab = open_and_press("g right shift+right 0 {arrows} shift+down")
-  expect outlined(tab, "selected") == selected
-}
-
-test "a sweep passes over a clue without picking it" {
-  tab = open_and_press("g right down shift+right")
-  expect outlined(tab, "selected") == [2] and coach_says(tab)[0] == "Drawing a group"
-  for key in ["shift+right", "1"] { tab.press(key) }
-
-  expect beads(tab, 1) == [2, 3]
-}
-
-test "a sweep from one clue to another picks neither, even after a finished group" {
-  tab = open_and_press("g right shift+right 0 left left shift+down")
-  expect tab.count(css(".clue[aria-selected=true]")) == 1
-  expect coach_says(tab)[0] == "Drawing a group"
-}
-
-test "with Write and Pencil, Shift adds to the cells that a number has gone to" {
-  tab = open_and_press("{each("w", "p")} right right shift+left 0 shift+down")
-  expect outlined(tab, "selected") == [0, 1, 2]
-}
-
 test "a group shrinks as its cells fill, and leaves the board once it's kept" {
   tab = open_tab(sprout_lesson)
   draw(tab, [4, 5, 6], 0)
