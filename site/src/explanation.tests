@@ -3,8 +3,7 @@ import test_tabs { css, open_tab }
 import ./generator { grow }
 import ./grades { Grade }
 import ./helpers {
-  ask_twice, beads, cell, coach_says, crosses, open_unguided, outlined, painted, pencil_marks,
-  write,
+  ask_twice, beads, coach_says, crosses, open_unguided, outlined, painted, pencil_marks, write,
 }
 import ./puzzle { Puzzle }
 import ./turns { turns_of }

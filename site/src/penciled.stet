@@ -106,7 +106,7 @@ pub fn with_shown_steps(board: Board, grade: Grade, sheet: Sheet) -> Sheet {
 fn shown_step(board: Board, grade: Grade, sheet: Sheet, options: Options) -> Step? {
   // This runs on every move, and most have no marks to account for.
   are_accounted_for =
-    options.size.all_below(cell => { sheet.entries[cell].narrow(options[cell]) == options[cell] })
+    options.size.all_below(cell => sheet.entries[cell].narrow(options[cell]) == options[cell])
 
   if are_accounted_for { return none }
   shown = try fitting_promises(open_promises(board, options), (promises, findings) => {

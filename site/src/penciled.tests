@@ -19,7 +19,7 @@ import ./sheet { Entry, Group }
 import ./sketch { board_from }
 import ./step { Strike }
 import ./turns { Turn, findings_of, follow_hint, options_as_marked, play_out, turns_of }
-import ./puzzle
+import ./puzzle { Puzzle }
 
 with test_tabs
 
@@ -363,7 +363,7 @@ test "a tight fit's threads and conclusion leave out what an earlier hint pencil
   expect fives.map(promise => copy promise.homes) == [[12, 14, 15]]
 }
 
-fn expect_hints_keep_to_their_marks(puzzle: puzzle.Puzzle) {
+fn expect_hints_keep_to_their_marks(puzzle: Puzzle) {
   for turn in turns_of(puzzle) {
     expect turn.sheet.entries.all(entry => entry.pencil.single() is none)
     marked = options_as_marked(puzzle.board, turn.sheet)
@@ -388,7 +388,7 @@ test "hints keep to the marks that hints made, and give the easiest step that th
 }
 
 // Follows the hints to the end, and crosses off the marks that each pencils, down to the answers.
-fn expect_steps_to_outlast_crossing_off(puzzle: puzzle.Puzzle, edit start: Sheet) {
+fn expect_steps_to_outlast_crossing_off(puzzle: Puzzle, edit start: Sheet) {
   var taken_out = List<Strike>()
   play_out(puzzle, edit start, (found, sheet) => {
     for strike in taken_out {

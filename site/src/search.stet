@@ -3,7 +3,7 @@
 // check. The other search, in crowds.stet, knows nothing of grades or techniques.
 import ./board { Board }
 import ./grades { Grade, StepKind, kind_of, max_crossed }
-import ./numbers { Number, max_numbers }
+import ./numbers { max_numbers }
 import ./options { Options }
 import ./step { Promise, Step, Strike }
 
