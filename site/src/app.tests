@@ -2,7 +2,7 @@ import random
 import test_tabs { BrowserTab, css, open_tab, role, wait }
 import ./crowds { combine }
 import ./grades { Grade }
-import ./helpers { ask_twice, clue, draw, open_on_phone, write }
+import ./helpers { ask_twice, clue, coach_says, draw, open_on_phone, outlined, write }
 import ./board { Board }
 import ./level { Level }
 import ./report { report_on }
@@ -16,6 +16,20 @@ test "a first visit opens the first lesson" {
   expect tab.count(css(".tile")) == 11
   expect tab.texts(css(".clue")) == ["3", "1", "2", "2", "1", "3", "3", "3"]
   expect tab.is_visible(role(:option, "Clue 3, line up and left from row 4, cell 2"))
+}
+
+test "the example in README.md plays as it's told" {
+  tab = open_tab("/?grade=sprout")
+  for (title, index, number) in [
+    ("Last number", 0, 0), ("Last number", 1, 0), ("Only home", 8, 2),
+  ] {
+    expect coach_says(tab)[0] == title and outlined(tab, "target") == [index]
+    write(tab, index, number)
+  }
+
+  while tab.is_visible("Fill it in") { tab.click("Fill it in") }
+
+  expect coach_says(tab)[0] == "Every promise kept"
 }
 
 test "a grade and a seed choose the puzzle, and Back returns to the last one" {
