@@ -45,8 +45,10 @@ spec fn still_stands(found: Deduction, puzzle: Puzzle, asked_on: Sheet, sheet: S
 
 // Whether every number that it threads through a cell, or offers there, is one of these options.
 spec fn keeps_within(found: Deduction, options: Options) -> Bool {
-  (every promise in found.promises() {
-    every cell in promise.homes { options.get(cell) is some(left) and left.has(promise.number) }
+  (if found.reason is :step(step) {
+    every promise in step.promises {
+      every cell in promise.homes { options.get(cell) is some(left) and left.has(promise.number) }
+    }
   })
     and every finding in found.findings {
       options.get(finding.cell) is some(left)
